@@ -1,0 +1,18 @@
+# Notes
+
+## Open questions about the spec
+- **Is a panic a "failure"?** We take a failure to be Stet's `fail`. A panic, such as an overflow or
+  a division by zero, is a bug and ends the whole call, unless the caller's function isolates it.
+- **What do the counts count?** Every scenario of the declared choices, including the choices that
+  don't affect the value. So the counts of any two values in one space can be compared.
+- **What are "equal outcomes"?** Those that no function can tell apart, which is stricter than `==`
+  for floats and Maps. Otherwise picking after a calculation could differ from picking before it.
+
+## Rules that must always hold
+1. Picking a scenario after a calculation gives exactly what picking it before would.
+2. My function never sees a mix of values that no scenario has, such as the rent for moving with
+   the fares for staying.
+3. A choice is listed as relevant exactly when changing it alone alters the outcome in some scenario.
+4. A failure in one scenario never spoils another.
+5. Equal outcomes are stored once, and my function runs once for each different input.
+6. Every scenario is counted once, under its own outcome.

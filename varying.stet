@@ -1,0 +1,3 @@
+// Values that vary with named choices, so that one calculation covers every scenario.
+
+pub module
