@@ -2,7 +2,79 @@
 
 pub module
 
-part identity
+part identity, space
 
 import sorted
 import type_parts
+
+import ./diagram { Diagram }
+import ./numbering { Numbering }
+
+// What a value is in one scenario.
+pub type Outcome<T: Owned, E: Owned = NoFailure> = ok(T) | failed(E)
+
+// A T in each scenario of a space, or an E where its calculation failed. It's cheap to copy.
+pub type Varying<T: Identifiable + Copy + Owned, E: Key + Copy + Owned = NoFailure> {
+  space: Space<E>,
+  diagram: Frozen<Diagram>,
+  // There's one for each of the diagram's ends, and no two are equal.
+  outcomes: Frozen<List<Outcome<T, E>>>,
+}
+
+// Returns the value in one scenario, or fails as its calculation did there. The scenario pairs
+// choices with their options, in any order, and may leave out those that aren't relevant.
+pub fn Varying.pick(self, scenario: [(Text, Text)]) -> T fails E | BadName {
+  given = @space.choices.positions_in(scenario)
+  var positions = List<Size>()
+  for name, choice in @space.choices.by_name {
+    if given[choice.position] is some(position) {
+      positions.push(position)
+    } else if @diagram.consults(choice.position) {
+      fail BadName.missing_choice(name)
+    } else {
+      positions.push(0)  // Every option gives the same outcome.
+    }
+  }
+
+  match @outcomes[@diagram.end_of(positions)] {
+    :ok(value) => value
+    :failed(failure) => fail failure
+  }
+}
+
+// Returns each choice that alters the outcome of some scenario when it alone is changed, in the
+// order that they were declared.
+pub fn Varying.relevant_choices(self) -> List<Text> {
+  @space.choices.by_name.filter_map((name, choice) => {
+    if @diagram.consults(choice.position) { Text(name) } else { none }
+  })
+}
+
+// Works out the outcome at each of a diagram's ends, and merges the ends where those are equal.
+// Every Varying is made here.
+fn collapse<T: Identifiable + Copy + Owned, E: Key + Copy + Owned>(
+  space: Space<E>,
+  diagram: Diagram,
+  outcome_at: fn(Size) -> Outcome<T, E>,
+) -> Varying<T, E> {
+  var seen = Numbering<Outcome<Identity, E>>(), outcomes = List<Outcome<T, E>>()
+  var new_ends = List<Size>()
+  for end in 0..diagram.end_count() {
+    outcome = outcome_at(end)
+    new_end = seen.number(outcome_key(outcome))
+    if new_end == outcomes.size { outcomes.push(outcome) }
+    new_ends.push(new_end)
+  }
+
+  merged = diagram.merge_ends(new_ends, outcomes.size)
+  Varying { space, diagram: Frozen.of(merged), outcomes: Frozen.of(outcomes) }
+}
+
+fn outcome_key<T: Identifiable + Owned, E: Copy + Owned>(
+  outcome: Outcome<T, E>,
+) -> Outcome<Identity, E> {
+  match outcome {
+    :ok(value) => :ok(identity_of(value))
+    :failed(failure) => :failed(failure)
+  }
+}

@@ -1,0 +1,113 @@
+// The named choices, and the values that branch on them.
+
+part of varying
+
+// A list of open choices. A scenario is one option for each of them.
+//
+// E is what a calculation may fail with in a scenario, as in `Space<BudgetError>.new(…)`.
+pub type Space<E: Key + Copy + Owned = NoFailure> { choices: Frozen<Choices> }
+
+// The failure type of a space whose calculations don't fail.
+pub data NoFailure {}
+
+// The positions are stored because `==` ignores a Map's order.
+type Choices { by_name: Map<Text, Choice> }
+type Choice { position: Size, option_positions: Map<Text, Size> }
+
+// A name that doesn't fit the space. This is the caller's mistake, and not a scenario's failure.
+pub type BadName =
+  | unknown_choice(Text)
+  | repeated_choice(Text)
+  | missing_choice(Text)
+  | no_options(Text)
+  | unknown_option(choice: Text, option: Text)
+  | repeated_option(choice: Text, option: Text)
+  | missing_option(choice: Text, option: Text)
+
+BadName is Shown {
+  fn text(self) -> Text {
+    match self {
+      :unknown_choice(choice) => "there's no choice named '{choice}'"
+      :repeated_choice(choice) => "the choice '{choice}' is given twice"
+      :missing_choice(choice) => "the value depends on '{choice}', which the scenario leaves out"
+      :no_options(choice) => "the choice '{choice}' has no options"
+      :unknown_option(choice, option) => "the choice '{choice}' has no option '{option}'"
+      :repeated_option(choice, option) => "the option '{option}' of '{choice}' is given twice"
+      :missing_option(choice, option) => "there's no value for the option '{option}' of '{choice}'"
+    }
+  }
+}
+
+// Declares each choice with its options. Values are smallest when a choice comes before those that
+// only matter under one of its options, and related choices are next to each other.
+pub fn Space.new(choices: [(Text, List<Text>)]) -> Space<E> fails BadName {
+  var by_name = Map<Text, Choice>()
+  for position, (name, options) in choices {
+    if by_name.has(name) { fail :repeated_choice(name) }
+    if options.is_empty() { fail :no_options(name) }
+
+    var option_positions = Map<Text, Size>()
+    for at, option in options {
+      if option_positions.put(option, at) is not none { fail :repeated_option(name, option) }
+    }
+
+    by_name[name] = Choice { position, option_positions }
+  }
+
+  Space { choices: Frozen.of(Choices { by_name }) }
+}
+
+// Returns a value that's the same in every scenario.
+pub fn Space.constant<E, T: Identifiable + Copy + Owned>(self, take value: T) -> Varying<T, E> {
+  collapse(self, Diagram.constant(@choices.option_counts()), _ => Outcome<T, E>.ok(value))
+}
+
+// Returns a value that depends on one choice. Give each of its options once, in any order.
+pub fn Space.branch<E, T: Identifiable + Copy + Owned>(
+  self,
+  choice: Str,
+  branches: [(Text, T)],
+) -> Varying<T, E> fails BadName {
+  found = @choices.find(choice)
+  var branch_of_option = List<Size?>.filled(found.option_positions.size, none)
+  for at, (option, _) in branches {
+    edit branch = branch_of_option[@choices.option_position(choice, option)]
+    if branch is not none { fail :repeated_option(choice, option) }
+    branch = at
+  }
+
+  var values = List<T>()
+  for option, position in found.option_positions {
+    at = branch_of_option[position] else fail :missing_option(choice, option)
+    values.push(branches[at].1)
+  }
+
+  diagram = Diagram.of_choice(@choices.option_counts(), found.position)
+  collapse(self, diagram, option => Outcome<T, E>.ok(values[option]))
+}
+
+fn Choices.option_counts(self) -> List<Size> {
+  @by_name.map((_, choice) => choice.option_positions.size)
+}
+
+fn Choices.find(self, name: Str) -> read Choice fails BadName {
+  from self
+
+  @by_name.get(name) else fail :unknown_choice(name)
+}
+
+fn Choices.option_position(self, choice: Str, option: Str) -> Size fails BadName {
+  @find(choice).option_positions.get(option) else fail :unknown_option(choice, option)
+}
+
+// Returns the position of the option that a scenario gives each choice, if it gives one.
+fn Choices.positions_in(self, scenario: [(Text, Text)]) -> List<Size?> fails BadName {
+  var positions = List<Size?>.filled(@by_name.size, none)
+  for (choice, option) in scenario {
+    edit position = positions[@find(choice).position]
+    if position is not none { fail :repeated_choice(choice) }
+    position = @option_position(choice, option)
+  }
+
+  positions
+}
