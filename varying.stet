@@ -21,6 +21,26 @@ pub type Varying<T: Identifiable + Copy + Owned, E: Key + Copy + Owned = NoFailu
   outcomes: Frozen<List<Outcome<T, E>>>,
 }
 
+// Applies a function in every scenario, calling it once for each different value. Where it fails,
+// that's the outcome of just those scenarios. One that had already failed stays as it was.
+pub fn Varying.map<T, E, U: Identifiable + Copy + Owned>(
+  self,
+  f: fn(T) -> U fails E,
+) -> Varying<U, E> {
+  collapse(@space, @diagram, end => match @outcomes[end] {
+    :ok(value) => attempt(() => f(value))
+    :failed(failure) => Outcome<U, E>.failed(failure)
+  })
+}
+
+// Gives the scenarios that failed a value, calling the function once for each different failure.
+pub fn Varying.recover(self, f: fn(E) -> T fails E) -> Varying<T, E> {
+  collapse(@space, @diagram, end => match @outcomes[end] {
+    :ok(value) => Outcome<T, E>.ok(value)
+    :failed(failure) => attempt(() => f(failure))
+  })
+}
+
 // Returns the value in one scenario, or fails as its calculation did there. The scenario pairs
 // choices with their options, in any order, and may leave out those that aren't relevant.
 pub fn Varying.pick(self, scenario: [(Text, Text)]) -> T fails E | BadName {
@@ -48,6 +68,10 @@ pub fn Varying.relevant_choices(self) -> List<Text> {
   @space.choices.by_name.filter_map((name, choice) => {
     if @diagram.consults(choice.position) { Text(name) } else { none }
   })
+}
+
+fn attempt<T: Owned, E: Owned>(f: fn() -> T fails E) -> Outcome<T, E> {
+  Outcome<T, E>.ok(f()) catch failure { :failed(failure) }
 }
 
 // Works out the outcome at each of a diagram's ends, and merges the ends where those are equal.
