@@ -94,3 +94,39 @@ fn Layer.merge(self, after: Merged) -> (Layer, Merged) {
   before = Merged { new_states, count: distinct.size() }
   (Layer { ..skipped, rows: distinct.into_list() }, before)
 }
+
+// A diagram that follows two others at once. Each of its ends stands for a pair of theirs that some
+// scenario reaches together.
+pub data Paired { diagram: Diagram, ends: List<(Size, Size)> }
+
+// The two have to be over the same choices.
+pub fn Diagram.pair(self, other: Diagram) -> Paired {
+  var layers = List<Layer>(), pairs: List<(Size, Size)> = [(0, 0)]
+  for choice, layer in @layers {
+    (new_layer, later) = layer.pair(other.layers[choice], pairs)
+    layers.push(new_layer)
+    pairs = later
+  }
+
+  Paired { diagram: Diagram { layers }, ends: pairs }
+}
+
+// Given the pairs of states before two layers, returns a layer that takes the same option in both,
+// and the pairs of states after it.
+fn Layer.pair(self, other: Layer, take pairs: List<(Size, Size)>) -> (Layer, List<(Size, Size)>) {
+  if @is_skipped() and other.is_skipped() {
+    return (skipped_layer(@option_count, pairs.size), pairs)
+  }
+
+  var later = Numbering<(Size, Size)>(), rows = List<List<Size>>()
+  for (left, right) in pairs {
+    var row = List<Size>()
+    for option in 0..@option_count {
+      row.push(later.number((@step(left, option), other.step(right, option))))
+    }
+
+    rows.push(row)
+  }
+
+  (Layer { option_count: @option_count, rows, next_state_count: later.size() }, later.into_list())
+}

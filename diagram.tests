@@ -19,3 +19,15 @@ test "merging some ends keeps the choice" {
 test "merging all the ends leaves a constant" {
   expect Diagram.of_choice([2, 3, 2], 1).merge_ends([0, 0, 0], 1) == Diagram.constant([2, 3, 2])
 }
+
+test "a diagram paired with itself has only matching ends" {
+  diagram = Diagram.of_choice([2, 3], 1)
+  expect diagram.pair(diagram).ends == [(0, 0), (1, 1), (2, 2)]
+}
+
+test "diagrams that sort the scenarios alike are equal, however they were made" {
+  first = Diagram.of_choice([2, 2], 0)
+  second = Diagram.of_choice([2, 2], 1)
+  expect first.pair(second).diagram == second.pair(first).diagram
+  expect first.pair(second).diagram.merge_ends([0, 1, 0, 1], 2) == second
+}

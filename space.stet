@@ -57,6 +57,9 @@ pub fn Space.new(choices: [(Text, List<Text>)]) -> Space<E> fails BadName {
   Space { choices: Frozen.of(Choices { by_name }) }
 }
 
+// Values can only be combined if their spaces have the same choices and options, in the same order.
+pub fn Space.is_same_as(self, other: Space<E>) -> Bool { @choices == other.choices }
+
 // Returns a value that's the same in every scenario.
 pub fn Space.constant<E, T: Identifiable + Copy + Owned>(self, take value: T) -> Varying<T, E> {
   collapse(self, Diagram.constant(@choices.option_counts()), _ => Outcome<T, E>.ok(value))

@@ -13,6 +13,14 @@ import ./numbering { Numbering }
 // What a value is in one scenario.
 pub type Outcome<T: Owned, E: Owned = NoFailure> = ok(T) | failed(E)
 
+// Returns the value, or fails as its calculation did.
+pub fn Outcome.value<T, E: Copy + Owned>(self) -> read T fails E {
+  match self {
+    :ok(value) => value
+    :failed(failure) => fail failure
+  }
+}
+
 // A T in each scenario of a space, or an E where its calculation failed. It's cheap to copy.
 pub type Varying<T: Identifiable + Copy + Owned, E: Key + Copy + Owned = NoFailure> {
   space: Space<E>,
@@ -27,9 +35,22 @@ pub fn Varying.map<T, E, U: Identifiable + Copy + Owned>(
   self,
   f: fn(T) -> U fails E,
 ) -> Varying<U, E> {
-  collapse(@space, @diagram, end => match @outcomes[end] {
-    :ok(value) => attempt(() => f(value))
-    :failed(failure) => Outcome<U, E>.failed(failure)
+  collapse(@space, @diagram, end => attempt(() => f(@outcomes[end].value())))
+}
+
+// Applies a function to two values in every scenario, calling it once for each different pair that
+// some scenario has. Where both had already failed, the outcome is this one's failure.
+pub fn Varying.combine<T, E, U: Identifiable + Copy + Owned, R: Identifiable + Copy + Owned>(
+  self,
+  other: Varying<U, E>,
+  f: fn(T, U) -> R fails E,
+) -> Varying<R, E> {
+  require @space.is_same_as(other.space)
+
+  paired = @diagram.pair(other.diagram)
+  collapse(@space, paired.diagram, end => {
+    (left, right) = paired.ends[end]
+    attempt(() => f(@outcomes[left].value(), other.outcomes[right].value()))
   })
 }
 
@@ -56,10 +77,7 @@ pub fn Varying.pick(self, scenario: [(Text, Text)]) -> T fails E | BadName {
     }
   }
 
-  match @outcomes[@diagram.end_of(positions)] {
-    :ok(value) => value
-    :failed(failure) => fail failure
-  }
+  @outcomes[@diagram.end_of(positions)].value()
 }
 
 // Returns each choice that alters the outcome of some scenario when it alone is changed, in the

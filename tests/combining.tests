@@ -1,0 +1,63 @@
+import sim
+import tasks
+import varying { Space }
+
+type Problem = no_rent | no_fares
+
+fn plans() -> Space<Problem> {
+  Space<Problem>.new([("office", ["stay", "move"]), ("supplier", ["acme", "bolt", "core"])])
+}
+
+test "branches on the same choice stay aligned" {
+  rent = plans().branch("office", [("stay", 100), ("move", 60)])
+  fares = plans().branch("office", [("move", 50), ("stay", 5)])
+  var seen = List<(Int, Int)>()
+  total = rent.combine(fares, (a, b) => {
+    seen.push((a, b))
+    a + b
+  })
+
+  expect seen == [(100, 5), (60, 50)]
+  expect total.pick([("office", "stay")]) == 105 and total.pick([("office", "move")]) == 110
+}
+
+test "branches on different choices meet in every way" {
+  place = plans().branch("office", [("stay", "Leeds"), ("move", "York")])
+  price = plans().branch("supplier", [("acme", 10), ("bolt", 20), ("core", 10)])
+  quote = price.combine(place, (amount, city) => "{amount} to {city}")
+  expect quote.pick([("office", "move"), ("supplier", "bolt")]) == "20 to York"
+  expect quote.pick([("office", "stay"), ("supplier", "core")]) == "10 to Leeds"
+  expect quote.relevant_choices() == ["office", "supplier"]
+}
+
+test "a choice that cancels out is no longer relevant" {
+  rent = plans().branch("office", [("stay", 100), ("move", 60)])
+  price = plans().branch("supplier", [("acme", 10), ("bolt", 20), ("core", 30)])
+  total = rent.combine(price, (a, b) => a + b)
+  expect total.combine(rent, (a, b) => a - b).relevant_choices() == ["supplier"]
+}
+
+test "where both sides failed, the first one's failure is kept" {
+  office = plans().branch("office", [("stay", true), ("move", false)])
+  supplier = plans().branch("supplier", [("acme", true), ("bolt", false), ("core", true)])
+  rent = office.map(is_known => if is_known { 100 } else { fail Problem.no_rent })
+  fares = supplier.map(is_known => if is_known { 5 } else { fail Problem.no_fares })
+  total = rent.combine(fares, (a, b) => a + b)
+  expect total.pick([("office", "stay"), ("supplier", "acme")]) == 105
+  expect total.pick([("office", "stay"), ("supplier", "bolt")]) fails :no_fares
+  expect total.pick([("office", "move"), ("supplier", "bolt")]) fails :no_rent
+}
+
+test "spaces differ if their choices or options are in another order" {
+  space = Space.new([("a", ["x", "y"]), ("b", ["x"])])
+  expect space.is_same_as(Space.new([("a", ["x", "y"]), ("b", ["x"])]))
+  expect not space.is_same_as(Space.new([("a", ["y", "x"]), ("b", ["x"])]))
+  expect not space.is_same_as(Space.new([("b", ["x"]), ("a", ["x", "y"])]))
+}
+
+test "combining values from different spaces panics" {
+  sim.allow_panics(1)
+  a = Space.new([("a", ["x", "y"])]).branch("a", [("x", 1), ("y", 2)])
+  b = Space.new([("b", ["x", "y"])]).branch("b", [("x", 1), ("y", 2)])
+  expect tasks.isolated(() => a.combine(b, (m, n) => m + n)) fails tasks.StopReport { .. }
+}
