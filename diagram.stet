@@ -9,6 +9,8 @@
 // States are numbered in the order that scenarios first reach them, so two minimal diagrams that
 // sort the scenarios in the same way are `==`.
 
+import big { Nat }
+
 import ./numbering { Numbering }
 
 pub type Diagram { layers: List<Layer> }
@@ -60,6 +62,28 @@ pub fn Diagram.end_of(self, scenario: [Size]) -> Size {
 
 // In a minimal diagram, this is true only if the choice alone can change a scenario's end.
 pub fn Diagram.consults(self, choice: Size) -> Bool { not @layers[choice].is_skipped() }
+
+// Returns how many scenarios reach each end.
+pub fn Diagram.scenario_counts(self) -> List<Nat> {
+  // A skipped layer multiplies every count alike, so that's done once, at the start.
+  var start = Nat.from_u64(1)
+  for layer in @layers {
+    if layer.is_skipped() { start = start.mul(Nat.from_u64(u64(layer.option_count))) }
+  }
+
+  var counts: List<Nat> = [start]
+  for layer in @layers {
+    if layer.is_skipped() { continue }
+    var later = List.filled(layer.next_state_count, Nat.zero())
+    for state, row in layer.rows {
+      for next in row { later[next] = later[next].add(counts[state]) }
+    }
+
+    counts = later
+  }
+
+  counts
+}
 
 // Returns the minimal diagram that gives a scenario the end `new_ends[its old end]`. Each number
 // below `end_count` has to be in `new_ends`.

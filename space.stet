@@ -57,6 +57,15 @@ pub fn Space.new(choices: [(Text, List<Text>)]) -> Space<E> fails BadName {
   Space { choices: Frozen.of(Choices { by_name }) }
 }
 
+pub fn Space.scenario_count(self) -> Nat {
+  var count = Nat.from_u64(1)
+  for option_count in @choices.option_counts() {
+    count = count.mul(Nat.from_u64(u64(option_count)))
+  }
+
+  count
+}
+
 // Values can only be combined if their spaces have the same choices and options, in the same order.
 pub fn Space.is_same_as(self, other: Space<E>) -> Bool { @choices == other.choices }
 

@@ -4,6 +4,7 @@ pub module
 
 part identity, space
 
+import big { Nat }
 import sorted
 import type_parts
 
@@ -78,6 +79,18 @@ pub fn Varying.pick(self, scenario: [(Text, Text)]) -> T fails E | BadName {
   }
 
   @outcomes[@diagram.end_of(positions)].value()
+}
+
+// An outcome, and how many scenarios have it. A few dozen choices would overflow an Int.
+pub data Group<T: Owned, E: Owned = NoFailure> { outcome: Outcome<T, E>, count: Nat }
+
+// Returns a group for each different outcome. The counts cover every scenario of the space.
+//
+// Groups are in the order of their first scenarios, where those are listed like the digits of a
+// counter: options as they were declared, and the last choice changing fastest.
+pub fn Varying.groups(self) -> List<Group<T, E>> {
+  counts = @diagram.scenario_counts()
+  List.filled_by(counts.size, end => Group { outcome: @outcomes[end], count: counts[end] })
 }
 
 // Returns each choice that alters the outcome of some scenario when it alone is changed, in the
