@@ -74,28 +74,53 @@ pub fn Space.constant<E, T: Identifiable + Copy + Owned>(self, take value: T) ->
   collapse(self, Diagram.constant(@choices.option_counts()), _ => Outcome<T, E>.ok(value))
 }
 
+fn Space.failed<E, T: Identifiable + Copy + Owned>(self, failure: E) -> Varying<T, E> {
+  collapse(self, Diagram.constant(@choices.option_counts()), _ => Outcome<T, E>.failed(failure))
+}
+
 // Returns a value that depends on one choice. Give each of its options once, in any order.
 pub fn Space.branch<E, T: Identifiable + Copy + Owned>(
   self,
   choice: Str,
   branches: [(Text, T)],
 ) -> Varying<T, E> fails BadName {
-  found = @choices.find(choice)
-  var branch_of_option = List<Size?>.filled(found.option_positions.size, none)
+  values = @choices.in_option_order(choice, branches)
+  collapse(self, @choices.diagram_of(choice), option => Outcome<T, E>.ok(values[option]))
+}
+
+// Like `branch`, for branches that vary too. They may depend on any choice, even this one.
+//
+// It panics if a branch is from a different space.
+pub fn Space.nest<E, T: Identifiable + Copy + Owned>(
+  self,
+  choice: Str,
+  branches: [(Text, Varying<T, E>)],
+) -> Varying<T, E> fails BadName {
+  substitute(self, @choices.diagram_of(choice), @choices.in_option_order(choice, branches))
+}
+
+fn Choices.diagram_of(self, choice: Str) -> Diagram fails BadName {
+  Diagram.of_choice(@option_counts(), @find(choice).position)
+}
+
+// Returns the branches' values in the order that the choice's options were declared.
+fn Choices.in_option_order<T: Copy + Owned>(self, choice: Str, branches: [(Text, T)]) -> List<T>
+    fails BadName {
+  options = @find(choice).option_positions
+  var branch_of_option = List<Size?>.filled(options.size, none)
   for at, (option, _) in branches {
-    edit branch = branch_of_option[@choices.option_position(choice, option)]
+    edit branch = branch_of_option[@option_position(choice, option)]
     if branch is not none { fail :repeated_option(choice, option) }
     branch = at
   }
 
   var values = List<T>()
-  for option, position in found.option_positions {
+  for option, position in options {
     at = branch_of_option[position] else fail :missing_option(choice, option)
     values.push(branches[at].1)
   }
 
-  diagram = Diagram.of_choice(@choices.option_counts(), found.position)
-  collapse(self, diagram, option => Outcome<T, E>.ok(values[option]))
+  values
 }
 
 fn Choices.option_counts(self) -> List<Size> {

@@ -9,6 +9,7 @@ import sorted
 import type_parts
 
 import ./diagram { Diagram }
+import ./nesting
 import ./numbering { Numbering }
 
 // What a value is in one scenario.
@@ -53,6 +54,18 @@ pub fn Varying.combine<T, E, U: Identifiable + Copy + Owned, R: Identifiable + C
     (left, right) = paired.ends[end]
     attempt(() => f(@outcomes[left].value(), other.outcomes[right].value()))
   })
+}
+
+// Like `map`, for a function whose result varies too. A scenario gets what that result is in the
+// same scenario, so it doesn't matter what the result is, or whether it failed, in any other.
+//
+// It panics if a result is from a different space.
+pub fn Varying.flat_map<T, E, U: Identifiable + Copy + Owned>(
+  self,
+  f: fn(T) -> Varying<U, E> fails E,
+) -> Varying<U, E> {
+  results = @outcomes.map(outcome => f(outcome.value()) catch failure { @space.failed<U>(failure) })
+  substitute(@space, @diagram, results)
 }
 
 // Gives the scenarios that failed a value, calling the function once for each different failure.
@@ -103,6 +116,21 @@ pub fn Varying.relevant_choices(self) -> List<Text> {
 
 fn attempt<T: Owned, E: Owned>(f: fn() -> T fails E) -> Outcome<T, E> {
   Outcome<T, E>.ok(f()) catch failure { :failed(failure) }
+}
+
+// Gives each scenario the outcome that it has in `inners[its end in the diagram]`.
+fn substitute<T: Identifiable + Copy + Owned, E: Key + Copy + Owned>(
+  space: Space<E>,
+  diagram: Diagram,
+  inners: [Varying<T, E>],
+) -> Varying<T, E> {
+  require inners.all(inner => inner.space.is_same_as(space))
+
+  nested = nesting.nest(diagram, inners.map(inner => inner.diagram))
+  collapse(space, nested.diagram, end => {
+    (outer, inner) = nested.ends[end]
+    inners[outer].outcomes[inner]
+  })
 }
 
 // Works out the outcome at each of a diagram's ends, and merges the ends where those are equal.

@@ -18,6 +18,8 @@ type Step =
   | map(u8, Operation, Small)
   | combine(u8, Operation, u8)
   | recover(u8)
+  | flat_map(u8, [u8; 4])
+  | nest(Choice, [u8; 3])
 
 type Steps = List<Step> where it.size <= 12
 
@@ -83,6 +85,33 @@ fn take_step(space: Space<Problem>, made: [Both], step: Step) -> Both {
       value = input.value.recover(problem => if problem is :by_zero(n) { n } else { fail problem })
       table = input.table.map(a => if a is :failed(:by_zero(n)) { :ok(n) } else { a })
       Both { value, table }
+    }
+    :flat_map(pick, inner_picks) => {
+      input = picked(made, pick)
+      var calls = List<Int>(), table = Table()
+      value = input.value.flat_map(a => {
+        calls.push(a)
+        picked(made, inner_picks[calculate(a, :subtract, 1)]).value
+      })
+
+      for at, a in input.table {
+        table.push(match plainly(a, :subtract, :ok(1)) {
+          :ok(n) => picked(made, inner_picks[n]).table[at]
+          :failed(problem) => :failed(problem)
+        })
+      }
+
+      expect is_each_once(calls, input.table.filter_map(a => if a is :ok(x) { x } else { none }))
+      Both { value, table }
+    }
+    :nest(choice, picks) => {
+      branches =
+        List.filled_by(option_counts[choice], at => ("o{at}", picked(made, picks[at]).value))
+      table = List.filled_by(all_scenarios.size, at => {
+        picked(made, picks[all_scenarios[at][choice]]).table[at]
+      })
+
+      Both { value: space.nest("c{choice}", branches.reversed()), table }
     }
   }
 }

@@ -1,0 +1,57 @@
+// Hangs a diagram from each end of another.
+
+import ./diagram { Diagram, Paired }
+import ./numbering { Numbering }
+
+// Each end of the result stands for an end of `outer`, and the end that the same scenario reaches
+// in that end's own diagram, `inners[end]`.
+pub fn nest(outer: Diagram, inners: [Frozen<Diagram>]) -> Paired {
+  // Many ends usually have the same diagram, which then only has to be followed once.
+  var distinct = Numbering<Frozen<Diagram>>(), wanted = List<Size?>()
+  for inner in inners { wanted.push(distinct.number(inner)) }
+  shapes = distinct.into_list()
+  inner_ends = follow(label(outer, wanted), shapes, 0, shapes.size)
+
+  paired = outer.pair(inner_ends.diagram)
+  ends = paired.ends.map(((outer_end, end)) => {
+    (outer_end, inner_ends.labels[end] else panic("every scenario wants a shape"))
+  })
+
+  Paired { diagram: paired.diagram, ends }
+}
+
+// A diagram with a number at each end, or none for scenarios that are of no interest.
+type Labeled { diagram: Diagram, labels: List<Size?> }
+
+// Merges the ends that have the same label.
+fn label(diagram: Diagram, labels: [Size?]) -> Labeled {
+  var distinct = Numbering<Size?>(), new_ends = List<Size>()
+  for each_label in labels { new_ends.push(distinct.number(each_label)) }
+  Labeled { diagram: diagram.merge_ends(new_ends, distinct.size()), labels: distinct.into_list() }
+}
+
+// `wanted` labels some scenarios with a shape in `first..limit`. Returns a diagram that labels each
+// of those with its end in that shape.
+//
+// Pairing all the shapes would multiply their sizes. Here each is first cut down to the scenarios
+// that want it, and they're joined by halves so that no shape is copied many times.
+fn follow(wanted: Labeled, shapes: [Frozen<Diagram>], first: Size, limit: Size) -> Labeled {
+  if limit - first == 1 {
+    paired = wanted.diagram.pair(shapes[first])
+    return label(paired.diagram, paired.ends.map(((at, end)) => wanted.labels[at].map(_ => end)))
+  }
+
+  middle = (first + limit) / 2
+  low = follow(wanted.only(first, middle), shapes, first, middle)
+  high = follow(wanted.only(middle, limit), shapes, middle, limit)
+  paired = low.diagram.pair(high.diagram)
+  label(paired.diagram, paired.ends.map(((a, b)) => low.labels[a] else high.labels[b]))
+}
+
+fn Labeled.only(self, first: Size, limit: Size) -> Labeled {
+  label(@diagram, @labels.map(shape => if shape is some(n) and first <= n < limit {
+    shape
+  } else {
+    none
+  }))
+}

@@ -1,0 +1,53 @@
+import big { Nat }
+import sim
+import tasks
+import varying { Space }
+
+data NoQuote {}
+
+fn plans() -> Space<NoQuote> {
+  Space<NoQuote>.new([("office", ["stay", "move"]), ("city", ["York", "Hull"])])
+}
+
+test "a choice can matter under just one option of another" {
+  moved = plans().branch("city", [("York", 80), ("Hull", 60)])
+  rent = plans().nest("office", [("stay", plans().constant(100)), ("move", moved)])
+  expect rent.pick([("office", "stay"), ("city", "Hull")]) == 100
+  expect rent.pick([("office", "move"), ("city", "Hull")]) == 60
+  expect rent.relevant_choices() == ["office", "city"]
+}
+
+test "a branch's failure doesn't show where the branch isn't taken" {
+  moved = plans().branch("office", [("stay", 0), ("move", 60)]).map(rent => {
+    if rent == 0 { fail NoQuote {} }
+    rent
+  })
+
+  rent = plans().nest("office", [("stay", plans().constant(60)), ("move", moved)])
+  expect rent.relevant_choices().is_empty() and rent.pick([]) == 60
+}
+
+test "nest needs each option once" {
+  one = plans().constant(1)
+  expect plans().nest("office", [("stay", one)]) fails :missing_option("office", "move")
+}
+
+test "a choice of forty suppliers, each with its own open price, stays small" {
+  suppliers = List.filled_by(40, n => "supplier {n}")
+  var choices: List<(Text, List<Text>)> = [("winner", suppliers)]
+  for supplier in suppliers { choices.push((supplier, ["low", "high"])) }
+  space = Space.new(choices)
+  price = space.nest("winner", List.filled_by(40, n => {
+    (suppliers[n], space.branch(suppliers[n], [("low", n), ("high", n + 100)]))
+  }))
+
+  groups = price.groups()
+  expect groups.size == 80 and groups.all(group => group.count == Nat.from_u64(1 << 39))
+}
+
+test "a result from a different space panics" {
+  sim.allow_panics(1)
+  a = Space.new([("a", ["x", "y"])]).branch("a", [("x", 1), ("y", 2)])
+  b = Space.new([("b", ["x", "y"])]).branch("b", [("x", 1), ("y", 2)])
+  expect tasks.isolated(() => a.flat_map(_ => b)) fails tasks.StopReport { .. }
+}
