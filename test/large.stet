@@ -1,0 +1,45 @@
+// Times each operation on large values, and checks its answer.
+
+import varying { Space, Varying }
+
+fn space_of(choice_count: Size, option_count: Size) -> Space {
+  options = List.filled_by(option_count, option => "o{option}")
+  Space.new(List.filled_by(choice_count, choice => ("c{choice}", options)))
+}
+
+// Folds the position of each choice's option into a number.
+fn fold(choice_count: Size, option_count: Size, f: fn(Int, Int) -> Int) -> Varying<Int> {
+  space = space_of(choice_count, option_count)
+  branches = List.filled_by(option_count, option => ("o{option}", option))
+  var total = space.constant(0)
+  for choice in 0..choice_count {
+    total = total.combine(space.branch("c{choice}", branches), f)
+  }
+
+  total
+}
+
+fn measure(title: Str, group_count: Int, make: fn() -> Varying<Int> fails varying.BadName) {
+  start = Clock.monotonic()
+  found = make().groups().size
+  if found != group_count { panic("{title}: {found} groups") }
+  Console.print("{(Clock.monotonic() - start).ms()} ms: {title}")
+}
+
+fn main() {
+  measure("14 choices of 2, all outcomes different", 16_384, () => fold(14, 2, (a, b) => a * 2 + b))
+  measure("13 choices of 3, all different", 1_594_323, () => fold(13, 3, (a, b) => a * 3 + b))
+  measure("a sum of 200 choices of 2", 201, () => fold(200, 2, (a, b) => a + b))
+  measure("the largest of 1,000 choices of 3", 3, () => fold(1000, 3, (a, b) => max(a, b)))
+  measure("1 choice of 200,000", 200_000, () => fold(1, 200_000, (a, b) => a + b))
+  measure("flat_map to 512 different values of up to 512 outcomes", 512, () => {
+    number = fold(18, 2, (a, b) => a * 2 + b)
+    low = number.map(n => n % 512)
+    number.map(n => n / 512).flat_map(high => low.map(n => max(n, high)))
+  })
+
+  measure("flat_map from 16,384 outcomes to one value of as many", 16_384, () => {
+    number = fold(14, 2, (a, b) => a * 2 + b)
+    number.flat_map(_ => number)
+  })
+}
