@@ -9,15 +9,53 @@
 // States are numbered in the order that scenarios first reach them, so two minimal diagrams that
 // sort the scenarios in the same way are `==`.
 
+part proofs/diagram
+
 import big { Nat }
 
-import ./numbering { Numbering }
+import ./numbering { Numbering, has_no_repeats, uses_all_below }
 
 pub type Diagram { layers: List<Layer> }
+  claim is_chain(@layers)
 
 // An option leads from a state to `rows[state][option]`. If the choice makes no difference, there
 // are no rows, and every scenario keeps its state.
-type Layer { option_count: Size, rows: List<List<Size>>, next_state_count: Size }
+type Layer { option_count: Size, state_count: Size, rows: List<List<Size>>, next_state_count: Size }
+  claim @option_count > 0
+  claim if @rows.size == 0 { @state_count == @next_state_count } else { @rows.size == @state_count }
+  claim every row in @rows { row.size == @option_count }
+  claim every row in @rows {
+    every next in row { next < @next_state_count }
+  }
+  // Something leads to each of the next states.
+  claim @rows.size == 0 or every next in 0..@next_state_count {
+    any row in @rows { row.has(next) }
+  }
+
+// Whether a list has one option for each choice.
+pub spec fn Diagram.is_scenario(self, options: [Int]) -> Bool {
+  options.size == @layers.size and is_path(@layers, options)
+}
+
+pub spec fn Diagram.end(self, scenario: [Int]) -> Int { walk(@layers, scenario) }
+
+// No two states could be merged, and no layer that has rows could be skipped.
+pub spec fn Diagram.is_minimal(self) -> Bool {
+  every layer in @layers { is_minimal_layer(layer) }
+}
+
+pub fn Diagram.has_choices_of(self, other: Diagram) -> Bool {
+  claim result
+    == (@layers.size == other.layers.size
+      and every at in 0..@layers.size { @layers[at].option_count == other.layers[at].option_count })
+
+  if @layers.size != other.layers.size { return false }
+  for at, layer in @layers {
+    if layer.option_count != other.layers[at].option_count { return false }
+  }
+
+  true
+}
 
 fn Layer.is_skipped(self) -> Bool { @rows.is_empty() }
 
@@ -26,7 +64,9 @@ fn Layer.step(self, state: Size, option: Size) -> Size {
 }
 
 fn skipped_layer(option_count: Size, state_count: Size) -> Layer {
-  Layer { option_count, rows: [], next_state_count: state_count }
+  require option_count > 0
+
+  Layer { option_count, state_count, rows: [], next_state_count: state_count }
 }
 
 // Returns the diagram in which every scenario has end 0.
@@ -37,26 +77,32 @@ pub fn Diagram.constant(option_counts: [Size]) -> Diagram {
 // Returns the diagram in which a scenario's end is its option for one choice.
 pub fn Diagram.of_choice(option_counts: [Size], choice: Size) -> Diagram {
   end_count = option_counts[choice]
-  var layers = List<Layer>()
-  for at, option_count in option_counts {
-    layers.push(
-      if at == choice {
-        row = List<Size>.filled_by(option_count, option => option)
-        Layer { option_count, rows: [row], next_state_count: end_count }
-      } else {
-        skipped_layer(option_count, if at < choice { 1 } else { end_count })
-      }
-    )
-  }
+  row = List<Size>.filled_by(end_count, option => option)
+  var layers = List.filled_by(option_counts.size, at => {
+    skipped_layer(option_counts[at], if at <= choice { 1 } else { end_count })
+  })
 
+  prove every next in 0..end_count { row[next] == next and row.has(next) }
+  layers[choice] = Layer { ..layers[choice], rows: [row], next_state_count: end_count }
   Diagram { layers }
 }
 
-pub fn Diagram.end_count(self) -> Size { @layers.last()?.next_state_count else 1 }
+pub fn Diagram.end_count(self) -> Size {
+  claim result == width(@layers, @layers.size)
+
+  @layers.last()?.next_state_count else 1
+}
 
 pub fn Diagram.end_of(self, scenario: [Size]) -> Size {
+  claim if @is_scenario(scenario) { result == @end(scenario) }
+
   var state: Size = 0
-  for choice, layer in @layers { state = layer.step(state, scenario[choice]) }
+  for choice, layer in @layers {
+    invariant if @is_scenario(scenario) { state == walk(@layers, scenario[..choice]) }
+
+    state = layer.step(state, scenario[choice])
+  }
+
   state
 }
 
@@ -85,51 +131,157 @@ pub fn Diagram.scenario_counts(self) -> List<Nat> {
   counts
 }
 
-// Returns the minimal diagram that gives a scenario the end `new_ends[its old end]`. Each number
-// below `end_count` has to be in `new_ends`.
+// Returns the minimal diagram that gives a scenario the end `new_ends[its old end]`.
 pub fn Diagram.merge_ends(self, new_ends: [Size], end_count: Size) -> Diagram {
-  var layers = List<Layer>(), merged = Merged { new_states: copy new_ends, count: end_count }
-  for layer in reverse @layers {
-    (new_layer, earlier) = layer.merge(merged)
-    layers.push(new_layer)
-    merged = earlier
+  proved require uses_all_below(new_ends, end_count)
+  require new_ends.size == @end_count()
+
+  claim result.has_choices_of(self) and result.end_count() == end_count and result.is_minimal()
+  claim every scenario: List<Int> {
+    if @is_scenario(scenario) {
+      0 <= @end(scenario) < new_ends.size and result.end(scenario) == new_ends[@end(scenario)]
+    }
   }
 
-  layers.reverse()
+  var layers = @layers, merged = Merged { new_states: copy new_ends, count: end_count }
+  spec var history: List<List<Size>> = [merged.new_states]
+  for choice in reverse 0..@layers.size {
+    invariant layers.size == @layers.size and history.size == @layers.size - choice + 1
+    invariant history[0] == new_ends and history[@layers.size - choice] == merged.new_states
+    invariant merged.new_states.size == width(@layers, choice)
+    invariant merged.count
+      == if choice < layers.size { layers[choice].state_count } else { end_count }
+    invariant every at in choice..layers.size {
+      layers[at].next_state_count
+        == if at + 1 < layers.size { layers[at + 1].state_count } else { end_count }
+    }
+
+    invariant every at in choice..layers.size {
+      layers[at].option_count == @layers[at].option_count and is_minimal_layer(layers[at])
+    }
+
+    invariant every at in choice..layers.size {
+      is_merge(@layers[at], layers[at], history[layers.size - at], history[layers.size - at - 1])
+    }
+
+    (new_layer, earlier) = @layers[choice].merge(merged)
+    layers[choice] = new_layer
+    merged = earlier
+    spec history += [merged.new_states]
+  }
+
+  prove merged.new_states.size == 1 and merged.new_states.has(0) and merged.new_states[0] == 0
+  prove not merged.new_states.has(1)
+  prove merged.count == 1
+  prove every scenario: List<Int> {
+    if @is_scenario(scenario) {
+      0 <= walk(@layers, scenario) < new_ends.size
+        and walk(layers, scenario) == new_ends[walk(@layers, scenario)]
+    }
+  } by {
+    merge_follows(@layers, layers, history, scenario)
+  }
+
   Diagram { layers }
 }
 
 // What became of the states between two layers.
 type Merged { new_states: List<Size>, count: Size }
+  claim uses_all_below(@new_states, @count)
 
 // Given how the states after this layer were merged, merges those before it that now lead to the
 // same places.
 fn Layer.merge(self, after: Merged) -> (Layer, Merged) {
+  proved require after.new_states.size == @next_state_count
+
+  claim result.0.option_count == @option_count and result.1.new_states.size == @state_count
+  claim result.0.state_count == result.1.count and result.0.next_state_count == after.count
+  claim is_merge(self, result.0, result.1.new_states, after.new_states)
+  claim is_minimal_layer(result.0)
+
   skipped = skipped_layer(@option_count, after.count)
   if @is_skipped() { return (skipped, after) }
 
-  rows = @rows.map(row => row.map(next => after.new_states[next]))
+  rows = @renamed_rows(after)
   if rows.all(row => row.all(next => next == row[0])) {
-    return (skipped, Merged { new_states: rows.map(row => row[0]), count: after.count })
+    new_states = rows.map(row => row[0])
+    prove every state in 0..rows.size {
+      every next in rows[state] { new_states[state] == next }
+    }
+
+    return (skipped, Merged { new_states, count: after.count })
   }
 
-  var distinct = Numbering<List<Size>>(), new_states = List<Size>()
-  for row in take rows { new_states.push(distinct.number(row)) }
-  before = Merged { new_states, count: distinct.size() }
-  (Layer { ..skipped, rows: distinct.into_list() }, before)
+  numbered = numbering.number_all(rows)
+  before = Merged { new_states: numbered.numbers, count: numbered.keys.size }
+  (Layer { ..skipped, state_count: before.count, rows: numbered.keys }, before)
+}
+
+fn Layer.renamed_rows(self, after: Merged) -> List<List<Size>> {
+  proved require after.new_states.size == @next_state_count and @rows.size > 0
+
+  claim result.size == @rows.size and every row in result { row.size == @option_count }
+  claim every state in 0..@rows.size {
+    every option in 0..@option_count {
+      result[state][option] == after.new_states[@rows[state][option]]
+    }
+  }
+
+  claim every row in result {
+    every next in row { next < after.count }
+  }
+
+  claim every next in 0..after.count {
+    any row in result { row.has(next) }
+  }
+
+  @rows.map(row => row.map(next => after.new_states[next]))
 }
 
 // A diagram that follows two others at once. Each of its ends stands for a pair of theirs that some
 // scenario reaches together.
 pub data Paired { diagram: Diagram, ends: List<(Size, Size)> }
 
-// The two have to be over the same choices.
 pub fn Diagram.pair(self, other: Diagram) -> Paired {
+  require @has_choices_of(other)
+
+  claim result.diagram.has_choices_of(self) and result.diagram.end_count() == result.ends.size
+  claim every scenario: List<Int> {
+    if @is_scenario(scenario) {
+      0 <= result.diagram.end(scenario) < result.ends.size
+        and result.ends[result.diagram.end(scenario)].0 == @end(scenario)
+        and result.ends[result.diagram.end(scenario)].1 == other.end(scenario)
+    }
+  }
+
+  claim has_no_repeats(result.ends)
+
   var layers = List<Layer>(), pairs: List<(Size, Size)> = [(0, 0)]
+  spec var history: List<List<(Size, Size)>> = [pairs]
   for choice, layer in @layers {
+    invariant layers.size == choice and history.size == choice + 1
+    invariant history[0] == [(0, 0)] and history[choice] == pairs
+    invariant is_chain(layers) and pairs.size == width(layers, choice) and pairs.size > 0
+    invariant has_no_repeats(pairs)
+    invariant every at in 0..choice { layers[at].option_count == @layers[at].option_count }
+    invariant every at in 0..choice {
+      is_pairing(@layers[at], other.layers[at], layers[at], history[at], history[at + 1])
+    }
+
     (new_layer, later) = layer.pair(other.layers[choice], pairs)
     layers.push(new_layer)
     pairs = later
+    spec history += [pairs]
+  }
+
+  prove every scenario: List<Int> {
+    if @is_scenario(scenario) {
+      0 <= walk(layers, scenario) < pairs.size
+        and pairs[walk(layers, scenario)].0 == walk(@layers, scenario)
+        and pairs[walk(layers, scenario)].1 == walk(other.layers, scenario)
+    }
+  } by {
+    pair_follows(@layers, other.layers, layers, history, scenario)
   }
 
   Paired { diagram: Diagram { layers }, ends: pairs }
@@ -138,19 +290,64 @@ pub fn Diagram.pair(self, other: Diagram) -> Paired {
 // Given the pairs of states before two layers, returns a layer that takes the same option in both,
 // and the pairs of states after it.
 fn Layer.pair(self, other: Layer, take pairs: List<(Size, Size)>) -> (Layer, List<(Size, Size)>) {
+  proved require pairs.size > 0 and has_no_repeats(pairs)
+
+  claim result.0.option_count == @option_count and result.0.state_count == (old pairs).size
+  claim result.0.next_state_count == result.1.size and result.1.size > 0
+  claim is_pairing(self, other, result.0, old pairs, result.1)
+  claim has_no_repeats(result.1)
+
   if @is_skipped() and other.is_skipped() {
     return (skipped_layer(@option_count, pairs.size), pairs)
   }
 
   var later = Numbering<(Size, Size)>(), rows = List<List<Size>>()
-  for (left, right) in pairs {
-    var row = List<Size>()
-    for option in 0..@option_count {
-      row.push(later.number((@step(left, option), other.step(right, option))))
+  for state, pair in pairs {
+    invariant rows.size == state
+    invariant every at in 0..state {
+      is_paired_row(self, other, pairs[at], rows[at], later.list())
+        and rows[at].size == @option_count
     }
 
-    rows.push(row)
+    invariant every next in 0..later.list().size {
+      any row in rows { row.has(next) }
+    }
+
+    rows.push(@paired_row(other, pair, edit later))
   }
 
-  (Layer { option_count: @option_count, rows, next_state_count: later.size() }, later.into_list())
+  layer = Layer {
+    option_count: @option_count,
+    state_count: pairs.size,
+    rows,
+    next_state_count: later.size(),
+  }
+
+  (layer, later.into_list())
+}
+
+fn Layer.paired_row(
+  self,
+  other: Layer,
+  pair: (Size, Size),
+  edit later: Numbering<(Size, Size)>,
+) -> List<Size> {
+  spec known = (old later).list()
+
+  claim result.size == @option_count and is_paired_row(self, other, pair, result, later.list())
+  claim known.size <= later.list().size
+    and every at in 0..known.size { later.list()[at] == known[at] }
+  claim every next in known.size..later.list().size { result.has(next) }
+
+  var row = List<Size>()
+  for option in 0..@option_count {
+    invariant row.size == option and is_paired_row(self, other, pair, row, later.list())
+    invariant known.size <= later.list().size
+      and every at in 0..known.size { later.list()[at] == known[at] }
+    invariant every next in known.size..later.list().size { row.has(next) }
+
+    row.push(later.number((@step(pair.0, option), other.step(pair.1, option))))
+  }
+
+  row
 }

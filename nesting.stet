@@ -1,16 +1,15 @@
 // Hangs a diagram from each end of another.
 
 import ./diagram { Diagram, Paired }
-import ./numbering { Numbering }
+import ./numbering
 
 // Each end of the result stands for an end of `outer`, and the end that the same scenario reaches
 // in that end's own diagram, `inners[end]`.
 pub fn nest(outer: Diagram, inners: [Frozen<Diagram>]) -> Paired {
   // Many ends usually have the same diagram, which then only has to be followed once.
-  var distinct = Numbering<Frozen<Diagram>>(), wanted = List<Size?>()
-  for inner in inners { wanted.push(distinct.number(inner)) }
-  shapes = distinct.into_list()
-  inner_ends = follow(label(outer, wanted), shapes, 0, shapes.size)
+  shapes = numbering.number_all(inners)
+  wanted = label(outer, shapes.numbers.map(number => some(number)))
+  inner_ends = follow(wanted, shapes.keys, 0, shapes.keys.size)
 
   paired = outer.pair(inner_ends.diagram)
   ends = paired.ends.map(((outer_end, end)) => {
@@ -25,9 +24,11 @@ type Labeled { diagram: Diagram, labels: List<Size?> }
 
 // Merges the ends that have the same label.
 fn label(diagram: Diagram, labels: [Size?]) -> Labeled {
-  var distinct = Numbering<Size?>(), new_ends = List<Size>()
-  for each_label in labels { new_ends.push(distinct.number(each_label)) }
-  Labeled { diagram: diagram.merge_ends(new_ends, distinct.size()), labels: distinct.into_list() }
+  numbered = numbering.number_all(labels)
+  Labeled {
+    diagram: diagram.merge_ends(numbered.numbers, numbered.keys.size),
+    labels: numbered.keys,
+  }
 }
 
 // `wanted` labels some scenarios with a shape in `first..limit`. Returns a diagram that labels each
@@ -36,6 +37,9 @@ fn label(diagram: Diagram, labels: [Size?]) -> Labeled {
 // Pairing all the shapes would multiply their sizes. Here each is first cut down to the scenarios
 // that want it, and they're joined by halves so that no shape is copied many times.
 fn follow(wanted: Labeled, shapes: [Frozen<Diagram>], first: Size, limit: Size) -> Labeled {
+  require first < limit
+  decreases limit - first
+
   if limit - first == 1 {
     paired = wanted.diagram.pair(shapes[first])
     return label(paired.diagram, paired.ends.map(((at, end)) => wanted.labels[at].map(_ => end)))

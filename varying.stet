@@ -143,6 +143,9 @@ fn collapse<T: Identifiable + Copy + Owned, E: Key + Copy + Owned>(
   var seen = Numbering<Outcome<Identity, E>>(), outcomes = List<Outcome<T, E>>()
   var new_ends = List<Size>()
   for end in 0..diagram.end_count() {
+    invariant outcomes.size == seen.list().size
+      and numbering.uses_all_below(new_ends, outcomes.size)
+
     outcome = outcome_at(end)
     new_end = seen.number(outcome_key(outcome))
     if new_end == outcomes.size { outcomes.push(outcome) }

@@ -1,0 +1,133 @@
+// The terms that diagram.stet's claims use, and the inductions over its layers.
+
+part of diagram
+
+// The number of states after the first few layers.
+spec fn width(layers: [Layer], count: Int) -> Int {
+  if 0 < count <= layers.size { layers[count - 1].next_state_count } else { 1 }
+}
+
+// Each layer starts from the states that the one before it leads to.
+spec fn is_chain(layers: [Layer]) -> Bool {
+  every at in 0..layers.size { layers[at].state_count == width(layers, at) }
+}
+
+// A path has an option for each of the first few choices.
+spec fn is_path(layers: [Layer], path: [Int]) -> Bool {
+  path.size <= layers.size and every at in 0..path.size { 0 <= path[at] < layers[at].option_count }
+}
+
+spec fn leads(layer: Layer, state: Int, option: Int) -> Int {
+  if 0 <= state < layer.rows.size and 0 <= option < layer.rows[state].size {
+    layer.rows[state][option]
+  } else {
+    state
+  }
+}
+
+// The state that a path leads to.
+spec fn walk(layers: [Layer], path: [Int]) -> Int {
+  if path.size == 0 or path.size > layers.size { return 0 }
+  last = path.size - 1
+  leads(layers[last], walk(layers, path[..last]), path[last])
+}
+
+spec fn is_minimal_layer(layer: Layer) -> Bool {
+  has_no_repeats(layer.rows)
+    and (layer.rows.size == 0 or any row in layer.rows {
+      any next in row { next != row[0] }
+    })
+}
+
+// Taking an option and then renaming the state is the same as renaming it first.
+spec fn is_merge(layer: Layer, merged: Layer, before: [Size], after: [Size]) -> Bool {
+  every state in 0..before.size {
+    every option in 0..layer.option_count {
+      0 <= leads(layer, state, option) < after.size
+        and leads(merged, before[state], option) == after[leads(layer, state, option)]
+    }
+  }
+}
+
+// `history` has what became of the states at each depth, starting from the ends.
+proof fn merge_follows(layers: [Layer], merged: [Layer], history: [List<Size>], path: [Int]) {
+  require merged.size == layers.size, history.size == layers.size + 1, is_path(layers, path)
+  require history[layers.size].size == 1, history[layers.size][0] == 0
+  require every at in 0..layers.size {
+    is_merge(layers[at], merged[at], history[layers.size - at], history[layers.size - at - 1])
+  }
+
+  decreases path.size
+
+  claim 0 <= walk(layers, path) < history[layers.size - path.size].size
+  claim walk(merged, path) == history[layers.size - path.size][walk(layers, path)]
+
+  if path.size > 0 {
+    last = path.size - 1
+    merge_follows(layers, merged, history, path[..last])
+    prove is_merge(
+      layers[last],
+      merged[last],
+      history[layers.size - last],
+      history[layers.size - last - 1],
+    )
+  }
+}
+
+// Each option leads to the pair of states that it leads to in the two layers.
+spec fn is_paired_row(
+  left: Layer,
+  right: Layer,
+  pair: (Size, Size),
+  row: [Size],
+  after: [(Size, Size)],
+) -> Bool {
+  every option in 0..row.size {
+    row[option] < after.size
+      and after[row[option]].0 == leads(left, pair.0, option)
+      and after[row[option]].1 == leads(right, pair.1, option)
+  }
+}
+
+spec fn is_pairing(
+  left: Layer,
+  right: Layer,
+  paired: Layer,
+  before: [(Size, Size)],
+  after: [(Size, Size)],
+) -> Bool {
+  every state in 0..before.size {
+    every option in 0..left.option_count {
+      0 <= leads(paired, state, option) < after.size
+        and after[leads(paired, state, option)].0 == leads(left, before[state].0, option)
+        and after[leads(paired, state, option)].1 == leads(right, before[state].1, option)
+    }
+  }
+}
+
+// `history` has the pairs of states at each depth.
+proof fn pair_follows(
+  left: [Layer],
+  right: [Layer],
+  paired: [Layer],
+  history: [List<(Size, Size)>],
+  path: [Int],
+) {
+  require right.size == left.size, paired.size == left.size, history.size == left.size + 1
+  require history[0] == [(0, 0)], is_path(left, path)
+  require every at in 0..left.size {
+    is_pairing(left[at], right[at], paired[at], history[at], history[at + 1])
+  }
+
+  decreases path.size
+
+  claim 0 <= walk(paired, path) < history[path.size].size
+  claim history[path.size][walk(paired, path)].0 == walk(left, path)
+  claim history[path.size][walk(paired, path)].1 == walk(right, path)
+
+  if path.size > 0 {
+    last = path.size - 1
+    pair_follows(left, right, paired, history, path[..last])
+    prove is_pairing(left[last], right[last], paired[last], history[last], history[last + 1])
+  }
+}
