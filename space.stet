@@ -69,6 +69,11 @@ pub fn Space.scenario_count(self) -> Nat {
 // Values can only be combined if their spaces have the same choices and options, in the same order.
 pub fn Space.is_same_as(self, other: Space<E>) -> Bool { @choices == other.choices }
 
+// As a `require`, this would give a slow-guard warning at each of a user's calls.
+fn Space.panic_unless_same(self, other: Space<E>) {
+  if not @is_same_as(other) { panic("values from different spaces can't be combined") }
+}
+
 // Returns a value that's the same in every scenario.
 pub fn Space.constant<E, T: Identifiable + Copy + Owned>(self, take value: T) -> Varying<T, E> {
   collapse(self, Diagram.constant(@choices.option_counts()), _ => Outcome<T, E>.ok(value))

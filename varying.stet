@@ -42,13 +42,14 @@ pub fn Varying.map<T, E, U: Identifiable + Copy + Owned>(
 
 // Applies a function to two values in every scenario, calling it once for each different pair that
 // some scenario has. Where both had already failed, the outcome is this one's failure.
+//
+// It panics if the two are from different spaces.
 pub fn Varying.combine<T, E, U: Identifiable + Copy + Owned, R: Identifiable + Copy + Owned>(
   self,
   other: Varying<U, E>,
   f: fn(T, U) -> R fails E,
 ) -> Varying<R, E> {
-  require @space.is_same_as(other.space)
-
+  @space.panic_unless_same(other.space)
   paired = @diagram.pair(other.diagram)
   collapse(@space, paired.diagram, end => {
     (left, right) = paired.ends[end]
@@ -124,8 +125,7 @@ fn substitute<T: Identifiable + Copy + Owned, E: Key + Copy + Owned>(
   diagram: Diagram,
   inners: [Varying<T, E>],
 ) -> Varying<T, E> {
-  require inners.all(inner => inner.space.is_same_as(space))
-
+  for inner in inners { space.panic_unless_same(inner.space) }
   nested = nesting.nest(diagram, inners.map(inner => inner.diagram))
   collapse(space, nested.diagram, end => {
     (outer, inner) = nested.ends[end]
