@@ -57,6 +57,41 @@ pub fn Diagram.has_choices_of(self, other: Diagram) -> Bool {
   true
 }
 
+// Some scenario has each end. So `pair` only lists two ends if one scenario has both.
+pub proof fn every_end_is_reached(diagram: Diagram, end: Size) {
+  require end < diagram.end_count()
+
+  spec found = path_to(diagram.layers, diagram.layers.size, end)
+
+  claim diagram.is_scenario(found) and diagram.end(found) == end
+}
+
+// Changing a choice that isn't consulted never changes a scenario's end.
+pub proof fn other_choices_never_matter(
+  diagram: Diagram,
+  choice: Size,
+  first: [Int],
+  second: [Int],
+) {
+  require diagram.is_scenario(first), diagram.is_scenario(second), choice < first.size
+  require differ_only_at(first, second, choice), not diagram.consults(choice)
+
+  claim diagram.end(first) == diagram.end(second) by {
+    skipping_ignores(diagram.layers, choice, first, second)
+  }
+}
+
+// For each choice that's consulted, two scenarios differ in nothing else and have different ends.
+pub proof fn consulted_choices_matter(diagram: Diagram, choice: Size) {
+  require diagram.is_minimal(), choice < diagram.layers.size, diagram.consults(choice)
+
+  spec found = fork_at(diagram.layers, choice, diagram.layers.size)
+
+  claim diagram.is_scenario(found.first) and diagram.is_scenario(found.second)
+  claim differ_only_at(found.first, found.second, choice)
+  claim diagram.end(found.first) != diagram.end(found.second)
+}
+
 fn Layer.is_skipped(self) -> Bool { @rows.is_empty() }
 
 fn Layer.step(self, state: Size, option: Size) -> Size {
@@ -71,11 +106,19 @@ fn skipped_layer(option_count: Size, state_count: Size) -> Layer {
 
 // Returns the diagram in which every scenario has end 0.
 pub fn Diagram.constant(option_counts: [Size]) -> Diagram {
+  claim result.end_count() == 1
+
   Diagram { layers: option_counts.map(option_count => skipped_layer(option_count, 1)) }
 }
 
 // Returns the diagram in which a scenario's end is its option for one choice.
 pub fn Diagram.of_choice(option_counts: [Size], choice: Size) -> Diagram {
+  claim every scenario: List<Int> {
+    if result.is_scenario(scenario) {
+      choice < scenario.size and result.end(scenario) == scenario[choice]
+    }
+  }
+
   end_count = option_counts[choice]
   row = List<Size>.filled_by(end_count, option => option)
   var layers = List.filled_by(option_counts.size, at => {
@@ -84,6 +127,14 @@ pub fn Diagram.of_choice(option_counts: [Size], choice: Size) -> Diagram {
 
   prove every next in 0..end_count { row[next] == next and row.has(next) }
   layers[choice] = Layer { ..layers[choice], rows: [row], next_state_count: end_count }
+  prove every scenario: List<Int> {
+    if is_path(layers, scenario) and choice < scenario.size {
+      walk(layers, scenario) == scenario[choice]
+    }
+  } by {
+    lone_layer_decides(layers, choice, scenario)
+  }
+
   Diagram { layers }
 }
 

@@ -131,3 +131,102 @@ proof fn pair_follows(
     prove is_pairing(left[last], right[last], paired[last], history[last], history[last + 1])
   }
 }
+
+proof fn lone_layer_decides(layers: [Layer], choice: Size, path: [Int]) {
+  require is_path(layers, path), choice < layers.size, layers[choice].rows.size == 1
+  require every at in 0..layers.size { at == choice or layers[at].rows.size == 0 }
+  require every option in 0..layers[choice].option_count {
+    layers[choice].rows[0][option] == option
+  }
+
+  decreases path.size
+
+  claim walk(layers, path) == if choice < path.size { path[choice] } else { 0 }
+
+  if path.size > 0 { lone_layer_decides(layers, choice, path[..path.size - 1]) }
+}
+
+spec fn differ_only_at(first: [Int], second: [Int], choice: Int) -> Bool {
+  first.size == second.size
+    and every at in 0..first.size { at == choice or first[at] == second[at] }
+}
+
+proof fn skipping_ignores(layers: [Layer], choice: Size, first: [Int], second: [Int]) {
+  require choice < layers.size, layers[choice].rows.size == 0, differ_only_at(first, second, choice)
+  decreases first.size
+
+  claim walk(layers, first) == walk(layers, second)
+
+  if first.size > 0 {
+    skipping_ignores(layers, choice, first[..first.size - 1], second[..first.size - 1])
+  }
+}
+
+// Returns a path through the first `depth` layers that leads to a state.
+spec fn path_to(layers: [Layer], depth: Int, state: Int) -> [Int] {
+  require is_chain(layers), 0 <= depth <= layers.size, 0 <= state < width(layers, depth)
+  decreases depth
+
+  claim result.size == depth and is_path(layers, result) and walk(layers, result) == state
+
+  if depth == 0 { return [] }
+  rows = layers[depth - 1].rows
+  earlier =
+    rows.find_where(row => row.has(state)) else return path_to(layers, depth - 1, state) + [0]
+  path_to(layers, depth - 1, earlier) + [rows[earlier].find(state) else 0]
+}
+
+spec data Fork { first: List<Int>, second: List<Int> }
+
+// Returns two paths through the first `depth` layers that part at one choice and never meet again.
+spec fn fork_at(layers: [Layer], choice: Int, depth: Int) -> Fork {
+  require is_chain(layers), every layer in layers { is_minimal_layer(layer) }
+  require 0 <= choice < depth <= layers.size, layers[choice].rows.size > 0
+  decreases depth
+
+  claim result.first.size == depth and differ_only_at(result.first, result.second, choice)
+  claim is_path(layers, result.first) and is_path(layers, result.second)
+  claim 0 <= walk(layers, result.first) < width(layers, depth)
+  claim 0 <= walk(layers, result.second) < width(layers, depth)
+  claim walk(layers, result.first) != walk(layers, result.second)
+
+  layer = layers[depth - 1]
+  if depth - 1 == choice {
+    (state, option) = parting(layer)
+    start = path_to(layers, choice, state)
+    return Fork { first: start + [0], second: start + [option] }
+  }
+
+  so_far = fork_at(layers, choice, depth - 1)
+  option = separating_option(layer, walk(layers, so_far.first), walk(layers, so_far.second))
+  Fork { first: so_far.first + [option], second: so_far.second + [option] }
+}
+
+// Returns a state, and an option that leads from it to somewhere that option 0 doesn't.
+spec fn parting(layer: Layer) -> (Int, Int) {
+  require is_minimal_layer(layer), layer.rows.size > 0
+
+  claim 0 <= result.0 < layer.state_count and 0 <= result.1 < layer.option_count
+  claim leads(layer, result.0, result.1) != leads(layer, result.0, 0)
+
+  state = layer.rows.find_where(row => row.any(next => next != row[0])) else 0
+  row = layer.rows[state]
+  (state, row.find_where(next => next != row[0]) else 0)
+}
+
+// Returns an option that keeps two different states apart.
+spec fn separating_option(layer: Layer, a: Int, b: Int) -> Int {
+  require is_minimal_layer(layer), 0 <= a < layer.state_count, 0 <= b < layer.state_count, a != b
+
+  claim 0 <= result < layer.option_count and leads(layer, a, result) != leads(layer, b, result)
+
+  if layer.rows.size == 0 { return 0 }
+  prove layer.rows[a] != layer.rows[b]
+  for option in 0..layer.option_count {
+    invariant every earlier in 0..option { layer.rows[a][earlier] == layer.rows[b][earlier] }
+
+    if layer.rows[a][option] != layer.rows[b][option] { return option }
+  }
+
+  0
+}
