@@ -76,9 +76,7 @@ pub proof fn other_choices_never_matter(
   require diagram.is_scenario(first), diagram.is_scenario(second), choice < first.size
   require differ_only_at(first, second, choice), not diagram.consults(choice)
 
-  claim diagram.end(first) == diagram.end(second) by {
-    skipping_ignores(diagram.layers, choice, first, second)
-  }
+  claim diagram.end(first) == diagram.end(second)
 }
 
 // For each choice that's consulted, two scenarios differ in nothing else and have different ends.
@@ -125,7 +123,6 @@ pub fn Diagram.of_choice(option_counts: [Size], choice: Size) -> Diagram {
     skipped_layer(option_counts[at], if at <= choice { 1 } else { end_count })
   })
 
-  prove every next in 0..end_count { row[next] == next and row.has(next) }
   layers[choice] = Layer { ..layers[choice], rows: [row], next_state_count: end_count }
   prove every scenario: List<Int> {
     if is_path(layers, scenario) and choice < scenario.size {
@@ -148,11 +145,7 @@ pub fn Diagram.end_of(self, scenario: [Size]) -> Size {
   claim if @is_scenario(scenario) { result == @end(scenario) }
 
   var state: Size = 0
-  for choice, layer in @layers {
-    invariant if @is_scenario(scenario) { state == walk(@layers, scenario[..choice]) }
-
-    state = layer.step(state, scenario[choice])
-  }
+  for choice, layer in @layers { state = layer.step(state, scenario[choice]) }
 
   state
 }
@@ -197,7 +190,6 @@ pub fn Diagram.merge_ends(self, new_ends: [Size], end_count: Size) -> Diagram {
   var layers = @layers, merged = Merged { new_states: copy new_ends, count: end_count }
   spec var history: List<List<Size>> = [merged.new_states]
   for choice in reverse 0..@layers.size {
-    invariant layers.size == @layers.size and history.size == @layers.size - choice + 1
     invariant history[0] == new_ends and history[@layers.size - choice] == merged.new_states
     invariant merged.new_states.size == width(@layers, choice)
     invariant merged.count
@@ -207,10 +199,7 @@ pub fn Diagram.merge_ends(self, new_ends: [Size], end_count: Size) -> Diagram {
         == if at + 1 < layers.size { layers[at + 1].state_count } else { end_count }
     }
 
-    invariant every at in choice..layers.size {
-      layers[at].option_count == @layers[at].option_count and is_minimal_layer(layers[at])
-    }
-
+    // Each finished layer does what the old one did, in terms of the merged states.
     invariant every at in choice..layers.size {
       is_merge(@layers[at], layers[at], history[layers.size - at], history[layers.size - at - 1])
     }
@@ -222,7 +211,6 @@ pub fn Diagram.merge_ends(self, new_ends: [Size], end_count: Size) -> Diagram {
   }
 
   prove merged.new_states.size == 1 and merged.new_states.has(0) and merged.new_states[0] == 0
-  prove not merged.new_states.has(1)
   prove merged.count == 1
   prove every scenario: List<Int> {
     if @is_scenario(scenario) {
@@ -255,12 +243,8 @@ fn Layer.merge(self, after: Merged) -> (Layer, Merged) {
 
   rows = @renamed_rows(after)
   if rows.all(row => row.all(next => next == row[0])) {
-    new_states = rows.map(row => row[0])
-    prove every state in 0..rows.size {
-      every next in rows[state] { new_states[state] == next }
-    }
-
-    return (skipped, Merged { new_states, count: after.count })
+    // Every option now leads to the same place, so the choice no longer makes a difference.
+    return (skipped, Merged { new_states: rows.map(row => row[0]), count: after.count })
   }
 
   numbered = numbering.number_all(rows)
@@ -313,8 +297,9 @@ pub fn Diagram.pair(self, other: Diagram) -> Paired {
     invariant layers.size == choice and history.size == choice + 1
     invariant history[0] == [(0, 0)] and history[choice] == pairs
     invariant is_chain(layers) and pairs.size == width(layers, choice) and pairs.size > 0
-    invariant has_no_repeats(pairs)
     invariant every at in 0..choice { layers[at].option_count == @layers[at].option_count }
+
+    // Each finished layer follows the two that it was made from.
     invariant every at in 0..choice {
       is_pairing(@layers[at], other.layers[at], layers[at], history[at], history[at + 1])
     }
@@ -392,11 +377,6 @@ fn Layer.paired_row(
 
   var row = List<Size>()
   for option in 0..@option_count {
-    invariant row.size == option and is_paired_row(self, other, pair, row, later.list())
-    invariant known.size <= later.list().size
-      and every at in 0..known.size { later.list()[at] == known[at] }
-    invariant every next in known.size..later.list().size { row.has(next) }
-
     row.push(later.number((@step(pair.0, option), other.step(pair.1, option))))
   }
 

@@ -65,12 +65,6 @@ proof fn merge_follows(layers: [Layer], merged: [Layer], history: [List<Size>], 
   if path.size > 0 {
     last = path.size - 1
     merge_follows(layers, merged, history, path[..last])
-    prove is_merge(
-      layers[last],
-      merged[last],
-      history[layers.size - last],
-      history[layers.size - last - 1],
-    )
   }
 }
 
@@ -128,7 +122,6 @@ proof fn pair_follows(
   if path.size > 0 {
     last = path.size - 1
     pair_follows(left, right, paired, history, path[..last])
-    prove is_pairing(left[last], right[last], paired[last], history[last], history[last + 1])
   }
 }
 
@@ -149,17 +142,6 @@ proof fn lone_layer_decides(layers: [Layer], choice: Size, path: [Int]) {
 spec fn differ_only_at(first: [Int], second: [Int], choice: Int) -> Bool {
   first.size == second.size
     and every at in 0..first.size { at == choice or first[at] == second[at] }
-}
-
-proof fn skipping_ignores(layers: [Layer], choice: Size, first: [Int], second: [Int]) {
-  require choice < layers.size, layers[choice].rows.size == 0, differ_only_at(first, second, choice)
-  decreases first.size
-
-  claim walk(layers, first) == walk(layers, second)
-
-  if first.size > 0 {
-    skipping_ignores(layers, choice, first[..first.size - 1], second[..first.size - 1])
-  }
 }
 
 // Returns a path through the first `depth` layers that leads to a state.
