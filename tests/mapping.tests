@@ -83,3 +83,17 @@ test "a record with private fields can vary, once it has a line" {
   invoice = staff().map(people => Invoice { lines: [people] })
   expect invoice.pick([("team", "huge")]).lines == [500]
 }
+
+fn scale(amount: Int, factor: Int) -> Int { amount * factor }
+
+pub type Rule { name: Text, apply: fn(Int) -> Int }
+
+pub Rule is varying.Identifiable {
+  fn identify(self, edit identity: varying.Identity) { @name.identify(edit identity) }
+}
+
+test "a stored function can vary, in a record that identifies itself" {
+  rule = staff().map(people => Rule { name: "times {people}", apply: scale(_, people) })
+  expect rule.groups().size == 3
+  expect rule.map(each_rule => each_rule.apply(10)).pick([("team", "same")]) == 40
+}
