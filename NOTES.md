@@ -16,3 +16,13 @@
 4. A failure in one scenario never spoils another.
 5. Equal outcomes are stored once, and my function runs once for each different input.
 6. Every scenario is counted once, under its own outcome.
+
+## Other rules
+- If both sides of a `combine` had failed in a scenario, it keeps the left side's failure.
+- Groups come in the order of their first scenarios, with the last choice changing fastest. Relevant
+  choices come in the order that they were declared.
+- A failure is an outcome like any other, so a choice that only changes how a scenario fails is
+  relevant, and each different failure has a group.
+- A choice needs at least one option. A space may have no choices, and then has one scenario.
+- Names are compared exactly, byte for byte.
+- Two spaces with the same choices and options, in the same order, are the same space.

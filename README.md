@@ -2,3 +2,100 @@
 
 A value of any type that varies with named choices, so one calculation covers every scenario while
 equal outcomes are stored and computed once.
+
+Add it with `stet add PATH/TO/THIS/FOLDER acme/varying`. It needs no grants.
+
+```stet
+import acme/varying { Space }
+
+fn main() {
+  space = Space.new([("office", ["stay", "move"]), ("supplier", ["Acme", "Bolt", "Core"])])
+  rent = space.branch("office", [("stay", 100), ("move", 80)])
+  fares = space.branch("office", [("stay", 5), ("move", 25)])
+  parts = space.branch("supplier", [("Acme", 50), ("Bolt", 30), ("Core", 50)])
+
+  total = rent.combine(fares, (a, b) => a + b).combine(parts, (a, b) => a + b)
+
+  Console.print("{total.pick([("office", "move"), ("supplier", "Bolt")])}")  // 135
+  Console.print(total.relevant_choices().join(", "))  // supplier, since the office cancels out
+  for group in total.groups() {
+    Console.print("{group.outcome.value()} in {group.count}")  // 155 in 4, and then 135 in 2
+  }
+}
+```
+
+demo/main.stet is a longer example, with a nested choice and a failure.
+
+| Call | What it does |
+|-|-|
+| `Space.new(choices)` | Declares the choices and their options. |
+| `space.constant(value)` | Makes a value that's the same in every scenario. |
+| `space.branch(choice, branches)` | Makes a value from a plain one for each option. |
+| `space.nest(choice, branches)` | The same, from branches that vary too. |
+| `space.scenario_count()` | Counts the scenarios. |
+| `a.map(f)` | Applies `f` once to each different value. |
+| `a.combine(b, f)` | Applies `f` once to each different pair that some scenario has. For more values, combine into a tuple first. |
+| `a.flat_map(f)` | Like `map`, where `f` returns a value that varies. |
+| `a.recover(f)` | Replaces failures with values. |
+| `a.pick(scenario)` | Returns one scenario's value, or fails as that scenario did. Choices that aren't relevant can be left out. |
+| `a.groups()` | Lists each outcome with its exact count, a `big.Nat`, out of all the space's scenarios. |
+| `a.relevant_choices()` | Lists the choices that can alter the outcome when changed alone. |
+
+An unknown, repeated or missing name fails with `BadName`. Combining values from spaces that were
+declared differently panics. Your functions should depend only on their arguments, since one call
+stands for many scenarios.
+
+## Failures
+Name your failure type on the space. A function that fails then fails only its own scenarios, and
+later steps pass them by. The type can't hold a float, a Map or a Set.
+
+```stet
+import acme/varying { Space }
+
+type Problem = no_staff
+
+fn main() {
+  space = Space<Problem>.new([("team", ["closed", "open"])])
+  staff = space.branch("team", [("closed", 0), ("open", 4)])
+  share = staff.map(people => if people == 0 { fail Problem.no_staff } else { 1000 / people })
+
+  Console.print("{share.pick([("team", "open")])}")  // 250
+  Console.print("{share.pick([("team", "closed")]) catch Problem.no_staff { 0 }}")  // 0
+}
+```
+
+A panic, such as dividing by zero, isn't a failure and ends the whole call. Test for it and fail, as
+above, or run that code in `tasks.isolated` and fail if it's stopped.
+
+## Types
+Numbers, text, Lists, Maps, Sets, tuples, optionals, variants and `data` records work as they are. Any
+other record needs one line in its module: `pub Invoice is Identifiable { may read }`. For a type
+that can't have that, such as a stored function, put it in a record whose line gives its own
+`identify`.
+
+Outcomes collapse only if no function could tell them apart. So 0.0 and -0.0 differ, as do Maps or
+Sets in different orders, and NaN equals NaN.
+
+## Size
+The cost follows the number of different partial results, and not the number of scenarios. Counting
+the heads of 200 coins takes about 0.2 s. If nothing collapses, every scenario is stored: 13 choices
+of 3 options, with 1.6 million different outcomes, take about 1 s and 250 MB.
+
+The order of the choices never changes a value, but it can change its size exponentially.
+Declare a deciding choice before those that only matter under one of its options, and keep related
+choices together. `flat_map` reads the whole of each result, even one that's returned many times.
+
+## What's proved
+A value is a decision diagram, which sorts the scenarios into numbered ends, and an outcome for each
+end. These are proved of the diagrams, for any choices and options, and for calls that return:
+
+- Lining up two diagrams gives every scenario just the two ends that it had. No pair is listed
+  twice, or listed without some scenario having it.
+- Merging ends gives every scenario the new number of its old end.
+- After a merge, a choice is consulted exactly when changing it alone changes some scenario's end.
+
+The rest is only tested: looking up names, deciding which outcomes are equal, calling your functions
+and keeping their failures apart, `nest` and `flat_map`, and the counts. Generated calculations are
+compared with a model that works out each scenario on its own, on every pick, group and relevant
+choice, and on the arguments that `map`, `combine` and `flat_map` pass. Indexes, and that combined
+values share a space, are checked at run time.
