@@ -88,3 +88,102 @@ test "wide numbers, dates and shared values have identities" {
   expect not is_same(time.Date.of(2027, 1, 7), time.Date.of(2027, 1, 8))
   expect is_same(Frozen.of(1), Frozen.of(1)) and not is_same(Box.of(1), Box.of(2))
 }
+
+// No value's identity is another's, or the start of another's. So the values stay apart, whatever
+// part comes after them.
+fn expect_all_apart<T: Identifiable>(values: [T]) {
+  identities = values.map(value => identity_of(value).bytes)
+  for i, first in identities {
+    for j, second in identities { expect second.starts_with(first) == (i == j) }
+  }
+}
+
+// Makes a value from some bits, and from each way to flip one of them.
+fn expect_each_bit_counts<T: Identifiable + Owned>(bits: u64, width: Size, make: fn(u64) -> T) {
+  expect_all_apart(List.filled_by(width + 1, at => {
+    make(if at == width { bits } else { bits ^ (u64(1) << at) })
+  }))
+}
+
+data Graph { nodes: List<Text> }
+type NodeId = index of Graph.nodes
+
+test "every bit of a whole number counts" (bits: u64) {
+  expect_each_bit_counts(bits, 8, n => u8.wrap(n))
+  expect_each_bit_counts(bits, 16, n => u16.wrap(n))
+  expect_each_bit_counts(bits, 32, n => u32.wrap(n))
+  expect_each_bit_counts(bits, 64, n => n)
+  expect_each_bit_counts(bits, 8, n => i8.wrap(n))
+  expect_each_bit_counts(bits, 16, n => i16.wrap(n))
+  expect_each_bit_counts(bits, 32, n => i32.wrap(n))
+  expect_each_bit_counts(bits, 64, n => Int.wrap(n))
+  expect_each_bit_counts(bits, 64, n => i128(n))
+  expect_each_bit_counts(bits, 64, n => i128(Int.wrap(n)) << 64)
+  expect_each_bit_counts(bits, 64, n => Usd.units(Int.wrap(n)))
+  expect_each_bit_counts(bits, 32, n => NodeId(u32.wrap(n)))
+}
+
+test "every bit of a float counts" (bits: u64) {
+  // With two bits of the exponent clear, no flip makes a NaN. Those are all one value.
+  expect_each_bit_counts(bits & ~(u64(3) << 60), 64, n => F64.from_bits(n))
+  expect_each_bit_counts(bits & ~(u64(3) << 28), 32, n => F32.from_bits(u32.wrap(n)))
+}
+
+test "every bit of a time or a character counts" {
+  expect_each_bit_counts(0, 58, n => 1us * Int(n))
+  expect_each_bit_counts(0, 58, n => Moment.epoch() + 1us * Int(n))
+  expect_all_apart([-1us, 1us])
+  expect_each_bit_counts(0, 21, n => Char.of(u32(n)) else panic("each power of two is a Char"))
+}
+
+// Returns every list of up to three of the items.
+fn short_lists<T: Copy + Owned>(items: [T]) -> List<List<T>> {
+  var lists: List<List<T>> = [[]]
+  for at in 0..1 + items.size + items.size * items.size {
+    for item in items { lists.push(lists[at] + [item]) }
+  }
+
+  lists
+}
+
+test "every item of a sequence counts, and so does its place" {
+  lists = short_lists<u8>([0, 1, 2])
+  expect_all_apart(lists)
+  expect_all_apart(lists.map(list => Deque.of(list)))
+  expect_all_apart(lists.filter_map(list => if list is [a, b, c] { [a, b, c] } else { none }))
+  expect_all_apart(lists.filter_map(list => if list is [a, b, c] { (a, b, c) } else { none }))
+  expect_all_apart(short_lists<Text>(["a", "A", " ", "é"]).map(letters => letters.join("")))
+  expect_all_apart(short_lists<u8?>([none, 0, 1]))
+  expect_all_apart(short_lists<Bool>([false, true]))
+  expect_all_apart(short_lists<Tree>([:bare, :leaf(0), :leaf(1), :node([]), :node([:bare])]))
+}
+
+test "every key of a set counts" {
+  lists = short_lists<u8>([0, 1, 2]).filter(keys => Set.of(keys).size == keys.size)
+  expect_all_apart(lists.map(keys => Set.of(keys)))
+  expect_all_apart(lists.filter(keys => keys.is_sorted()).map(keys => sorted.SortedSet.of(keys)))
+}
+
+test "every key and value of a map counts" {
+  lists = short_lists<(u8, u8)>([(0, 0), (0, 1), (1, 0), (1, 1), (2, 0), (2, 1)])
+    .filter(pairs => Map.of_pairs(pairs).size == pairs.size)
+  expect_all_apart(lists.map(pairs => Map.of_pairs(pairs)))
+  expect_all_apart(lists.filter(pairs => pairs.is_sorted()).map(pairs => {
+    var map = sorted.SortedMap<u8, u8>()
+    for (key, value) in pairs { _ = map.put(key, value) }
+    map
+  }))
+}
+
+test "how a collection was built doesn't count" {
+  var deque = Deque.of([2, 3, 4])
+  _ = deque.pop_back()
+  deque.push_front(1)
+  expect is_same(deque, Deque.of([1, 2, 3]))
+
+  var map = Map.of_pairs([(1, 0), (5, 6), (3, 4)])
+  _ = map.swap_remove(5)
+  map[1] = 2
+  expect is_same(map, Map.of_pairs([(1, 2), (3, 4)]))
+  expect is_same(sorted.SortedSet.of([2, 1, 2]), sorted.SortedSet.of([1, 2]))
+}
