@@ -55,6 +55,14 @@ test "spaces differ if their choices or options are in another order" {
   expect not space.is_same_as(Space.new([("b", ["x"]), ("a", ["x", "y"])]))
 }
 
+test "spaces differ if any name does, or if one has more" {
+  space = Space.new([("a", ["x", "y"]), ("b", ["x"])])
+  expect not space.is_same_as(Space.new([("a", ["x", "y"]), ("B", ["x"])]))
+  expect not space.is_same_as(Space.new([("a", ["x", "y"]), ("b", ["x "])]))
+  expect not space.is_same_as(Space.new([("a", ["x", "y"]), ("b", ["x", "y"])]))
+  expect not space.is_same_as(Space.new([("a", ["x", "y"])]))
+}
+
 test "combining values from different spaces panics" {
   sim.allow_panics(1)
   a = Space.new([("a", ["x", "y"])]).branch("a", [("x", 1), ("y", 2)])

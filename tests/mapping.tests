@@ -53,6 +53,16 @@ test "recover replaces the failures that it chooses to" {
   expect shares.recover(_ => 0).map(amount => amount % 250).relevant_choices().is_empty()
 }
 
+test "recover runs once for each different failure, and never for a value" {
+  var seen = List<Problem>()
+  _ = staff().map(people => share(if people == 500 { 4 } else { people * 50 })).recover(problem => {
+    seen.push(problem)
+    0
+  })
+
+  expect seen == [:no_staff, :too_many(200)]
+}
+
 test "a function can isolate a panic, and make it one scenario's failure" {
   sim.allow_panics(1)
   shares = staff().map(people => {

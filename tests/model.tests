@@ -82,7 +82,14 @@ fn take_step(space: Space<Problem>, made: [Both], step: Step) -> Both {
     }
     :recover(pick) => {
       input = picked(made, pick)
-      value = input.value.recover(problem => if problem is :by_zero(n) { n } else { fail problem })
+      var calls = List<Problem>()
+      value = input.value.recover(problem => {
+        calls.push(problem)
+        if problem is :by_zero(n) { n } else { fail problem }
+      })
+
+      failures = input.table.filter_map(a => if a is :failed(problem) { problem } else { none })
+      expect is_each_once(calls, failures)
       table = input.table.map(a => if a is :failed(:by_zero(n)) { :ok(n) } else { a })
       Both { value, table }
     }

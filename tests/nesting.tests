@@ -1,7 +1,7 @@
 import big { Nat }
 import sim
 import tasks
-import varying { Space }
+import varying { Space, Varying }
 
 data NoQuote {}
 
@@ -50,4 +50,19 @@ test "a result from a different space panics" {
   a = Space.new([("a", ["x", "y"])]).branch("a", [("x", 1), ("y", 2)])
   b = Space.new([("b", ["x", "y"])]).branch("b", [("x", 1), ("y", 2)])
   expect tasks.isolated(() => a.flat_map(_ => b)) fails tasks.StopReport { .. }
+}
+
+fn three_ways(name: Text) -> Space { Space.new([(name, ["x", "y", "z"])]) }
+
+// The spaces have the same shape, so only their names can give the stranger away.
+test "a value from a different space panics, whichever branch or result it is" {
+  sim.allow_panics(2)
+  space = three_ways("a")
+  odd_one = each(0..3)
+  inners = List.filled_by(3, at => three_ways(if at == odd_one { "b" } else { "a" }).constant(at))
+  branches: List<(Text, Varying<Int>)> = [("x", inners[0]), ("y", inners[1]), ("z", inners[2])]
+  expect tasks.isolated(() => space.nest("a", branches)) fails tasks.StopReport { .. }
+
+  position = space.branch("a", [("x", 0), ("y", 1), ("z", 2)])
+  expect tasks.isolated(() => position.flat_map(at => inners[at])) fails tasks.StopReport { .. }
 }
