@@ -1,11 +1,11 @@
 // Compares the package with a model that works out every scenario on its own.
 
 import big { Nat }
-import varying { Group, Outcome, Space, Varying }
+import varying { BadName, Group, Outcome, Space, Varying }
 
 // Few choices, options and values, so that they often meet and collapse.
-const option_counts = [2, 3, 1, 2, 2]
-
+type OptionCount = Int where 1 <= it <= 3
+type OptionCounts = List<OptionCount> where it.size <= 4
 type Choice = Int where 0 <= it < 5
 type Small = Int where 0 <= it <= 3
 type Problem = by_zero(Int) | negative
@@ -23,34 +23,64 @@ type Step =
 
 type Steps = List<Step> where it.size <= 12
 
-// The model of a value is its outcome in each of `all_scenarios`.
+// The names aren't in alphabetical order, and the choices have the same options in other orders.
+const choice_names: List<Text> = ["size", "", "city", "Size", "area"]
+
+fn option_name(choice: Int, option: Int) -> Text { "o{(choice + option) % 3}" }
+
+// A space, and a list of all its scenarios, with the last choice changing fastest.
+data World { space: Space<Problem>, option_counts: List<Int>, scenarios: List<List<Int>> }
+
+fn World.new(option_counts: [Int]) -> World {
+  space = Space<Problem>.new(List.filled_by(option_counts.size, choice => {
+    (choice_names[choice], List.filled_by(option_counts[choice], at => option_name(choice, at)))
+  }))
+
+  var scenarios: List<List<Int>> = [[]]
+  for count in option_counts {
+    scenarios = scenarios.flat_map(start => List.filled_by(count, option => start + [option]))
+  }
+
+  World { space, option_counts, scenarios }
+}
+
+// The model of a value is its outcome in each of a world's scenarios.
 type Table = List<Outcome<Int, Problem>>
 
 data Both { value: Varying<Int, Problem>, table: Table }
 
 test "any calculation agrees with working out each scenario on its own" (steps: Steps) {
-  space = Space<Problem>.new(List.filled_by(option_counts.size, choice => {
-    ("c{choice}", List.filled_by(option_counts[choice], option => "o{option}"))
-  }))
-
-  var made = List<Both>()
-  for choice in [0, 1, 3, 4] {
-    made.push(take_step(space, made, :branch(choice, [1, 0, 2])))
-  }
-
-  for step in steps { made.push(take_step(space, made, step)) }
-  for both in made { expect_agreement(both.value, both.table) }
+  World.new([2, 3, 1, 2, 2]).expect_agreement_after(steps)
 }
 
-fn take_step(space: Space<Problem>, made: [Both], step: Step) -> Both {
+test "so does a calculation in any small space" (option_counts: OptionCounts, steps: Steps) {
+  World.new(option_counts.map(count => Int(count))).expect_agreement_after(steps)
+}
+
+fn World.expect_agreement_after(self, steps: [Step]) {
+  expect @space.scenario_count() == Nat.from_u64(u64(@scenarios.size))
+
+  var made = [@take_step([], :constant(1))].list()
+  for choice in 0..@option_counts.size { made.push(@take_step(made, :branch(choice, [1, 0, 2]))) }
+  for step in steps {
+    if @option_counts.is_empty() and step is :branch(_, _) | :nest(_, _) { continue }
+    made.push(@take_step(made, step))
+  }
+
+  for both in made { @expect_agreement(both.value, both.table) }
+}
+
+fn World.take_step(self, made: [Both], step: Step) -> Both {
   match step {
     :constant(n) => {
-      Both { value: space.constant(Int(n)), table: all_scenarios.map(_ => :ok(Int(n))) }
+      Both { value: @space.constant(Int(n)), table: @scenarios.map(_ => :ok(Int(n))) }
     }
-    :branch(choice, values) => {
-      branches = List.filled_by(option_counts[choice], at => ("o{at}", Int(values[at])))
-      table: Table = all_scenarios.map(scenario => :ok(Int(values[scenario[choice]])))
-      Both { value: space.branch("c{choice}", branches.reversed()), table }
+    :branch(drawn, values) => {
+      choice = drawn % @option_counts.size
+      branches =
+        List.filled_by(@option_counts[choice], at => (option_name(choice, at), Int(values[at])))
+      table: Table = @scenarios.map(scenario => :ok(Int(values[scenario[choice]])))
+      Both { value: @space.branch(choice_names[choice], branches.reversed()), table }
     }
     :map(pick, operation, n) => {
       input = picked(made, pick)
@@ -111,24 +141,40 @@ fn take_step(space: Space<Problem>, made: [Both], step: Step) -> Both {
       expect is_each_once(calls, input.table.filter_map(a => if a is :ok(x) { x } else { none }))
       Both { value, table }
     }
-    :nest(choice, picks) => {
-      branches =
-        List.filled_by(option_counts[choice], at => ("o{at}", picked(made, picks[at]).value))
-      table = List.filled_by(all_scenarios.size, at => {
-        picked(made, picks[all_scenarios[at][choice]]).table[at]
+    :nest(drawn, picks) => {
+      choice = drawn % @option_counts.size
+      branches = List.filled_by(@option_counts[choice], at => {
+        (option_name(choice, at), picked(made, picks[at]).value)
       })
 
-      Both { value: space.nest("c{choice}", branches.reversed()), table }
+      table = List.filled_by(@scenarios.size, at => {
+        picked(made, picks[@scenarios[at][choice]]).table[at]
+      })
+
+      Both { value: @space.nest(choice_names[choice], branches.reversed()), table }
     }
   }
 }
 
-fn expect_agreement(value: Varying<Int, Problem>, table: Table) {
-  for at, scenario in all_scenarios {
-    named = List.filled_by(scenario.size, choice => ("c{choice}", "o{scenario[choice]}"))
-    match table[at] {
-      :ok(n) => expect value.pick(named) == n
-      :failed(expected) => expect value.pick(named) fails Problem(found) and found == expected
+fn World.expect_agreement(self, value: Varying<Int, Problem>, table: Table) {
+  choices = List.filled_by(@option_counts.size, choice => choice)
+  relevant = choices.filter(choice => @matters_alone(choice, table))
+  expect value.relevant_choices() == relevant.map(choice => choice_names[choice])
+
+  for at, scenario in @scenarios {
+    // The last of these leaves out different choices in each scenario.
+    for given in [choices, relevant, choices.filter(choice => (at >> choice) % 2 == 0).reversed()] {
+      named = given.map(choice => (choice_names[choice], option_name(choice, scenario[choice])))
+      if relevant.first_where(choice => not given.has(choice)) is some(missing) {
+        expect value.pick(named) fails BadName.missing_choice(name)
+          and name == choice_names[missing]
+        continue
+      }
+
+      match table[at] {
+        :ok(n) => expect value.pick(named) == n
+        :failed(expected) => expect value.pick(named) fails Problem(found) and found == expected
+      }
     }
   }
 
@@ -136,38 +182,18 @@ fn expect_agreement(value: Varying<Int, Problem>, table: Table) {
   for outcome in table { counts.increment(outcome) }
   expect value.groups()
     == counts.map((outcome, n) => Group { outcome, count: Nat.from_u64(u64(n)) })
-
-  var relevant = List<Text>()
-  for choice in 0..option_counts.size {
-    if matters_alone(choice, table) { relevant.push("c{choice}") }
-  }
-
-  expect value.relevant_choices() == relevant
 }
 
-fn matters_alone(choice: Int, table: Table) -> Bool {
-  for at, scenario in all_scenarios {
-    for option in 0..option_counts[choice] {
+fn World.matters_alone(self, choice: Int, table: Table) -> Bool {
+  for at, scenario in @scenarios {
+    for option in 0..@option_counts[choice] {
       var changed = scenario
       changed[choice] = option
-      if table[all_scenarios.find(changed) else panic("all are listed")] != table[at] {
-        return true
-      }
+      if table[@scenarios.find(changed) else panic("all are listed")] != table[at] { return true }
     }
   }
 
   false
-}
-
-const all_scenarios: List<List<Int>> = list_scenarios()
-
-fn list_scenarios() -> List<List<Int>> {
-  var scenarios: List<List<Int>> = [[]]
-  for count in option_counts {
-    scenarios = scenarios.flat_map(start => List.filled_by(count, option => start + [option]))
-  }
-
-  scenarios
 }
 
 // The caller's own function, which both sides run.
