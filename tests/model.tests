@@ -1,7 +1,7 @@
 // Compares the package with a model that works out every scenario on its own.
 
 import big { Nat }
-import varying { BadName, Group, Outcome, Space, Varying }
+import varying { BadName, Identifiable, Outcome, Space, Varying }
 
 // Few choices, options and values, so that they often meet and collapse.
 type OptionCount = Int where 1 <= it <= 3
@@ -47,20 +47,74 @@ fn World.new(option_counts: [Int]) -> World {
 // The model of a value is its outcome in each of a world's scenarios.
 type Table = List<Outcome<Int, Problem>>
 
-data Both { value: Varying<Int, Problem>, table: Table }
+// The model only has the numbers 0 to 4. The package is given them in some other form, and goes
+// wrong if it takes two of those to be the same, or one of them to be two.
+trait Form: Identifiable + Copy + Owned {
+  of_number(n: Int) -> Self
+  number(self) -> Int
+}
+
+Int is Form {
+  fn of_number(n: Int) -> Int { n }
+  fn number(self) -> Int { self }
+}
+
+// Two of these are `==`, one isn't `==` to itself, and two differ only in the last bit.
+F64 is Form {
+  fn of_number(n: Int) -> F64 { [0.0, -0.0, 0.0 / 0.0, 1.0, 1.0 + F64.epsilon()][n] }
+
+  fn number(self) -> Int {
+    if @is_nan() { return 2 }
+    if self == 0.0 {
+      return if 1.0 / self > 0.0 { 0 } else { 1 }
+    }
+
+    if self == 1.0 { 3 } else { 4 }
+  }
+}
+
+data Stock { counts: Map<Text, Int> }
+
+// These differ only in an order, a key or a value.
+const stocks: List<List<(Text, Int)>> = [
+  [("a", 1), ("b", 2)],
+  [("b", 2), ("a", 1)],
+  [("a", 1), ("c", 2)],
+  [("a", 1), ("b", 3)],
+  [],
+]
+
+Stock is Form {
+  fn of_number(n: Int) -> Stock { Stock { counts: Map.of_pairs(stocks[n]) } }
+
+  fn number(self) -> Int {
+    stocks.find(@counts.map((name, count) => (Text(name), count))) else panic("it's one of those")
+  }
+}
+
+data Both<T: Form> { value: Varying<T, Problem>, table: Table }
 
 test "any calculation agrees with working out each scenario on its own" (steps: Steps) {
-  World.new([2, 3, 1, 2, 2]).expect_agreement_after(steps)
+  World.new([2, 3, 1, 2, 2]).expect_agreement_after<Int>(steps)
 }
 
 test "so does a calculation in any small space" (option_counts: OptionCounts, steps: Steps) {
-  World.new(option_counts.map(count => Int(count))).expect_agreement_after(steps)
+  World.new(option_counts.map(count => Int(count))).expect_agreement_after<Int>(steps)
 }
 
-fn World.expect_agreement_after(self, steps: [Step]) {
+test "so does one on floats or Maps, where == can mislead" (
+  option_counts: OptionCounts,
+  steps: Steps,
+) {
+  world = World.new(option_counts.map(count => Int(count)))
+  world.expect_agreement_after<F64>(steps)
+  world.expect_agreement_after<Stock>(steps)
+}
+
+fn World.expect_agreement_after<T: Form>(self, steps: [Step]) {
   expect @space.scenario_count() == Nat.from_u64(u64(@scenarios.size))
 
-  var made = [@take_step([], :constant(1))].list()
+  var made = [@take_step<T>([], :constant(1))].list()
   for choice in 0..@option_counts.size { made.push(@take_step(made, :branch(choice, [1, 0, 2]))) }
   for step in steps {
     if @option_counts.is_empty() and step is :branch(_, _) | :nest(_, _) { continue }
@@ -70,15 +124,17 @@ fn World.expect_agreement_after(self, steps: [Step]) {
   for both in made { @expect_agreement(both.value, both.table) }
 }
 
-fn World.take_step(self, made: [Both], step: Step) -> Both {
+fn World.take_step<T: Form>(self, made: [Both<T>], step: Step) -> Both<T> {
   match step {
     :constant(n) => {
-      Both { value: @space.constant(Int(n)), table: @scenarios.map(_ => :ok(Int(n))) }
+      Both { value: @space.constant(T.of_number(n)), table: @scenarios.map(_ => :ok(Int(n))) }
     }
     :branch(drawn, values) => {
       choice = drawn % @option_counts.size
-      branches =
-        List.filled_by(@option_counts[choice], at => (option_name(choice, at), Int(values[at])))
+      branches = List.filled_by(
+        @option_counts[choice],
+        at => (option_name(choice, at), T.of_number(values[at])),
+      )
       table: Table = @scenarios.map(scenario => :ok(Int(values[scenario[choice]])))
       Both { value: @space.branch(choice_names[choice], branches.reversed()), table }
     }
@@ -86,8 +142,8 @@ fn World.take_step(self, made: [Both], step: Step) -> Both {
       input = picked(made, pick)
       var calls = List<Int>()
       value = input.value.map(a => {
-        calls.push(a)
-        calculate(a, operation, n)
+        calls.push(a.number())
+        T.of_number(calculate(a.number(), operation, n))
       })
 
       expect is_each_once(calls, input.table.filter_map(a => if a is :ok(x) { x } else { none }))
@@ -98,8 +154,8 @@ fn World.take_step(self, made: [Both], step: Step) -> Both {
       right = picked(made, right_pick)
       var calls = List<(Int, Int)>(), inputs = List<(Int, Int)>(), table = Table()
       value = left.value.combine(right.value, (a, b) => {
-        calls.push((a, b))
-        calculate(a, operation, b)
+        calls.push((a.number(), b.number()))
+        T.of_number(calculate(a.number(), operation, b.number()))
       })
 
       for at, a in left.table {
@@ -115,7 +171,7 @@ fn World.take_step(self, made: [Both], step: Step) -> Both {
       var calls = List<Problem>()
       value = input.value.recover(problem => {
         calls.push(problem)
-        if problem is :by_zero(n) { n } else { fail problem }
+        if problem is :by_zero(n) { T.of_number(n) } else { fail problem }
       })
 
       failures = input.table.filter_map(a => if a is :failed(problem) { problem } else { none })
@@ -127,8 +183,8 @@ fn World.take_step(self, made: [Both], step: Step) -> Both {
       input = picked(made, pick)
       var calls = List<Int>(), table = Table()
       value = input.value.flat_map(a => {
-        calls.push(a)
-        picked(made, inner_picks[calculate(a, :subtract, 1)]).value
+        calls.push(a.number())
+        picked(made, inner_picks[calculate(a.number(), :subtract, 1)]).value
       })
 
       for at, a in input.table {
@@ -156,7 +212,7 @@ fn World.take_step(self, made: [Both], step: Step) -> Both {
   }
 }
 
-fn World.expect_agreement(self, value: Varying<Int, Problem>, table: Table) {
+fn World.expect_agreement<T: Form>(self, value: Varying<T, Problem>, table: Table) {
   choices = List.filled_by(@option_counts.size, choice => choice)
   relevant = choices.filter(choice => @matters_alone(choice, table))
   expect value.relevant_choices() == relevant.map(choice => choice_names[choice])
@@ -172,7 +228,7 @@ fn World.expect_agreement(self, value: Varying<Int, Problem>, table: Table) {
       }
 
       match table[at] {
-        :ok(n) => expect value.pick(named) == n
+        :ok(n) => expect value.pick(named).number() == n
         :failed(expected) => expect value.pick(named) fails Problem(found) and found == expected
       }
     }
@@ -180,8 +236,15 @@ fn World.expect_agreement(self, value: Varying<Int, Problem>, table: Table) {
 
   var counts = Map<Outcome<Int, Problem>, Int>()
   for outcome in table { counts.increment(outcome) }
-  expect value.groups()
-    == counts.map((outcome, n) => Group { outcome, count: Nat.from_u64(u64(n)) })
+  expect value.groups().map(group => (as_number(group.outcome), group.count))
+    == counts.map((outcome, n) => (outcome, Nat.from_u64(u64(n))))
+}
+
+fn as_number<T: Form>(outcome: Outcome<T, Problem>) -> Outcome<Int, Problem> {
+  match outcome {
+    :ok(value) => :ok(value.number())
+    :failed(problem) => :failed(problem)
+  }
 }
 
 fn World.matters_alone(self, choice: Int, table: Table) -> Bool {
@@ -219,7 +282,9 @@ fn plainly(
 }
 
 // Small numbers pick the latest values, so that steps build on each other.
-fn picked(made: [Both], pick: u8) -> read Both { made[made.size - 1 - Int(pick) % made.size] }
+fn picked<T: Form>(made: [Both<T>], pick: u8) -> read Both<T> {
+  made[made.size - 1 - Int(pick) % made.size]
+}
 
 fn is_each_once<T: Key + Copy>(calls: [T], inputs: [T]) -> Bool {
   Set.of(calls) == Set.of(inputs) and calls.size == Set.of(calls).size
