@@ -12,7 +12,11 @@ pub data NoFailure {}
 
 // The positions are stored because `==` ignores a Map's order.
 type Choices { by_name: Map<Text, Choice> }
+  claim every at, entry in @by_name.entry_list() { entry.value.position == at }
+
 type Choice { position: Size, option_positions: Map<Text, Size> }
+  claim @option_positions.size > 0
+  claim every at, entry in @option_positions.entry_list() { entry.value == at }
 
 // A name that doesn't fit the space. This is the caller's mistake, and not a scenario's failure.
 pub type BadName =
@@ -41,13 +45,33 @@ BadName is Shown {
 // Declares each choice with its options. Values are smallest when a choice comes before those that
 // only matter under one of its options, and related choices are next to each other.
 pub fn Space.new(choices: [(Text, List<Text>)]) -> Space<E> fails BadName {
+  claim if succeeds { result.is_declared_by(choices) }
+  claim succeeds == every at, (name, options) in choices {
+    options.size > 0
+      and numbering.has_no_repeats(options)
+      and every earlier in 0..at { choices[earlier].0 != name }
+  }
+
   var by_name = Map<Text, Choice>()
   for position, (name, options) in choices {
+    invariant by_name.size == position
+    invariant every at, entry in by_name.entry_list() {
+      entry.key == choices[at].0
+        and entry.value.position == at
+        and lists_options(entry.value.option_positions, choices[at].1)
+    }
+
+    invariant every at in 0..position {
+      choices[at].1.size > 0 and numbering.has_no_repeats(choices[at].1)
+    }
+
     if by_name.has(name) { fail :repeated_choice(name) }
     if options.is_empty() { fail :no_options(name) }
 
     var option_positions = Map<Text, Size>()
     for at, option in options {
+      invariant lists_options(option_positions, options[..at])
+
       if option_positions.put(option, at) is not none { fail :repeated_option(name, option) }
     }
 
@@ -55,6 +79,11 @@ pub fn Space.new(choices: [(Text, List<Text>)]) -> Space<E> fails BadName {
   }
 
   Space { choices: Frozen.of(Choices { by_name }) }
+}
+
+spec fn lists_options(positions: Map<Text, Size>, options: [Text]) -> Bool {
+  positions.size == options.size
+    and every at, entry in positions.entry_list() { entry.key == options[at] and entry.value == at }
 }
 
 pub fn Space.scenario_count(self) -> Nat {
@@ -67,7 +96,11 @@ pub fn Space.scenario_count(self) -> Nat {
 }
 
 // Values can only be combined if their spaces have the same choices and options, in the same order.
-pub fn Space.is_same_as(self, other: Space<E>) -> Bool { @choices == other.choices }
+pub fn Space.is_same_as(self, other: Space<E>) -> Bool {
+  claim result == @has_names_of(other)
+
+  @choices == other.choices
+}
 
 // As a `require`, this would give a slow-guard warning at each of a user's calls.
 fn Space.panic_unless_same(self, other: Space<E>) {

@@ -2,7 +2,7 @@
 
 pub module
 
-part identity, space
+part identity, space, terms
 
 import big { Nat }
 import sorted
