@@ -32,12 +32,29 @@ type Layer { option_count: Size, state_count: Size, rows: List<List<Size>>, next
     any row in @rows { row.has(next) }
   }
 
+pub spec fn Diagram.choice_count(self) -> Int { @layers.size }
+
+pub spec fn Diagram.option_count(self, choice: Int) -> Int {
+  require 0 <= choice < @choice_count()
+
+  @layers[choice].option_count
+}
+
+pub spec fn Diagram.has_option_counts(self, counts: [Size]) -> Bool {
+  @choice_count() == counts.size
+    and every choice, count in counts { @option_count(choice) == count }
+}
+
 // Whether a list has one option for each choice.
 pub spec fn Diagram.is_scenario(self, options: [Int]) -> Bool {
   options.size == @layers.size and is_path(@layers, options)
 }
 
-pub spec fn Diagram.end(self, scenario: [Int]) -> Int { walk(@layers, scenario) }
+pub spec fn Diagram.end(self, scenario: [Int]) -> Int {
+  claim if @is_scenario(scenario) { 0 <= result < @end_count() }
+
+  walk(@layers, scenario)
+}
 
 // No two states could be merged, and no layer that has rows could be skipped.
 pub spec fn Diagram.is_minimal(self) -> Bool {
@@ -104,13 +121,14 @@ fn skipped_layer(option_count: Size, state_count: Size) -> Layer {
 
 // Returns the diagram in which every scenario has end 0.
 pub fn Diagram.constant(option_counts: [Size]) -> Diagram {
-  claim result.end_count() == 1
+  claim result.has_option_counts(option_counts) and result.end_count() == 1
 
   Diagram { layers: option_counts.map(option_count => skipped_layer(option_count, 1)) }
 }
 
 // Returns the diagram in which a scenario's end is its option for one choice.
 pub fn Diagram.of_choice(option_counts: [Size], choice: Size) -> Diagram {
+  claim result.has_option_counts(option_counts)
   claim every scenario: List<Int> {
     if result.is_scenario(scenario) {
       choice < scenario.size and result.end(scenario) == scenario[choice]

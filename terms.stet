@@ -43,3 +43,42 @@ pub spec fn Space.has_names_of(self, other: Space<E>) -> Bool {
       }
   }
 }
+
+// A scenario is a list with an option for each choice.
+pub spec fn Space.is_scenario(self, options: [Int]) -> Bool {
+  options.size == @choice_count()
+    and every choice in 0..options.size { 0 <= options[choice] < @option_count(choice) }
+}
+
+// Whether a diagram has a layer for each of the space's choices.
+spec fn Space.fits(self, diagram: Diagram) -> Bool {
+  diagram.choice_count() == @choice_count()
+    and every choice in 0..@choice_count() { diagram.option_count(choice) == @option_count(choice) }
+}
+
+pub spec fn Varying.is_scenario(self, options: [Int]) -> Bool { @space.is_scenario(options) }
+
+// A value's outcome in a scenario.
+pub spec fn Varying.at(self, scenario: [Int]) -> Outcome<T, E> {
+  require @is_scenario(scenario)
+
+  @outcomes[@diagram.end(scenario)]
+}
+
+// Whether two outcomes are values with one identity, or are equal failures.
+pub spec fn Outcome.is_same_as<T: Identifiable + Owned, E: Key + Copy + Owned>(
+  self,
+  other: Outcome<T, E>,
+) -> Bool {
+  match self {
+    :ok(a) => other is :ok(b) and have_one_identity(a, b)
+    :failed(a) => other is :failed(b) and a == b
+  }
+}
+
+pub spec fn have_one_identity<T: Identifiable>(a: T, b: T) -> Bool {
+  known_identity(a) is some(identity) and known_identity(b) == identity
+}
+
+// To a proof, this is none if working out the identity would panic or run out of room.
+fn known_identity<T: Identifiable>(value: T) -> Identity? { identity_of(value) }

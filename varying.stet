@@ -27,9 +27,14 @@ pub fn Outcome.value<T, E: Copy + Owned>(self) -> read T fails E {
 pub type Varying<T: Identifiable + Copy + Owned, E: Key + Copy + Owned = NoFailure> {
   space: Space<E>,
   diagram: Frozen<Diagram>,
-  // There's one for each of the diagram's ends, and no two are equal.
   outcomes: Frozen<List<Outcome<T, E>>>,
 }
+  claim @space.fits(@diagram) and @diagram.is_minimal()
+  // There's an outcome for each of the diagram's ends, and no two are the same.
+  claim @outcomes.size == @diagram.end_count()
+  claim every i in 0..@outcomes.size {
+    every j in 0..i { not @outcomes[i].is_same_as(@outcomes[j]) }
+  }
 
 // Applies a function in every scenario, calling it once for each different value. Where it fails,
 // that's the outcome of just those scenarios. One that had already failed stays as it was.
@@ -125,6 +130,8 @@ fn substitute<T: Identifiable + Copy + Owned, E: Key + Copy + Owned>(
   diagram: Diagram,
   inners: [Varying<T, E>],
 ) -> Varying<T, E> {
+  proved require space.fits(diagram)
+
   for inner in inners { space.panic_unless_same(inner.space) }
   nested = nesting.nest(diagram, inners.map(inner => inner.diagram))
   collapse(space, nested.diagram, end => {
@@ -140,11 +147,27 @@ fn collapse<T: Identifiable + Copy + Owned, E: Key + Copy + Owned>(
   diagram: Diagram,
   outcome_at: fn(Size) -> Outcome<T, E>,
 ) -> Varying<T, E> {
+  proved require space.fits(diagram)
+
+  claim identical(result.space, space)
+  claim every scenario: List<Int> {
+    if space.is_scenario(scenario) {
+      if outcome_at(diagram.end(scenario)) returns outcome {
+        result.at(scenario).is_same_as(outcome)
+      }
+    }
+  }
+
   var seen = Numbering<Outcome<Identity, E>>(), outcomes = List<Outcome<T, E>>()
   var new_ends = List<Size>()
   for end in 0..diagram.end_count() {
     invariant outcomes.size == seen.list().size
       and numbering.uses_all_below(new_ends, outcomes.size)
+    invariant new_ends.size == end
+    invariant every at in 0..outcomes.size { is_key_of(seen.list()[at], outcomes[at]) }
+    invariant every at in 0..end {
+      if outcome_at(at) returns wanted { outcomes[new_ends[at]].is_same_as(wanted) }
+    }
 
     outcome = outcome_at(end)
     new_end = seen.number(outcome_key(outcome))
@@ -156,11 +179,23 @@ fn collapse<T: Identifiable + Copy + Owned, E: Key + Copy + Owned>(
   Varying { space, diagram: Frozen.of(merged), outcomes: Frozen.of(outcomes) }
 }
 
-fn outcome_key<T: Identifiable + Owned, E: Copy + Owned>(
+fn outcome_key<T: Identifiable + Owned, E: Key + Copy + Owned>(
   outcome: Outcome<T, E>,
 ) -> Outcome<Identity, E> {
+  claim is_key_of(result, outcome)
+
   match outcome {
     :ok(value) => :ok(identity_of(value))
     :failed(failure) => :failed(failure)
+  }
+}
+
+spec fn is_key_of<T: Identifiable + Owned, E: Key + Copy + Owned>(
+  key: Outcome<Identity, E>,
+  outcome: Outcome<T, E>,
+) -> Bool {
+  match outcome {
+    :ok(value) => key is :ok(identity) and known_identity(value) == identity
+    :failed(failure) => key is :failed(own) and own == failure
   }
 }

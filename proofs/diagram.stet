@@ -27,6 +27,8 @@ spec fn leads(layer: Layer, state: Int, option: Int) -> Int {
 
 // The state that a path leads to.
 spec fn walk(layers: [Layer], path: [Int]) -> Int {
+  claim if is_chain(layers) and is_path(layers, path) { 0 <= result < width(layers, path.size) }
+
   if path.size == 0 or path.size > layers.size { return 0 }
   last = path.size - 1
   leads(layers[last], walk(layers, path[..last]), path[last])
