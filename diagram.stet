@@ -128,7 +128,7 @@ pub fn Diagram.constant(option_counts: [Size]) -> Diagram {
 
 // Returns the diagram in which a scenario's end is its option for one choice.
 pub fn Diagram.of_choice(option_counts: [Size], choice: Size) -> Diagram {
-  claim result.has_option_counts(option_counts)
+  claim result.has_option_counts(option_counts) and result.end_count() == option_counts[choice]
   claim every scenario: List<Int> {
     if result.is_scenario(scenario) {
       choice < scenario.size and result.end(scenario) == scenario[choice]

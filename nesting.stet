@@ -6,7 +6,7 @@ import ./numbering
 // Each end of the result stands for an end of `outer`, and the end that the same scenario reaches
 // in that end's own diagram, `inners[end]`.
 pub fn nest(outer: Diagram, inners: [Frozen<Diagram>]) -> Paired {
-  claim result.diagram.has_choices_of(outer)
+  claim result.diagram.has_choices_of(outer) and result.diagram.end_count() == result.ends.size
 
   // Many ends usually have the same diagram, which then only has to be followed once.
   shapes = numbering.number_all(inners)

@@ -109,11 +109,16 @@ fn Space.panic_unless_same(self, other: Space<E>) {
 
 // Returns a value that's the same in every scenario.
 pub fn Space.constant<E, T: Identifiable + Copy + Owned>(self, take value: T) -> Varying<T, E> {
-  collapse(self, Diagram.constant(@choices.option_counts()), _ => Outcome<T, E>.ok(value))
+  @everywhere(Outcome<T, E>.ok(value))
 }
 
-fn Space.failed<E, T: Identifiable + Copy + Owned>(self, failure: E) -> Varying<T, E> {
-  collapse(self, Diagram.constant(@choices.option_counts()), _ => Outcome<T, E>.failed(failure))
+fn Space.everywhere<E, T: Identifiable + Copy + Owned>(
+  self,
+  take outcome: Outcome<T, E>,
+) -> Varying<T, E> {
+  var ends = Ends<T, E>()
+  ends.push(outcome)
+  collapse(self, Diagram.constant(@choices.option_counts()), ends)
 }
 
 // Returns a value that depends on one choice. Give each of its options once, in any order.
@@ -122,8 +127,9 @@ pub fn Space.branch<E, T: Identifiable + Copy + Owned>(
   choice: Str,
   branches: [(Text, T)],
 ) -> Varying<T, E> fails BadName {
-  values = @choices.in_option_order(choice, branches)
-  collapse(self, @choices.diagram_of(choice), option => Outcome<T, E>.ok(values[option]))
+  var ends = Ends<T, E>()
+  for value in @choices.in_option_order(choice, branches) { ends.push(:ok(value)) }
+  collapse(self, @choices.diagram_of(choice), ends)
 }
 
 // Like `branch`, for branches that vary too. They may depend on any choice, even this one.

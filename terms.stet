@@ -70,10 +70,65 @@ pub spec fn Outcome.is_same_as<T: Identifiable + Owned, E: Key + Copy + Owned>(
   self,
   other: Outcome<T, E>,
 ) -> Bool {
-  match self {
-    :ok(a) => other is :ok(b) and have_one_identity(a, b)
-    :failed(a) => other is :failed(b) and a == b
+  match other {
+    :ok(value) => @is_value(value)
+    :failed(failure) => @is_failure(failure)
   }
+}
+
+// These three say what `map`, `combine` and `recover` would give if there were only one scenario.
+pub spec fn Outcome.is_mapped<T: Identifiable + Owned, E: Key + Copy + Owned, A: Owned>(
+  self,
+  input: Outcome<A, E>,
+  f: fn(A) -> T fails E,
+) -> Bool {
+  match input {
+    :ok(value) => @is_end_of(() => f(value))
+    :failed(failure) => @is_failure(failure)
+  }
+}
+
+pub spec fn Outcome.is_combined<T: Identifiable + Owned, E: Key + Copy + Owned, A: Owned, B: Owned>(
+  self,
+  left: Outcome<A, E>,
+  right: Outcome<B, E>,
+  f: fn(A, B) -> T fails E,
+) -> Bool {
+  match left {
+    :ok(a) => match right {
+      :ok(b) => @is_end_of(() => f(a, b))
+      :failed(failure) => @is_failure(failure)
+    }
+    :failed(failure) => @is_failure(failure)
+  }
+}
+
+pub spec fn Outcome.is_recovered<T: Identifiable + Owned, E: Key + Copy + Owned>(
+  self,
+  input: Outcome<T, E>,
+  f: fn(E) -> T fails E,
+) -> Bool {
+  match input {
+    :ok(value) => @is_value(value)
+    :failed(failure) => @is_end_of(() => f(failure))
+  }
+}
+
+// Whether this is how a call ends: with the value that it returns, or else with its failure.
+pub spec fn Outcome.is_end_of<T: Identifiable + Owned, E: Key + Copy + Owned>(
+  self,
+  call: fn() -> T fails E,
+) -> Bool {
+  value = call() catch failure { return @is_failure(failure) }
+  @is_value(value)
+}
+
+pub spec fn Outcome.is_value<T: Identifiable + Owned, E>(self, value: T) -> Bool {
+  self is :ok(own) and have_one_identity(own, value)
+}
+
+pub spec fn Outcome.is_failure<T, E: Key + Copy + Owned>(self, failure: E) -> Bool {
+  self is :failed(own) and own == failure
 }
 
 pub spec fn have_one_identity<T: Identifiable>(a: T, b: T) -> Bool {

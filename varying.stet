@@ -2,7 +2,7 @@
 
 pub module
 
-part identity, space, terms
+part collapsing, identity, space, terms
 
 import big { Nat }
 import sorted
@@ -42,7 +42,20 @@ pub fn Varying.map<T, E, U: Identifiable + Copy + Owned>(
   self,
   f: fn(T) -> U fails E,
 ) -> Varying<U, E> {
-  collapse(@space, @diagram, end => attempt(() => f(@outcomes[end].value())))
+  claim identical(result.space, @space)
+  claim every scenario: List<Int> {
+    if @is_scenario(scenario) { result.at(scenario).is_mapped(@at(scenario), f) }
+  }
+
+  var ends = Ends<U, E>()
+  for done, outcome in @outcomes {
+    invariant ends.size() == done
+    invariant every end in 0..done { ends.at(end).is_mapped(@outcomes[end], f) }
+
+    ends.push(attempt(() => f(outcome.value())))
+  }
+
+  collapse(@space, @diagram, ends)
 }
 
 // Applies a function to two values in every scenario, calling it once for each different pair that
@@ -54,12 +67,31 @@ pub fn Varying.combine<T, E, U: Identifiable + Copy + Owned, R: Identifiable + C
   other: Varying<U, E>,
   f: fn(T, U) -> R fails E,
 ) -> Varying<R, E> {
+  claim identical(result.space, @space) and @space.has_names_of(other.space)
+  claim every scenario: List<Int> {
+    if @is_scenario(scenario) {
+      result.at(scenario).is_combined(@at(scenario), other.at(scenario), f)
+    }
+  }
+
   @space.panic_unless_same(other.space)
   paired = @diagram.pair(other.diagram)
-  collapse(@space, paired.diagram, end => {
-    (left, right) = paired.ends[end]
-    attempt(() => f(@outcomes[left].value(), other.outcomes[right].value()))
-  })
+  var ends = Ends<R, E>()
+  for done, (left, right) in paired.ends {
+    invariant ends.size() == done
+    invariant every end in 0..done {
+      paired.ends[end].0 < @outcomes.size
+        and paired.ends[end].1 < other.outcomes.size
+        and ends.at(end)
+          .is_combined(@outcomes[paired.ends[end].0], other.outcomes[paired.ends[end].1], f)
+    }
+
+    first = @outcomes[left]
+    second = other.outcomes[right]
+    ends.push(attempt(() => f(first.value(), second.value())))
+  }
+
+  collapse(@space, paired.diagram, ends)
 }
 
 // Like `map`, for a function whose result varies too. A scenario gets what that result is in the
@@ -70,16 +102,29 @@ pub fn Varying.flat_map<T, E, U: Identifiable + Copy + Owned>(
   self,
   f: fn(T) -> Varying<U, E> fails E,
 ) -> Varying<U, E> {
-  results = @outcomes.map(outcome => f(outcome.value()) catch failure { @space.failed<U>(failure) })
+  results = @outcomes.map(outcome => f(outcome.value()) catch failure {
+    @space.everywhere(Outcome<U, E>.failed(failure))
+  })
+
   substitute(@space, @diagram, results)
 }
 
 // Gives the scenarios that failed a value, calling the function once for each different failure.
 pub fn Varying.recover(self, f: fn(E) -> T fails E) -> Varying<T, E> {
-  collapse(@space, @diagram, end => match @outcomes[end] {
-    :ok(value) => Outcome<T, E>.ok(value)
-    :failed(failure) => attempt(() => f(failure))
-  })
+  claim identical(result.space, @space)
+  claim every scenario: List<Int> {
+    if @is_scenario(scenario) { result.at(scenario).is_recovered(@at(scenario), f) }
+  }
+
+  var ends = Ends<T, E>()
+  for done, outcome in @outcomes {
+    invariant ends.size() == done
+    invariant every end in 0..done { ends.at(end).is_recovered(@outcomes[end], f) }
+
+    ends.push(if outcome is :failed(failure) { attempt(() => f(failure)) } else { outcome })
+  }
+
+  collapse(@space, @diagram, ends)
 }
 
 // Returns the value in one scenario, or fails as its calculation did there. The scenario pairs
@@ -134,68 +179,7 @@ fn substitute<T: Identifiable + Copy + Owned, E: Key + Copy + Owned>(
 
   for inner in inners { space.panic_unless_same(inner.space) }
   nested = nesting.nest(diagram, inners.map(inner => inner.diagram))
-  collapse(space, nested.diagram, end => {
-    (outer, inner) = nested.ends[end]
-    inners[outer].outcomes[inner]
-  })
-}
-
-// Works out the outcome at each of a diagram's ends, and merges the ends where those are equal.
-// Every Varying is made here.
-fn collapse<T: Identifiable + Copy + Owned, E: Key + Copy + Owned>(
-  space: Space<E>,
-  diagram: Diagram,
-  outcome_at: fn(Size) -> Outcome<T, E>,
-) -> Varying<T, E> {
-  proved require space.fits(diagram)
-
-  claim identical(result.space, space)
-  claim every scenario: List<Int> {
-    if space.is_scenario(scenario) {
-      if outcome_at(diagram.end(scenario)) returns outcome {
-        result.at(scenario).is_same_as(outcome)
-      }
-    }
-  }
-
-  var seen = Numbering<Outcome<Identity, E>>(), outcomes = List<Outcome<T, E>>()
-  var new_ends = List<Size>()
-  for end in 0..diagram.end_count() {
-    invariant outcomes.size == seen.list().size
-      and numbering.uses_all_below(new_ends, outcomes.size)
-    invariant new_ends.size == end
-    invariant every at in 0..outcomes.size { is_key_of(seen.list()[at], outcomes[at]) }
-    invariant every at in 0..end {
-      if outcome_at(at) returns wanted { outcomes[new_ends[at]].is_same_as(wanted) }
-    }
-
-    outcome = outcome_at(end)
-    new_end = seen.number(outcome_key(outcome))
-    if new_end == outcomes.size { outcomes.push(outcome) }
-    new_ends.push(new_end)
-  }
-
-  merged = diagram.merge_ends(new_ends, outcomes.size)
-  Varying { space, diagram: Frozen.of(merged), outcomes: Frozen.of(outcomes) }
-}
-
-fn outcome_key<T: Identifiable + Owned, E: Key + Copy + Owned>(
-  outcome: Outcome<T, E>,
-) -> Outcome<Identity, E> {
-  claim is_key_of(result, outcome)
-
-  match outcome {
-    :ok(value) => :ok(identity_of(value))
-    :failed(failure) => :failed(failure)
-  }
-}
-
-spec fn is_key_of<T: Identifiable + Owned, E: Key + Copy + Owned>(
-  key: Outcome<Identity, E>,
-  outcome: Outcome<T, E>,
-) -> Bool {
-  match outcome {
-    :ok(value) => key is :ok(identity) and known_identity(value) == identity
-    :failed(failure) => key is :failed(own) and own == failure
-  }
+  var ends = Ends<T, E>()
+  for (outer, inner) in nested.ends { ends.push(inners[outer].outcomes[inner]) }
+  collapse(space, nested.diagram, ends)
 }

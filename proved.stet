@@ -1,0 +1,31 @@
+// This file is only here for its proofs, and the package's users can't import it.
+
+import ./varying { Identifiable, Varying }
+
+// A generic function's claims are proved for the uses that the package makes of it. Without these,
+// that would be just the types and functions in the demo and the script.
+
+pub fn any_map<T: Identifiable + Copy + Owned, E: Key + Copy + Owned, U: Identifiable + Copy + Owned>(
+  a: Varying<T, E>,
+  f: fn(T) -> U fails E,
+) -> Varying<U, E> {
+  a.map(f)
+}
+
+pub fn any_combine<T: Identifiable + Copy + Owned, E: Key + Copy + Owned, U: Identifiable + Copy + Owned, R: Identifiable + Copy + Owned>(
+  a: Varying<T, E>,
+  b: Varying<U, E>,
+  f: fn(T, U) -> R fails E,
+) -> Varying<R, E> {
+  a.combine(b, f)
+}
+
+pub fn any_recover<T: Identifiable + Copy + Owned, E: Key + Copy + Owned>(
+  a: Varying<T, E>,
+  f: fn(E) -> T fails E,
+) -> Varying<T, E> {
+  a.recover(f)
+}
+
+// The steps in a function's body are only proved if something builds it.
+pub fn recover_with_zero(a: Varying<Int>) -> Varying<Int> { a.recover(_ => 0) }
