@@ -1,9 +1,24 @@
 // This file is only here for its proofs, and the package's users can't import it.
 
-import ./varying { Identifiable, Varying }
+import ./varying { BadName, Identifiable, Space, Varying }
 
 // A generic function's claims are proved for the uses that the package makes of it. Without these,
 // that would be just the types and functions in the demo and the script.
+
+pub fn any_constant<T: Identifiable + Copy + Owned, E: Key + Copy + Owned>(
+  space: Space<E>,
+  value: T,
+) -> Varying<T, E> {
+  space.constant(value)
+}
+
+pub fn any_branch<T: Identifiable + Copy + Owned, E: Key + Copy + Owned>(
+  space: Space<E>,
+  choice: Str,
+  branches: [(Text, T)],
+) -> Varying<T, E> fails BadName {
+  space.branch(choice, branches)
+}
 
 pub fn any_map<T: Identifiable + Copy + Owned, E: Key + Copy + Owned, U: Identifiable + Copy + Owned>(
   a: Varying<T, E>,

@@ -88,9 +88,7 @@ spec fn lists_options(positions: Map<Text, Size>, options: [Text]) -> Bool {
 
 pub fn Space.scenario_count(self) -> Nat {
   var count = Nat.from_u64(1)
-  for option_count in @choices.option_counts() {
-    count = count.mul(Nat.from_u64(u64(option_count)))
-  }
+  for option_count in @option_counts() { count = count.mul(Nat.from_u64(u64(option_count))) }
 
   count
 }
@@ -109,6 +107,11 @@ fn Space.panic_unless_same(self, other: Space<E>) {
 
 // Returns a value that's the same in every scenario.
 pub fn Space.constant<E, T: Identifiable + Copy + Owned>(self, take value: T) -> Varying<T, E> {
+  claim identical(result.space, self)
+  claim every scenario: List<Int> {
+    if @is_scenario(scenario) { result.at(scenario).is_value(value) }
+  }
+
   @everywhere(Outcome<T, E>.ok(value))
 }
 
@@ -116,9 +119,14 @@ fn Space.everywhere<E, T: Identifiable + Copy + Owned>(
   self,
   take outcome: Outcome<T, E>,
 ) -> Varying<T, E> {
+  claim identical(result.space, self)
+  claim every scenario: List<Int> {
+    if @is_scenario(scenario) { result.at(scenario).is_same_as(outcome) }
+  }
+
   var ends = Ends<T, E>()
   ends.push(outcome)
-  collapse(self, Diagram.constant(@choices.option_counts()), ends)
+  collapse(self, Diagram.constant(@option_counts()), ends)
 }
 
 // Returns a value that depends on one choice. Give each of its options once, in any order.
@@ -127,9 +135,35 @@ pub fn Space.branch<E, T: Identifiable + Copy + Owned>(
   choice: Str,
   branches: [(Text, T)],
 ) -> Varying<T, E> fails BadName {
+  claim succeeds == @are_options_of(choice, branches.map(branch => branch.0[..]))
+  claim if succeeds { identical(result.space, self) }
+  claim every scenario: List<Int> {
+    if succeeds and @is_scenario(scenario) {
+      every (option, value) in branches {
+        if @takes(scenario, choice, option) { result.at(scenario).is_value(value) }
+      }
+    }
+  }
+
+  position = @position_of(choice)
+  order = @branch_order(choice, branches.map(branch => branch.0[..]))
+  prove every scenario: List<Int> {
+    every at in 0..branches.size {
+      if @is_scenario(scenario) and @takes(scenario, choice, branches[at].0) {
+        order[scenario[position]] == at
+      }
+    }
+  }
+
   var ends = Ends<T, E>()
-  for value in @choices.in_option_order(choice, branches) { ends.push(:ok(value)) }
-  collapse(self, @choices.diagram_of(choice), ends)
+  for done, at in order {
+    invariant ends.size() == done
+    invariant every option in 0..done { ends.at(option).is_value(branches[order[option]].1) }
+
+    ends.push(:ok(branches[at].1))
+  }
+
+  collapse(self, @diagram_of(position), ends)
 }
 
 // Like `branch`, for branches that vary too. They may depend on any choice, even this one.
@@ -140,52 +174,110 @@ pub fn Space.nest<E, T: Identifiable + Copy + Owned>(
   choice: Str,
   branches: [(Text, Varying<T, E>)],
 ) -> Varying<T, E> fails BadName {
-  substitute(self, @choices.diagram_of(choice), @choices.in_option_order(choice, branches))
+  position = @position_of(choice)
+  order = @branch_order(choice, branches.map(branch => branch.0[..]))
+  substitute(self, @diagram_of(position), order.map(at => branches[at].1))
 }
 
-fn Choices.diagram_of(self, choice: Str) -> Diagram fails BadName {
-  Diagram.of_choice(@option_counts(), @find(choice).position)
+fn Space.diagram_of(self, position: Size) -> Diagram {
+  claim position < @choice_count()
+    and @fits(result)
+    and result.end_count() == @option_count(position)
+  claim every scenario: List<Int> {
+    if @is_scenario(scenario) { result.end(scenario) == scenario[position] }
+  }
+
+  Diagram.of_choice(@option_counts(), position)
 }
 
-// Returns the branches' values in the order that the choice's options were declared.
-fn Choices.in_option_order<T: Copy + Owned>(self, choice: Str, branches: [(Text, T)]) -> List<T>
-    fails BadName {
+// Returns where each of a choice's options is among the names of the branches.
+fn Space.branch_order(self, choice: Str, names: [Str]) -> List<Size> fails BadName {
+  claim succeeds == @are_options_of(choice, names)
+  claim every position in 0..@choice_count() {
+    every option in 0..@option_count(position) {
+      every at, name in names {
+        if succeeds
+            and @choice_name(position) == choice
+            and @option_name(position, option) == name {
+          option < result.size and result[option] == at
+        }
+      }
+    }
+  }
+
+  claim every position in 0..@choice_count() {
+    if succeeds and @choice_name(position) == choice {
+      result.size == @option_count(position) and every option, at in result {
+        at < names.size and names[at] == @option_name(position, option)
+      }
+    }
+  }
+
   options = @find(choice).option_positions
   var branch_of_option = List<Size?>.filled(options.size, none)
-  for at, (option, _) in branches {
+  for at, option in names {
+    invariant branch_of_option.size == options.size
+    invariant every position, branch in branch_of_option {
+      if branch is some(earlier) {
+        earlier < at and names[earlier] == options.entry_list()[position].key
+      }
+    }
+
+    invariant every earlier in 0..at {
+      options.get(names[earlier]) is some(position)
+        and position < options.size
+        and branch_of_option[position] == some(earlier)
+    }
+
     edit branch = branch_of_option[@option_position(choice, option)]
     if branch is not none { fail :repeated_option(choice, option) }
     branch = at
   }
 
-  var values = List<T>()
+  var order = List<Size>()
   for option, position in options {
-    at = branch_of_option[position] else fail :missing_option(choice, option)
-    values.push(branches[at].1)
+    order.push(branch_of_option[position] else fail :missing_option(choice, option))
   }
 
-  values
+  order
 }
 
-fn Choices.option_counts(self) -> List<Size> {
-  @by_name.map((_, choice) => choice.option_positions.size)
+fn Space.option_counts(self) -> List<Size> {
+  claim result.size == @choice_count()
+  claim every choice, count in result { count == @option_count(choice) }
+
+  @choices.by_name.map((_, choice) => choice.option_positions.size)
 }
 
-fn Choices.find(self, name: Str) -> read Choice fails BadName {
+fn Space.find(self, name: Str) -> read Choice fails BadName {
   from self
 
-  @by_name.get(name) else fail :unknown_choice(name)
+  @choices.by_name.get(name) else fail :unknown_choice(name)
 }
 
-fn Choices.option_position(self, choice: Str, option: Str) -> Size fails BadName {
+fn Space.position_of(self, choice: Str) -> Size fails BadName {
+  claim succeeds == @has_choice(choice)
+  claim if succeeds { result < @choice_count() and @choice_name(result) == choice }
+
+  @find(choice).position
+}
+
+fn Space.option_position(self, choice: Str, option: Str) -> Size fails BadName {
+  claim succeeds == @has_option(choice, option)
+  claim every at in 0..@choice_count() {
+    if succeeds and @choice_name(at) == choice {
+      result < @option_count(at) and @option_name(at, result) == option
+    }
+  }
+
   @find(choice).option_positions.get(option) else fail :unknown_option(choice, option)
 }
 
 // Returns the position of the option that a scenario gives each choice, if it gives one.
-fn Choices.positions_in(self, scenario: [(Text, Text)]) -> List<Size?> fails BadName {
-  var positions = List<Size?>.filled(@by_name.size, none)
+fn Space.positions_in(self, scenario: [(Text, Text)]) -> List<Size?> fails BadName {
+  var positions = List<Size?>.filled(@choices.by_name.size, none)
   for (choice, option) in scenario {
-    edit position = positions[@find(choice).position]
+    edit position = positions[@position_of(choice)]
     if position is not none { fail :repeated_choice(choice) }
     position = @option_position(choice, option)
   }

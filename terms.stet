@@ -50,6 +50,37 @@ pub spec fn Space.is_scenario(self, options: [Int]) -> Bool {
     and every choice in 0..options.size { 0 <= options[choice] < @option_count(choice) }
 }
 
+// Whether a scenario has the named option for the named choice.
+pub spec fn Space.takes(self, scenario: [Int], choice: Str, option: Str) -> Bool {
+  require @is_scenario(scenario)
+
+  any at in 0..@choice_count() {
+    @choice_name(at) == choice and @option_name(at, scenario[at]) == option
+  }
+}
+
+pub spec fn Space.has_choice(self, choice: Str) -> Bool {
+  any at in 0..@choice_count() { @choice_name(at) == choice }
+}
+
+pub spec fn Space.has_option(self, choice: Str, option: Str) -> Bool {
+  any at in 0..@choice_count() {
+    @choice_name(at) == choice
+      and any other in 0..@option_count(at) { @option_name(at, other) == option }
+  }
+}
+
+// Whether a list names each of a choice's options once, and nothing else.
+pub spec fn Space.are_options_of(self, choice: Str, names: [Str]) -> Bool {
+  @has_choice(choice)
+    and numbering.has_no_repeats(names)
+    and (every name in names { @has_option(choice, name) })
+    and every at in 0..@choice_count() {
+      @choice_name(at) != choice
+        or every option in 0..@option_count(at) { names.has(@option_name(at, option)) }
+    }
+}
+
 // Whether a diagram has a layer for each of the space's choices.
 spec fn Space.fits(self, diagram: Diagram) -> Bool {
   diagram.choice_count() == @choice_count()

@@ -130,7 +130,7 @@ pub fn Varying.recover(self, f: fn(E) -> T fails E) -> Varying<T, E> {
 // Returns the value in one scenario, or fails as its calculation did there. The scenario pairs
 // choices with their options, in any order, and may leave out those that aren't relevant.
 pub fn Varying.pick(self, scenario: [(Text, Text)]) -> T fails E | BadName {
-  given = @space.choices.positions_in(scenario)
+  given = @space.positions_in(scenario)
   var positions = List<Size>()
   for name, choice in @space.choices.by_name {
     if given[choice.position] is some(position) {
