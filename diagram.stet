@@ -56,6 +56,11 @@ pub spec fn Diagram.end(self, scenario: [Int]) -> Int {
   walk(@layers, scenario)
 }
 
+pub spec fn differ_only_at(first: [Int], second: [Int], choice: Int) -> Bool {
+  first.size == second.size
+    and every at in 0..first.size { at == choice or first[at] == second[at] }
+}
+
 // No two states could be merged, and no layer that has rows could be skipped.
 pub spec fn Diagram.is_minimal(self) -> Bool {
   every layer in @layers { is_minimal_layer(layer) }
@@ -100,7 +105,7 @@ pub proof fn other_choices_never_matter(
 pub proof fn consulted_choices_matter(diagram: Diagram, choice: Size) {
   require diagram.is_minimal(), choice < diagram.layers.size, diagram.consults(choice)
 
-  spec found = fork_at(diagram.layers, choice, diagram.layers.size)
+  spec found = diagram.fork(choice)
 
   claim diagram.is_scenario(found.first) and diagram.is_scenario(found.second)
   claim differ_only_at(found.first, found.second, choice)

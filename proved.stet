@@ -44,3 +44,9 @@ pub fn any_recover<T: Identifiable + Copy + Owned, E: Key + Copy + Owned>(
 
 // The steps in a function's body are only proved if something builds it.
 pub fn recover_with_zero(a: Varying<Int>) -> Varying<Int> { a.recover(_ => 0) }
+
+pub fn any_relevant_choices<T: Identifiable + Copy + Owned, E: Key + Copy + Owned>(
+  a: Varying<T, E>,
+) -> List<Text> {
+  a.relevant_choices()
+}

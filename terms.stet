@@ -96,6 +96,18 @@ pub spec fn Varying.at(self, scenario: [Int]) -> Outcome<T, E> {
   @outcomes[@diagram.end(scenario)]
 }
 
+// Whether changing just this choice alters the outcome of some scenario.
+pub spec fn Varying.depends_on(self, choice: Int) -> Bool {
+  any first: List<Int> {
+    any second: List<Int> {
+      @is_scenario(first)
+        and @is_scenario(second)
+        and differ_only_at(first, second, choice)
+        and not @at(first).is_same_as(@at(second))
+    }
+  }
+}
+
 // Whether two outcomes are values with one identity, or are equal failures.
 pub spec fn Outcome.is_same_as<T: Identifiable + Owned, E: Key + Copy + Owned>(
   self,

@@ -2,13 +2,13 @@
 
 pub module
 
-part collapsing, identity, space, terms
+part collapsing, identity, proofs/varying, space, terms
 
 import big { Nat }
 import sorted
 import type_parts
 
-import ./diagram { Diagram }
+import ./diagram { Diagram, differ_only_at }
 import ./nesting
 import ./numbering { Numbering }
 
@@ -33,7 +33,7 @@ pub type Varying<T: Identifiable + Copy + Owned, E: Key + Copy + Owned = NoFailu
   // There's an outcome for each of the diagram's ends, and no two are the same.
   claim @outcomes.size == @diagram.end_count()
   claim every i in 0..@outcomes.size {
-    every j in 0..i { not @outcomes[i].is_same_as(@outcomes[j]) }
+    every j in 0..@outcomes.size { @outcomes[i].is_same_as(@outcomes[j]) == (i == j) }
   }
 
 // Applies a function in every scenario, calling it once for each different value. Where it fails,
@@ -160,6 +160,16 @@ pub fn Varying.groups(self) -> List<Group<T, E>> {
 // Returns each choice that alters the outcome of some scenario when it alone is changed, in the
 // order that they were declared.
 pub fn Varying.relevant_choices(self) -> List<Text> {
+  claim result == range_list(0, @space.choice_count())
+    .filter(choice => @depends_on(choice))
+    .map(choice => @space.choice_name(choice))
+
+  prove every choice in 0..@space.choice_count() {
+    @depends_on(choice) == @diagram.consults(choice)
+  } by {
+    relevant_if_consulted(self, choice)
+  }
+
   @space.choices.by_name.filter_map((name, choice) => {
     if @diagram.consults(choice.position) { Text(name) } else { none }
   })

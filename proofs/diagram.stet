@@ -141,11 +141,6 @@ proof fn lone_layer_decides(layers: [Layer], choice: Size, path: [Int]) {
   if path.size > 0 { lone_layer_decides(layers, choice, path[..path.size - 1]) }
 }
 
-spec fn differ_only_at(first: [Int], second: [Int], choice: Int) -> Bool {
-  first.size == second.size
-    and every at in 0..first.size { at == choice or first[at] == second[at] }
-}
-
 // Returns a path through the first `depth` layers that leads to a state.
 spec fn path_to(layers: [Layer], depth: Int, state: Int) -> [Int] {
   require is_chain(layers), 0 <= depth <= layers.size, 0 <= state < width(layers, depth)
@@ -160,7 +155,13 @@ spec fn path_to(layers: [Layer], depth: Int, state: Int) -> [Int] {
   path_to(layers, depth - 1, earlier) + [rows[earlier].find(state) else 0]
 }
 
-spec data Fork { first: List<Int>, second: List<Int> }
+pub spec data Fork { first: List<Int>, second: List<Int> }
+
+pub spec fn Diagram.fork(self, choice: Size) -> Fork {
+  require @is_minimal(), choice < @layers.size, @consults(choice)
+
+  fork_at(@layers, choice, @layers.size)
+}
 
 // Returns two paths through the first `depth` layers that part at one choice and never meet again.
 spec fn fork_at(layers: [Layer], choice: Int, depth: Int) -> Fork {
