@@ -101,6 +101,16 @@ pub proof fn other_choices_never_matter(
   claim diagram.end(first) == diagram.end(second)
 }
 
+// Two scenarios have the same end if they agree on the choices that are consulted.
+pub proof fn only_consulted_choices_matter(diagram: Diagram, first: [Int], second: [Int]) {
+  require diagram.is_scenario(first), diagram.is_scenario(second)
+  require every choice in 0..first.size {
+    first[choice] == second[choice] or not diagram.consults(choice)
+  }
+
+  claim diagram.end(first) == diagram.end(second)
+}
+
 // For each choice that's consulted, two scenarios differ in nothing else and have different ends.
 pub proof fn consulted_choices_matter(diagram: Diagram, choice: Size) {
   require diagram.is_minimal(), choice < diagram.layers.size, diagram.consults(choice)

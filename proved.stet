@@ -50,3 +50,10 @@ pub fn any_relevant_choices<T: Identifiable + Copy + Owned, E: Key + Copy + Owne
 ) -> List<Text> {
   a.relevant_choices()
 }
+
+pub fn any_pick<T: Identifiable + Copy + Owned, E: Key + Copy + Owned>(
+  a: Varying<T, E>,
+  scenario: [(Text, Text)],
+) -> T fails E | BadName {
+  a.pick(scenario)
+}

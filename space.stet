@@ -275,12 +275,28 @@ fn Space.option_position(self, choice: Str, option: Str) -> Size fails BadName {
 
 // Returns the position of the option that a scenario gives each choice, if it gives one.
 fn Space.positions_in(self, scenario: [(Text, Text)]) -> List<Size?> fails BadName {
+  claim succeeds == @accepts(scenario)
+  claim if succeeds { @are_positions_in(result, scenario) }
+
   var positions = List<Size?>.filled(@choices.by_name.size, none)
-  for (choice, option) in scenario {
+  for done, (choice, option) in scenario {
+    invariant @accepts(scenario[..done]) and @are_positions_in(positions, scenario[..done])
+
     edit position = positions[@position_of(choice)]
     if position is not none { fail :repeated_choice(choice) }
     position = @option_position(choice, option)
   }
 
   positions
+}
+
+spec fn Space.are_positions_in(self, positions: [Size?], named: [(Text, Text)]) -> Bool {
+  positions.size == @choice_count() and every choice, position in positions {
+    match position {
+      some(option) => option < @option_count(choice) and any pair in named {
+        pair.0 == @choice_name(choice) and pair.1 == @option_name(choice, option)
+      }
+      none => every pair in named { pair.0 != @choice_name(choice) }
+    }
+  }
 }

@@ -70,6 +70,18 @@ pub spec fn Space.has_option(self, choice: Str, option: Str) -> Bool {
   }
 }
 
+// Whether each name is one of the space's, and no choice is given twice.
+pub spec fn Space.accepts(self, named: [(Text, Text)]) -> Bool {
+  every at, (choice, option) in named {
+    @has_option(choice, option) and every earlier in 0..at { named[earlier].0 != choice }
+  }
+}
+
+// Whether a scenario has each of the named options. It may have any option for the other choices.
+pub spec fn Space.matches(self, scenario: [Int], named: [(Text, Text)]) -> Bool {
+  @is_scenario(scenario) and every (choice, option) in named { @takes(scenario, choice, option) }
+}
+
 // Whether a list names each of a choice's options once, and nothing else.
 pub spec fn Space.are_options_of(self, choice: Str, names: [Str]) -> Bool {
   @has_choice(choice)
@@ -104,6 +116,15 @@ pub spec fn Varying.depends_on(self, choice: Int) -> Bool {
         and @is_scenario(second)
         and differ_only_at(first, second, choice)
         and not @at(first).is_same_as(@at(second))
+    }
+  }
+}
+
+// Whether the names are right, and leave out no choice that the value depends on.
+pub spec fn Varying.is_settled_by(self, named: [(Text, Text)]) -> Bool {
+  @space.accepts(named) and every choice in 0..@space.choice_count() {
+    if @depends_on(choice) {
+      any pair in named { pair.0 == @space.choice_name(choice) }
     }
   }
 }

@@ -130,19 +130,59 @@ pub fn Varying.recover(self, f: fn(E) -> T fails E) -> Varying<T, E> {
 // Returns the value in one scenario, or fails as its calculation did there. The scenario pairs
 // choices with their options, in any order, and may leave out those that aren't relevant.
 pub fn Varying.pick(self, scenario: [(Text, Text)]) -> T fails E | BadName {
-  given = @space.positions_in(scenario)
-  var positions = List<Size>()
-  for name, choice in @space.choices.by_name {
-    if given[choice.position] is some(position) {
-      positions.push(position)
-    } else if @diagram.consults(choice.position) {
-      fail BadName.missing_choice(name)
-    } else {
-      positions.push(0)  // Every option gives the same outcome.
+  claim (fails BadName) == not @is_settled_by(scenario)
+  claim every whole: List<Int> {
+    if @is_settled_by(scenario) and @space.matches(whole, scenario) {
+      match @at(whole) {
+        :ok(value) => succeeds and identical(result, value)
+        :failed(_) => fails
+      }
     }
   }
 
-  @outcomes[@diagram.end_of(positions)].value()
+  @outcomes[@end_for(scenario)].value()
+}
+
+// Returns the end of all the scenarios that have the named options.
+fn Varying.end_for(self, named: [(Text, Text)]) -> Size fails BadName {
+  claim succeeds == @is_settled_by(named)
+  claim every scenario: List<Int> {
+    if succeeds and @space.matches(scenario, named) { result == @diagram.end(scenario) }
+  }
+
+  prove every choice in 0..@space.choice_count() {
+    @depends_on(choice) == @diagram.consults(choice)
+  } by {
+    relevant_if_consulted(self, choice)
+  }
+
+  given = @space.positions_in(named)
+  var positions = List<Size>()
+  for choice, position in given {
+    invariant positions.size == choice
+    invariant every at in 0..choice {
+      positions[at] == (given[at] else 0) and (given[at] is not none or not @diagram.consults(at))
+    }
+
+    if position is none and @diagram.consults(choice) {
+      fail BadName.missing_choice(@space.choices.by_name.keys()[choice])
+    }
+
+    positions.push(position else 0)  // If it's left out, every option gives the same outcome.
+  }
+
+  prove @diagram.is_scenario(positions)
+  prove every scenario: List<Int> {
+    if @space.matches(scenario, named) { @diagram.end(scenario) == @diagram.end(positions) }
+  } by {
+    prove every at in 0..given.size {
+      if given[at] is some(option) { scenario[at] == option }
+    }
+
+    diagram.only_consulted_choices_matter(@diagram, scenario, positions)
+  }
+
+  @diagram.end_of(positions)
 }
 
 // An outcome, and how many scenarios have it. A few dozen choices would overflow an Int.
