@@ -6,7 +6,15 @@ import ./numbering
 // Each end of the result stands for an end of `outer`, and the end that the same scenario reaches
 // in that end's own diagram, `inners[end]`.
 pub fn nest(outer: Diagram, inners: [Frozen<Diagram>]) -> Paired {
+  proved require inners.size == outer.end_count()
+
   claim result.diagram.has_choices_of(outer) and result.diagram.end_count() == result.ends.size
+  claim every scenario: List<Int> {
+    if outer.is_scenario(scenario) {
+      (outer_end, inner_end) = result.ends[result.diagram.end(scenario)]
+      outer_end == outer.end(scenario) and inner_end == inners[outer_end].end(scenario)
+    }
+  }
 
   // Many ends usually have the same diagram, which then only has to be followed once.
   shapes = numbering.number_all(inners)
@@ -23,9 +31,23 @@ pub fn nest(outer: Diagram, inners: [Frozen<Diagram>]) -> Paired {
 
 // A diagram with a number at each end, or none for scenarios that are of no interest.
 type Labeled { diagram: Diagram, labels: List<Size?> }
+  claim @labels.size == @diagram.end_count()
+
+spec fn Labeled.at(self, scenario: [Int]) -> Size? {
+  require @diagram.is_scenario(scenario)
+
+  @labels[@diagram.end(scenario)]
+}
 
 // Merges the ends that have the same label.
 fn label(diagram: Diagram, labels: [Size?]) -> Labeled {
+  proved require labels.size == diagram.end_count()
+
+  claim result.diagram.has_choices_of(diagram)
+  claim every scenario: List<Int> {
+    if diagram.is_scenario(scenario) { result.at(scenario) == labels[diagram.end(scenario)] }
+  }
+
   numbered = numbering.number_all(labels)
   Labeled {
     diagram: diagram.merge_ends(numbered.numbers, numbered.keys.size),
@@ -40,7 +62,20 @@ fn label(diagram: Diagram, labels: [Size?]) -> Labeled {
 // that want it, and they're joined by halves so that no shape is copied many times.
 fn follow(wanted: Labeled, shapes: [Frozen<Diagram>], first: Size, limit: Size) -> Labeled {
   require first < limit
+  proved require limit <= shapes.size
   decreases limit - first
+
+  claim result.diagram.has_choices_of(wanted.diagram)
+  claim every scenario: List<Int> {
+    if wanted.diagram.is_scenario(scenario) {
+      match wanted.at(scenario) {
+        some(shape) => if first <= shape < limit {
+          result.at(scenario) is some(end) and end == shapes[shape].end(scenario)
+        }
+        none => result.at(scenario) is none
+      }
+    }
+  }
 
   if limit - first == 1 {
     paired = wanted.diagram.pair(shapes[first])
@@ -55,6 +90,18 @@ fn follow(wanted: Labeled, shapes: [Frozen<Diagram>], first: Size, limit: Size) 
 }
 
 fn Labeled.only(self, first: Size, limit: Size) -> Labeled {
+  claim result.diagram.has_choices_of(@diagram)
+  claim every scenario: List<Int> {
+    if @diagram.is_scenario(scenario) {
+      result.at(scenario)
+        == if @at(scenario) is some(shape) and first <= shape < limit {
+          @at(scenario)
+        } else {
+          none
+        }
+    }
+  }
+
   label(@diagram, @labels.map(shape => if shape is some(n) and first <= n < limit {
     shape
   } else {

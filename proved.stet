@@ -57,3 +57,18 @@ pub fn any_pick<T: Identifiable + Copy + Owned, E: Key + Copy + Owned>(
 ) -> T fails E | BadName {
   a.pick(scenario)
 }
+
+pub fn any_nest<T: Identifiable + Copy + Owned, E: Key + Copy + Owned>(
+  space: Space<E>,
+  choice: Str,
+  branches: [(Text, Varying<T, E>)],
+) -> Varying<T, E> fails BadName {
+  space.nest(choice, branches)
+}
+
+pub fn any_flat_map<T: Identifiable + Copy + Owned, E: Key + Copy + Owned, U: Identifiable + Copy + Owned>(
+  a: Varying<T, E>,
+  f: fn(T) -> Varying<U, E> fails E,
+) -> Varying<U, E> {
+  a.flat_map(f)
+}

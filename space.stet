@@ -174,8 +174,30 @@ pub fn Space.nest<E, T: Identifiable + Copy + Owned>(
   choice: Str,
   branches: [(Text, Varying<T, E>)],
 ) -> Varying<T, E> fails BadName {
+  claim succeeds == @are_options_of(choice, branches.map(branch => branch.0[..]))
+  claim if succeeds {
+    identical(result.space, self) and every (_, value) in branches { @has_names_of(value.space) }
+  }
+
+  claim every scenario: List<Int> {
+    if succeeds and @is_scenario(scenario) {
+      every (option, value) in branches {
+        if @takes(scenario, choice, option) { result.at(scenario).is_same_as(value.at(scenario)) }
+      }
+    }
+  }
+
   position = @position_of(choice)
   order = @branch_order(choice, branches.map(branch => branch.0[..]))
+  prove every at in 0..branches.size { order.has(at) }
+  prove every scenario: List<Int> {
+    every at in 0..branches.size {
+      if @is_scenario(scenario) and @takes(scenario, choice, branches[at].0) {
+        order[scenario[position]] == at
+      }
+    }
+  }
+
   substitute(self, @diagram_of(position), order.map(at => branches[at].1))
 }
 

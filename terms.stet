@@ -140,7 +140,8 @@ pub spec fn Outcome.is_same_as<T: Identifiable + Owned, E: Key + Copy + Owned>(
   }
 }
 
-// These three say what `map`, `combine` and `recover` would give if there were only one scenario.
+// These four say what `map`, `combine`, `recover` and `flat_map` would give if there were only one
+// scenario.
 pub spec fn Outcome.is_mapped<T: Identifiable + Owned, E: Key + Copy + Owned, A: Owned>(
   self,
   input: Outcome<A, E>,
@@ -175,6 +176,24 @@ pub spec fn Outcome.is_recovered<T: Identifiable + Owned, E: Key + Copy + Owned>
   match input {
     :ok(value) => @is_value(value)
     :failed(failure) => @is_end_of(() => f(failure))
+  }
+}
+
+pub spec fn Outcome.is_flat_mapped<T: Identifiable + Copy + Owned, E: Key + Copy + Owned, A: Owned>(
+  self,
+  input: Outcome<A, E>,
+  f: fn(A) -> Varying<T, E> fails E,
+  space: Space<E>,
+  scenario: [Int],
+) -> Bool {
+  require space.is_scenario(scenario)
+
+  match input {
+    :ok(value) => {
+      inner = f(value) catch failure { return @is_failure(failure) }
+      space.has_names_of(inner.space) and @is_same_as(inner.at(scenario))
+    }
+    :failed(failure) => @is_failure(failure)
   }
 }
 

@@ -102,9 +102,22 @@ pub fn Varying.flat_map<T, E, U: Identifiable + Copy + Owned>(
   self,
   f: fn(T) -> Varying<U, E> fails E,
 ) -> Varying<U, E> {
-  results = @outcomes.map(outcome => f(outcome.value()) catch failure {
-    @space.everywhere(Outcome<U, E>.failed(failure))
-  })
+  claim identical(result.space, @space)
+  claim every scenario: List<Int> {
+    if @is_scenario(scenario) {
+      result.at(scenario).is_flat_mapped(@at(scenario), f, @space, scenario)
+    }
+  }
+
+  var results = List<Varying<U, E>>()
+  for done, outcome in @outcomes {
+    invariant results.size == done
+    invariant every end in 0..done { results[end].stands_for(@outcomes[end], f, @space) }
+
+    results.push(f(outcome.value()) catch failure {
+      @space.everywhere(Outcome<U, E>.failed(failure))
+    })
+  }
 
   substitute(@space, @diagram, results)
 }
@@ -215,6 +228,25 @@ pub fn Varying.relevant_choices(self) -> List<Text> {
   })
 }
 
+// Whether this is what `f` returns for an outcome, or else has the failure in every scenario.
+spec fn Varying.stands_for<T, E, A: Owned>(
+  self,
+  input: Outcome<A, E>,
+  f: fn(A) -> Varying<T, E> fails E,
+  space: Space<E>,
+) -> Bool {
+  match input {
+    :ok(value) => identical(self, f(value)) catch failure { @always_fails(failure, space) }
+    :failed(failure) => @always_fails(failure, space)
+  }
+}
+
+spec fn Varying.always_fails(self, failure: E, space: Space<E>) -> Bool {
+  identical(@space, space) and every scenario: List<Int> {
+    if @is_scenario(scenario) { @at(scenario).is_failure(failure) }
+  }
+}
+
 fn attempt<T: Owned, E: Owned>(f: fn() -> T fails E) -> Outcome<T, E> {
   Outcome<T, E>.ok(f()) catch failure { :failed(failure) }
 }
@@ -225,11 +257,28 @@ fn substitute<T: Identifiable + Copy + Owned, E: Key + Copy + Owned>(
   diagram: Diagram,
   inners: [Varying<T, E>],
 ) -> Varying<T, E> {
-  proved require space.fits(diagram)
+  proved require space.fits(diagram) and inners.size == diagram.end_count()
+
+  claim identical(result.space, space) and every inner in inners { space.has_names_of(inner.space) }
+  claim every scenario: List<Int> {
+    if space.is_scenario(scenario) {
+      result.at(scenario).is_same_as(inners[diagram.end(scenario)].at(scenario))
+    }
+  }
 
   for inner in inners { space.panic_unless_same(inner.space) }
   nested = nesting.nest(diagram, inners.map(inner => inner.diagram))
   var ends = Ends<T, E>()
-  for (outer, inner) in nested.ends { ends.push(inners[outer].outcomes[inner]) }
+  for done, (outer, inner) in nested.ends {
+    invariant ends.size() == done
+    invariant every end, (i, j) in nested.ends[..done] {
+      i < inners.size
+        and j < inners[i].outcomes.size
+        and ends.at(end).is_same_as(inners[i].outcomes[j])
+    }
+
+    ends.push(inners[outer].outcomes[inner])
+  }
+
   collapse(space, nested.diagram, ends)
 }
