@@ -9,7 +9,7 @@
 // States are numbered in the order that scenarios first reach them, so two minimal diagrams that
 // sort the scenarios in the same way are `==`.
 
-part proofs/diagram
+part proofs/counting, proofs/diagram
 
 import big { Nat }
 
@@ -55,6 +55,26 @@ pub spec fn Diagram.end(self, scenario: [Int]) -> Int {
 
   walk(@layers, scenario)
 }
+
+// Lists every way to take an option for each of the first few choices.
+pub spec fn all_scenarios(option_counts: [Int], depth: Int) -> [List<Int>] {
+  require 0 <= depth <= option_counts.size
+  decreases depth
+
+  claim every scenario in result {
+    scenario.size == depth and every at in 0..depth { 0 <= scenario[at] < option_counts[at] }
+  }
+
+  if depth == 0 { return [[]] }
+  all_scenarios(option_counts, depth - 1)
+    .flat_map(start => extensions(start, option_counts[depth - 1]))
+}
+
+pub spec fn extensions(start: [Int], option_count: Int) -> [List<Int>] {
+  range_list(0, option_count).map(option => start + [option])
+}
+
+pub spec fn Diagram.scenarios(self) -> [List<Int>] { paths(@layers, @layers.size) }
 
 pub spec fn differ_only_at(first: [Int], second: [Int], choice: Int) -> Bool {
   first.size == second.size
@@ -188,24 +208,75 @@ pub fn Diagram.consults(self, choice: Size) -> Bool { not @layers[choice].is_ski
 
 // Returns how many scenarios reach each end.
 pub fn Diagram.scenario_counts(self) -> List<Nat> {
+  claim result.size == @end_count()
+  claim every end, count in result {
+    count.value() == @scenarios().count(scenario => @end(scenario) == end)
+  }
+
   // A skipped layer multiplies every count alike, so that's done once, at the start.
   var start = Nat.from_u64(1)
-  for layer in @layers {
+  for choice, layer in reverse @layers {
+    invariant start.value() == skipped_factor(@layers, choice)
+
     if layer.is_skipped() { start = start.mul(Nat.from_u64(u64(layer.option_count))) }
   }
 
   var counts: List<Nat> = [start]
-  for layer in @layers {
-    if layer.is_skipped() { continue }
-    var later = List.filled(layer.next_state_count, Nat.zero())
-    for state, row in layer.rows {
-      for next in row { later[next] = later[next].add(counts[state]) }
+  for choice, layer in @layers {
+    invariant counts.size == width(@layers, choice)
+    invariant every state, count in counts {
+      count.value() == reaching(@layers, choice, state) * skipped_factor(@layers, choice)
+    }
+
+    if layer.is_skipped() {
+      prove every state in 0..counts.size {
+        reaching(@layers, choice + 1, state)
+          == reaching(@layers, choice, state) * layer.option_count
+      } by {
+        skipping_multiplies(@layers, choice, state)
+      }
+
+      continue
+    }
+
+    later = layer.counts_after(counts)
+    prove every next, count in later {
+      count.value() == reaching(@layers, choice + 1, next) * skipped_factor(@layers, choice + 1)
+    } by {
+      rows_add_up(@layers, choice, counts, next)
     }
 
     counts = later
   }
 
   counts
+}
+
+// Given how many scenarios reach each state before this layer, returns the same for those after it.
+fn Layer.counts_after(self, counts: [Nat]) -> List<Nat> {
+  proved require counts.size == @rows.size
+
+  claim result.size == @next_state_count
+  claim every next, count in result { count.value() == inflow(self, counts, counts.size, next) }
+
+  var later = List.filled(@next_state_count, Nat.zero())
+  for state, row in @rows {
+    invariant later.size == @next_state_count
+    invariant every next, count in later { count.value() == inflow(self, counts, state, next) }
+
+    for option, target in row {
+      invariant later.size == @next_state_count
+      invariant every next, count in later {
+        count.value()
+          == inflow(self, counts, state, next)
+            + counts[state].value() * ways(self, state, option, next)
+      }
+
+      later[target] = later[target].add(counts[state])
+    }
+  }
+
+  later
 }
 
 // Returns the minimal diagram that gives a scenario the end `new_ends[its old end]`.
