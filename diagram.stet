@@ -74,7 +74,9 @@ pub spec fn extensions(start: [Int], option_count: Int) -> [List<Int>] {
   range_list(0, option_count).map(option => start + [option])
 }
 
-pub spec fn Diagram.scenarios(self) -> [List<Int>] { paths(@layers, @layers.size) }
+pub spec fn Diagram.option_counts(self) -> [Int] { @layers.map(layer => Int(layer.option_count)) }
+
+pub spec fn Diagram.scenarios(self) -> [List<Int>] { all_scenarios(@option_counts(), @layers.size) }
 
 pub spec fn differ_only_at(first: [Int], second: [Int], choice: Int) -> Bool {
   first.size == second.size
@@ -106,6 +108,16 @@ pub proof fn every_end_is_reached(diagram: Diagram, end: Size) {
   spec found = path_to(diagram.layers, diagram.layers.size, end)
 
   claim diagram.is_scenario(found) and diagram.end(found) == end
+}
+
+pub proof fn every_end_is_counted(diagram: Diagram, end: Size) {
+  require end < diagram.end_count()
+
+  claim diagram.scenarios().count(scenario => diagram.end(scenario) == end) > 0
+
+  found = path_to(diagram.layers, diagram.layers.size, end)
+  listed_once(diagram.option_counts(), found)
+  prove diagram.scenarios().has(found)
 }
 
 // Changing a choice that isn't consulted never changes a scenario's end.

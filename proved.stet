@@ -1,6 +1,6 @@
 // This file is only here for its proofs, and the package's users can't import it.
 
-import ./varying { BadName, Identifiable, Space, Varying }
+import ./varying { BadName, Group, Identifiable, Space, Varying }
 
 // A generic function's claims are proved for the uses that the package makes of it. Without these,
 // that would be just the types and functions in the demo and the script.
@@ -71,4 +71,10 @@ pub fn any_flat_map<T: Identifiable + Copy + Owned, E: Key + Copy + Owned, U: Id
   f: fn(T) -> Varying<U, E> fails E,
 ) -> Varying<U, E> {
   a.flat_map(f)
+}
+
+pub fn any_groups<T: Identifiable + Copy + Owned, E: Key + Copy + Owned>(
+  a: Varying<T, E>,
+) -> List<Group<T, E>> {
+  a.groups()
 }

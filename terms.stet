@@ -50,6 +50,17 @@ pub spec fn Space.is_scenario(self, options: [Int]) -> Bool {
     and every choice in 0..options.size { 0 <= options[choice] < @option_count(choice) }
 }
 
+// Lists all the scenarios. `each_scenario_is_listed_once` shows that it has each just once.
+pub spec fn Space.scenarios(self) -> [List<Int>] {
+  claim every scenario in result { @is_scenario(scenario) }
+
+  all_scenarios(@all_option_counts(), @choice_count())
+}
+
+spec fn Space.all_option_counts(self) -> [Int] {
+  range_list(0, @choice_count()).map(choice => @option_count(choice))
+}
+
 // Whether a scenario has the named option for the named choice.
 pub spec fn Space.takes(self, scenario: [Int], choice: Str, option: Str) -> Bool {
   require @is_scenario(scenario)
@@ -220,3 +231,11 @@ pub spec fn have_one_identity<T: Identifiable>(a: T, b: T) -> Bool {
 
 // To a proof, this is none if working out the identity would panic or run out of room.
 fn known_identity<T: Identifiable>(value: T) -> Identity? { identity_of(value) }
+
+pub proof fn each_scenario_is_listed_once<E: Key + Copy + Owned>(space: Space<E>, scenario: [Int]) {
+  require space.is_scenario(scenario)
+
+  claim space.scenarios().count(listed => listed == scenario) == 1
+
+  diagram.listed_once(space.all_option_counts(), scenario)
+}

@@ -8,7 +8,7 @@ import big { Nat }
 import sorted
 import type_parts
 
-import ./diagram { Diagram, differ_only_at }
+import ./diagram { Diagram, all_scenarios, differ_only_at }
 import ./nesting
 import ./numbering { Numbering }
 
@@ -206,7 +206,31 @@ pub data Group<T: Owned, E: Owned = NoFailure> { outcome: Outcome<T, E>, count: 
 // Groups are in the order of their first scenarios, where those are listed like the digits of a
 // counter: options as they were declared, and the last choice changing fastest.
 pub fn Varying.groups(self) -> List<Group<T, E>> {
+  claim every group in result {
+    group.count.value() > 0
+      and group.count.value()
+        == @space.scenarios().count(scenario => @at(scenario).is_same_as(group.outcome))
+  }
+
+  claim every scenario: List<Int> {
+    if @is_scenario(scenario) {
+      any group in result { @at(scenario).is_same_as(group.outcome) }
+    }
+  }
+
+  claim every i in 0..result.size {
+    every j in 0..i { not result[i].outcome.is_same_as(result[j].outcome) }
+  }
+
   counts = @diagram.scenario_counts()
+  prove every end in 0..counts.size {
+    counts[end].value() > 0
+      and counts[end].value()
+        == @space.scenarios().count(scenario => @at(scenario).is_same_as(@outcomes[end]))
+  } by {
+    ends_count_outcomes(self, end)
+  }
+
   List.filled_by(counts.size, end => Group { outcome: @outcomes[end], count: counts[end] })
 }
 

@@ -204,3 +204,66 @@ proof fn rows_add_up(layers: [Layer], depth: Int, counts: [Nat], next: Int) {
     next,
   )
 }
+
+pub proof fn listed_once(option_counts: [Int], path: [Int]) {
+  require path.size <= option_counts.size,
+    every at, option in path { 0 <= option < option_counts[at] }
+  decreases path.size
+
+  claim all_scenarios(option_counts, path.size).count(listed => listed == path) == 1
+
+  if path.size > 0 {
+    last = path.size - 1
+    listed_once(option_counts, path[..last])
+    extended_as_often(all_scenarios(option_counts, last), option_counts[last], path)
+  }
+}
+
+proof fn extended_as_often(starts: [List<Int>], option_count: Int, path: [Int]) {
+  require path.size > 0, 0 <= path[path.size - 1] < option_count
+  decreases starts.size
+
+  claim starts.flat_map(start => extensions(start, option_count)).count(listed => listed == path)
+    == starts.count(start => start == path[..path.size - 1])
+
+  if starts.size > 0 {
+    extended_as_often(starts[..starts.size - 1], option_count, path)
+    extended_once(starts[starts.size - 1], option_count, path)
+  }
+}
+
+proof fn extended_once(start: [Int], option_limit: Int, path: [Int]) {
+  require path.size > 0, option_limit >= 0
+  decreases option_limit
+
+  spec last = path.size - 1
+
+  claim extensions(start, option_limit).count(listed => listed == path)
+    == if start == path[..last] and 0 <= path[last] < option_limit { 1 } else { 0 }
+
+  if option_limit > 0 {
+    extended_once(start, option_limit - 1, path)
+    prove extensions(start, option_limit)
+      == extensions(start, option_limit - 1) + [start + [option_limit - 1]]
+    prove (start + [option_limit - 1] == path)
+      == (start == path[..last] and path[last] == option_limit - 1)
+  }
+}
+
+pub proof fn one_more_choice(option_counts: [Int], depth: Int) {
+  require 0 <= depth < option_counts.size, option_counts[depth] >= 0
+
+  claim all_scenarios(option_counts, depth + 1).size
+    == all_scenarios(option_counts, depth).size * option_counts[depth]
+
+  extensions_multiply(all_scenarios(option_counts, depth), option_counts[depth])
+}
+
+proof fn extensions_multiply(starts: [List<Int>], option_count: Int) {
+  require option_count >= 0
+  decreases starts.size
+
+  claim starts.flat_map(start => extensions(start, option_count)).size == starts.size * option_count
+
+  if starts.size > 0 { extensions_multiply(starts[..starts.size - 1], option_count) }
+}

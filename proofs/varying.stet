@@ -29,3 +29,23 @@ proof fn relevant_if_consulted<T: Identifiable + Copy + Owned, E: Key + Copy + O
     }
   }
 }
+
+proof fn ends_count_outcomes<T: Identifiable + Copy + Owned, E: Key + Copy + Owned>(
+  value: Varying<T, E>,
+  end: Size,
+) {
+  require end < value.outcomes.size
+
+  spec count = value.diagram.scenarios().count(scenario => value.diagram.end(scenario) == end)
+
+  claim count > 0
+  claim count
+    == value.space.scenarios().count(scenario => value.at(scenario).is_same_as(value.outcomes[end]))
+
+  diagram.every_end_is_counted(value.diagram, end)
+  prove value.diagram.option_counts() == value.space.all_option_counts()
+  prove value.diagram.scenarios() == value.space.scenarios()
+  prove every scenario in value.space.scenarios() {
+    value.at(scenario).is_same_as(value.outcomes[end]) == (value.diagram.end(scenario) == end)
+  }
+}
