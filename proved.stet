@@ -1,6 +1,64 @@
 // This file is only here for its proofs, and the package's users can't import it.
 
-import ./varying { BadName, Group, Identifiable, Space, Varying }
+import ./varying { BadName, Group, Identifiable, Outcome, Space, Varying, have_one_identity }
+
+// The other claims only say that values have one identity. For these types, that makes them the
+// very same value.
+
+pub proof fn ints_are_exact(a: Int, b: Int) {
+  claim if have_one_identity(a, b) { a == b }
+}
+
+pub proof fn floats_are_exact(a: F64, b: F64) {
+  claim if have_one_identity(a, b) { a.bits() == b.bits() }
+}
+
+pub proof fn texts_are_exact(a: Text, b: Text) {
+  claim if have_one_identity(a, b) { a == b }
+}
+
+pub type Problem = by_zero(Int) | negative
+
+// Picks after a calculation, and before it. It only fails if a name is wrong or missing.
+pub fn pick_after_and_before(
+  a: Varying<Int, Problem>,
+  b: Varying<Int, Problem>,
+  f: fn(Int, Int) -> Int fails Problem,
+  named: [(Text, Text)],
+) -> (Outcome<Int, Problem>, Outcome<Int, Problem>) fails BadName {
+  // The two are the same value, or the same failure.
+  claim if succeeds { result.0 == result.1 }
+
+  total = a.combine(b, f)
+  after = picked(total, named)
+  left = picked(a, named)
+  right = picked(b, named)
+  prove every scenario: List<Int> {
+    if a.space().matches(scenario, named) {
+      b.space().matches(scenario, named) and after.is_combined(left, right, f)
+    }
+  }
+
+  before = Outcome<Int, Problem>.ok(f(left.value(), right.value())) catch problem {
+    :failed(problem)
+  }
+
+  proof if after is :ok(x) and before is :ok(y) { ints_are_exact(x, y) }
+  (after, before)
+}
+
+fn picked(a: Varying<Int, Problem>, named: [(Text, Text)]) -> Outcome<Int, Problem> fails BadName {
+  claim succeeds == a.is_settled_by(named)
+  claim if succeeds {
+    any scenario: List<Int> { a.space().matches(scenario, named) }
+  }
+
+  claim every scenario: List<Int> {
+    if succeeds and a.space().matches(scenario, named) { result == a.at(scenario) }
+  }
+
+  Outcome<Int, Problem>.ok(a.pick(named)) catch Problem(problem) { :failed(problem) }
+}
 
 // A generic function's claims are proved for the uses that the package makes of it. Without these,
 // that would be just the types and functions in the demo and the script.
@@ -41,9 +99,6 @@ pub fn any_recover<T: Identifiable + Copy + Owned, E: Key + Copy + Owned>(
 ) -> Varying<T, E> {
   a.recover(f)
 }
-
-// The steps in a function's body are only proved if something builds it.
-pub fn recover_with_zero(a: Varying<Int>) -> Varying<Int> { a.recover(_ => 0) }
 
 pub fn any_relevant_choices<T: Identifiable + Copy + Owned, E: Key + Copy + Owned>(
   a: Varying<T, E>,

@@ -110,6 +110,8 @@ spec fn Space.fits(self, diagram: Diagram) -> Bool {
     and every choice in 0..@choice_count() { diagram.option_count(choice) == @option_count(choice) }
 }
 
+pub spec fn Varying.space(self) -> Space<E> { @space }
+
 pub spec fn Varying.is_scenario(self, options: [Int]) -> Bool { @space.is_scenario(options) }
 
 // A value's outcome in a scenario.

@@ -144,6 +144,10 @@ pub fn Varying.recover(self, f: fn(E) -> T fails E) -> Varying<T, E> {
 // choices with their options, in any order, and may leave out those that aren't relevant.
 pub fn Varying.pick(self, scenario: [(Text, Text)]) -> T fails E | BadName {
   claim (fails BadName) == not @is_settled_by(scenario)
+  claim if @is_settled_by(scenario) {
+    any whole: List<Int> { @space.matches(whole, scenario) }
+  }
+
   claim every whole: List<Int> {
     if @is_settled_by(scenario) and @space.matches(whole, scenario) {
       match @at(whole) {
@@ -159,6 +163,10 @@ pub fn Varying.pick(self, scenario: [(Text, Text)]) -> T fails E | BadName {
 // Returns the end of all the scenarios that have the named options.
 fn Varying.end_for(self, named: [(Text, Text)]) -> Size fails BadName {
   claim succeeds == @is_settled_by(named)
+  claim if succeeds {
+    any scenario: List<Int> { @space.matches(scenario, named) }
+  }
+
   claim every scenario: List<Int> {
     if succeeds and @space.matches(scenario, named) { result == @diagram.end(scenario) }
   }
@@ -184,7 +192,7 @@ fn Varying.end_for(self, named: [(Text, Text)]) -> Size fails BadName {
     positions.push(position else 0)  // If it's left out, every option gives the same outcome.
   }
 
-  prove @diagram.is_scenario(positions)
+  prove @diagram.is_scenario(positions) and @space.matches(positions, named)
   prove every scenario: List<Int> {
     if @space.matches(scenario, named) { @diagram.end(scenario) == @diagram.end(positions) }
   } by {
