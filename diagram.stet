@@ -193,8 +193,6 @@ pub fn Diagram.of_choice(option_counts: [Size], choice: Size) -> Diagram {
     if is_path(layers, scenario) and choice < scenario.size {
       walk(layers, scenario) == scenario[choice]
     }
-  } by {
-    lone_layer_decides(layers, choice, scenario)
   }
 
   Diagram { layers }
@@ -273,11 +271,9 @@ fn Layer.counts_after(self, counts: [Nat]) -> List<Nat> {
 
   var later = List.filled(@next_state_count, Nat.zero())
   for state, row in @rows {
-    invariant later.size == @next_state_count
     invariant every next, count in later { count.value() == inflow(self, counts, state, next) }
 
     for option, target in row {
-      invariant later.size == @next_state_count
       invariant every next, count in later {
         count.value()
           == inflow(self, counts, state, next)
@@ -413,7 +409,6 @@ pub fn Diagram.pair(self, other: Diagram) -> Paired {
     invariant layers.size == choice and history.size == choice + 1
     invariant history[0] == [(0, 0)] and history[choice] == pairs
     invariant is_chain(layers) and pairs.size == width(layers, choice) and pairs.size > 0
-    invariant every at in 0..choice { layers[at].option_count == @layers[at].option_count }
 
     // Each finished layer follows the two that it was made from.
     invariant every at in 0..choice {

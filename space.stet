@@ -61,10 +61,6 @@ pub fn Space.new(choices: [(Text, List<Text>)]) -> Space<E> fails BadName {
         and lists_options(entry.value.option_positions, choices[at].1)
     }
 
-    invariant every at in 0..position {
-      choices[at].1.size > 0 and numbering.has_no_repeats(choices[at].1)
-    }
-
     if by_name.has(name) { fail :repeated_choice(name) }
     if options.is_empty() { fail :no_options(name) }
 

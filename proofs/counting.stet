@@ -87,9 +87,6 @@ proof fn extensions_take_each_way(layers: [Layer], start: [Int], option_limit: I
 
   if option_limit > 0 {
     extensions_take_each_way(layers, start, option_limit - 1, next)
-    prove extensions(start, option_limit)
-      == extensions(start, option_limit - 1) + [start + [option_limit - 1]]
-    prove (start + [option_limit - 1])[..start.size] == start
   }
 }
 
@@ -109,10 +106,6 @@ proof fn count_by_state(layers: [Layer], depth: Int, starts: [List<Int>], next: 
     count_by_state(layers, depth, starts[..last], next)
     one_more_start(layers, layers[depth], starts, width(layers, depth), next)
     extensions_take_each_way(layers, starts[last], layers[depth].option_count, next)
-  } else {
-    prove every limit in 0..=width(layers, depth) {
-      path_inflow(layers, layers[depth], starts, limit, next) == 0
-    }
   }
 }
 
@@ -241,13 +234,7 @@ proof fn extended_once(start: [Int], option_limit: Int, path: [Int]) {
   claim extensions(start, option_limit).count(listed => listed == path)
     == if start == path[..last] and 0 <= path[last] < option_limit { 1 } else { 0 }
 
-  if option_limit > 0 {
-    extended_once(start, option_limit - 1, path)
-    prove extensions(start, option_limit)
-      == extensions(start, option_limit - 1) + [start + [option_limit - 1]]
-    prove (start + [option_limit - 1] == path)
-      == (start == path[..last] and path[last] == option_limit - 1)
-  }
+  if option_limit > 0 { extended_once(start, option_limit - 1, path) }
 }
 
 pub proof fn one_more_choice(option_counts: [Int], depth: Int) {

@@ -127,20 +127,6 @@ proof fn pair_follows(
   }
 }
 
-proof fn lone_layer_decides(layers: [Layer], choice: Size, path: [Int]) {
-  require is_path(layers, path), choice < layers.size, layers[choice].rows.size == 1
-  require every at in 0..layers.size { at == choice or layers[at].rows.size == 0 }
-  require every option in 0..layers[choice].option_count {
-    layers[choice].rows[0][option] == option
-  }
-
-  decreases path.size
-
-  claim walk(layers, path) == if choice < path.size { path[choice] } else { 0 }
-
-  if path.size > 0 { lone_layer_decides(layers, choice, path[..path.size - 1]) }
-}
-
 // Returns a path through the first `depth` layers that leads to a state.
 spec fn path_to(layers: [Layer], depth: Int, state: Int) -> [Int] {
   require is_chain(layers), 0 <= depth <= layers.size, 0 <= state < width(layers, depth)

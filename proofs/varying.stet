@@ -44,7 +44,6 @@ proof fn ends_count_outcomes<T: Identifiable + Copy + Owned, E: Key + Copy + Own
 
   diagram.every_end_is_counted(value.diagram, end)
   prove value.diagram.option_counts() == value.space.all_option_counts()
-  prove value.diagram.scenarios() == value.space.scenarios()
   prove every scenario in value.space.scenarios() {
     value.at(scenario).is_same_as(value.outcomes[end]) == (value.diagram.end(scenario) == end)
   }
