@@ -288,7 +288,10 @@ fn Layer.counts_after(self, counts: [Nat]) -> List<Nat> {
 }
 
 // Returns the minimal diagram that gives a scenario the end `new_ends[its old end]`.
-pub fn Diagram.merge_ends(self, new_ends: [Size], end_count: Size) -> Diagram {
+//
+// If this were `pub`, each importer would have to prove its `proved require` again at its own
+// types.
+internal fn Diagram.merge_ends(self, new_ends: [Size], end_count: Size) -> Diagram {
   proved require uses_all_below(new_ends, end_count)
   require new_ends.size == @end_count()
 

@@ -5,7 +5,9 @@ import ./numbering
 
 // Each end of the result stands for an end of `outer`, and the end that the same scenario reaches
 // in that end's own diagram, `inners[end]`.
-pub fn nest(outer: Diagram, inners: [Frozen<Diagram>]) -> Paired {
+//
+// It's `internal` for the same reason as `merge_ends`.
+internal fn nest(outer: Diagram, inners: [Frozen<Diagram>]) -> Paired {
   proved require inners.size == outer.end_count()
 
   claim result.diagram.has_choices_of(outer) and result.diagram.end_count() == result.ends.size
