@@ -215,7 +215,8 @@ fn Space.diagram_of(self, position: Size) -> Diagram {
   Diagram.of_choice(@option_counts(), position)
 }
 
-// Returns where each of a choice's options is among the names of the branches.
+// Returns where each of a choice's options is among the names of the branches. It takes just the
+// names because the prover can't follow this loop over branches of any type.
 fn Space.branch_order(self, choice: Str, names: [Str]) -> List<Size> fails BadName {
   claim succeeds == @are_options_of(choice, names)
   claim every position in 0..@choice_count() {

@@ -148,6 +148,7 @@ pub fn Varying.pick(self, scenario: [(Text, Text)]) -> T fails E | BadName {
     any whole: List<Int> { @space.matches(whole, scenario) }
   }
 
+  // A claim can't compare the failure with an E. `picked` in proved.stet does, for one type.
   claim every whole: List<Int> {
     if @is_settled_by(scenario) and @space.matches(whole, scenario) {
       match @at(whole) {
@@ -258,25 +259,6 @@ pub fn Varying.relevant_choices(self) -> List<Text> {
   @space.choices.by_name.filter_map((name, choice) => {
     if @diagram.consults(choice.position) { Text(name) } else { none }
   })
-}
-
-// Whether this is what `f` returns for an outcome, or else has the failure in every scenario.
-spec fn Varying.stands_for<T, E, A: Owned>(
-  self,
-  input: Outcome<A, E>,
-  f: fn(A) -> Varying<T, E> fails E,
-  space: Space<E>,
-) -> Bool {
-  match input {
-    :ok(value) => identical(self, f(value)) catch failure { @always_fails(failure, space) }
-    :failed(failure) => @always_fails(failure, space)
-  }
-}
-
-spec fn Varying.always_fails(self, failure: E, space: Space<E>) -> Bool {
-  identical(@space, space) and every scenario: List<Int> {
-    if @is_scenario(scenario) { @at(scenario).is_failure(failure) }
-  }
 }
 
 fn attempt<T: Owned, E: Owned>(f: fn() -> T fails E) -> Outcome<T, E> {

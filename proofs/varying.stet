@@ -1,6 +1,25 @@
-// The lemmas that the claims of varying.stet use.
+// The lemmas and loop invariants behind the claims in varying.stet.
 
 part of varying
+
+// Whether this is what `f` returns for an outcome, or else has the failure in every scenario.
+spec fn Varying.stands_for<T, E, A: Owned>(
+  self,
+  input: Outcome<A, E>,
+  f: fn(A) -> Varying<T, E> fails E,
+  space: Space<E>,
+) -> Bool {
+  match input {
+    :ok(value) => identical(self, f(value)) catch failure { @always_fails(failure, space) }
+    :failed(failure) => @always_fails(failure, space)
+  }
+}
+
+spec fn Varying.always_fails(self, failure: E, space: Space<E>) -> Bool {
+  identical(@space, space) and every scenario: List<Int> {
+    if @is_scenario(scenario) { @at(scenario).is_failure(failure) }
+  }
+}
 
 proof fn relevant_if_consulted<T: Identifiable + Copy + Owned, E: Key + Copy + Owned>(
   value: Varying<T, E>,
