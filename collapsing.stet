@@ -53,8 +53,10 @@ fn collapse<T: Identifiable + Copy + Owned, E: Key + Copy + Owned>(
     }
   }
 
-  merged = diagram.merge_ends(ends.new_ends, ends.outcomes.size)
-  Varying { space, diagram: Frozen.of(merged), outcomes: Frozen.of(take ends.outcomes) }
+  // This frees the keys, which would otherwise add to the memory that merging takes.
+  Ends { outcomes, new_ends, .. } = take ends
+  merged = diagram.merge_ends(new_ends, outcomes.size)
+  Varying { space, diagram: Frozen.of(merged), outcomes: Frozen.of(outcomes) }
 }
 
 fn outcome_key<T: Identifiable + Owned, E: Key + Copy + Owned>(
