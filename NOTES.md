@@ -23,6 +23,7 @@
   choices come in the order that they were declared.
 - A failure is an outcome like any other, so a choice that only changes how a scenario fails is
   relevant, and each different failure has a group.
+- If a `pick` leaves out several relevant choices, it names the one that was declared first.
 - A choice needs at least one option. A space may have no choices, and then has one scenario.
 - Names are compared exactly, byte for byte.
 - Two spaces with the same choices and options, in the same order, are the same space.

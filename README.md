@@ -86,16 +86,42 @@ Declare a deciding choice before those that only matter under one of its options
 choices together. `flat_map` reads the whole of each result, even one that's returned many times.
 
 ## What's proved
-A value is a decision diagram, which sorts the scenarios into numbered ends, and an outcome for each
-end. These are proved of the diagrams, for any choices and options, and for calls that return:
+These are proved for any choices and options, and for any function of yours that has no effects. A
+scenario's outcome is its value or its failure, and two values count as the same if their `identify`
+gives the same identity.
 
-- Lining up two diagrams gives every scenario just the two ends that it had. No pair is listed
-  twice, or listed without some scenario having it.
-- Merging ends gives every scenario the new number of its old end.
-- After a merge, a choice is consulted exactly when changing it alone changes some scenario's end.
+- **Each scenario is worked out on its own.** After `map`, `combine`, `flat_map` or `recover`, a
+  scenario has the outcome that your function gives for that scenario's inputs, or the failure that
+  it already had. So a failure in one never spoils another. `constant`, `branch` and `nest` give
+  each scenario the outcome that you gave for it.
+- **`pick` returns the value of every scenario that has the named options,** and fails if they
+  failed. It fails with `BadName` exactly when a name is unknown or repeated, or a relevant choice is
+  left out.
+- **Picking after a `combine` gives the very same Int, or the same failure, as picking before it,**
+  where both picks have the names that they need. proved.stet puts the two rules above together for
+  that case.
+- **A choice is listed as relevant exactly when changing it alone alters some scenario's outcome.**
+- **No value stores the same outcome twice.** `groups` lists each one that some scenario has, once,
+  with the exact number of scenarios that have it. `scenario_count` is exact too.
+- **`Space.new`, `branch` and `nest` accept just the right names.** `combine`, `nest` and `flat_map`
+  never return if a value is from a space that was declared differently.
 
-The rest is only tested: looking up names, deciding which outcomes are equal, calling your functions
-and keeping their failures apart, `nest` and `flat_map`, and the counts. Generated calculations are
-compared with a model that works out each scenario on its own, on every pick, group and relevant
-choice, and on the arguments that `map`, `combine` and `flat_map` pass. Indexes, and that combined
-values share a space, are checked at run time.
+### Where the proofs stop
+- **Identity.** Two Ints, F64s or Texts are proved to share an identity only if they're the same
+  value. For every other type that's only tested, bit by bit for numbers and on every small case
+  for collections. If you write your own `identify`, it's up to you.
+- **Panics.** The proofs are about calls that return or fail. Indexes and overflow are checked at run
+  time where the compiler can't rule them out, and it's only tested that valid calls don't panic.
+- **Your types.** The operations are proved once, for a stand-in type. Calls that involve no value,
+  such as `Space.new`, are proved for a few failure types, and that `pick` fails with the scenario's
+  own failure is proved for one. To rely on a rule in a proof of yours, put a claim on your own
+  function, in the words of terms.stet. Otherwise your program has nothing here to prove.
+
+### Only tested
+- How often your function is called, and that it's never given a mix of values that no scenario has.
+  The diagram underneath is proved to list each pair once, and only if some scenario has it.
+- The order of the groups, and which `BadName` a mistake gets. Time and memory are only measured.
+
+Generated calculations are compared with a model that works out each scenario on its own, in
+generated spaces and on Ints, floats and Maps. That covers whole and partial picks, groups, relevant
+choices, and the arguments that `map`, `combine`, `flat_map` and `recover` pass.
