@@ -4,13 +4,21 @@ part of varying
 
 // The outcomes at a diagram's first few ends. Those that are the same are only stored once.
 type Ends<T: Identifiable + Copy + Owned, E: Key + Copy + Owned> {
-  keys: Numbering<Outcome<Identity, E>>,
   outcomes: List<Outcome<T, E>>,
+  // The positions of the outcomes that have each hash. Their identities aren't kept, since each has
+  // its own copy of whatever the outcomes share through a Frozen.
+  by_hash: Map<Outcome<u64, E>, List<Size>>,
   // Each end's position in `outcomes`.
   new_ends: List<Size>,
 }
-  claim @outcomes.size == @keys.list().size and numbering.uses_all_below(@new_ends, @outcomes.size)
-  claim every at in 0..@outcomes.size { is_key_of(@keys.list()[at], @outcomes[at]) }
+  claim numbering.uses_all_below(@new_ends, @outcomes.size)
+  claim every i in 0..@outcomes.size {
+    every j in 0..@outcomes.size { @outcomes[i].is_same_as(@outcomes[j]) == (i == j) }
+  }
+
+  claim every at, outcome in @outcomes {
+    known_hash(outcome) is some(hash) and @by_hash.get(hash) is some(alike) and alike.has(at)
+  }
 
 spec fn Ends.size(self) -> Int { @new_ends.size }
 
@@ -23,7 +31,7 @@ spec fn Ends.at(self, end: Int) -> Outcome<T, E> {
 fn Ends.new() -> Ends<T, E> {
   claim result.size() == 0
 
-  Ends { keys: Numbering(), outcomes: [], new_ends: [] }
+  Ends { outcomes: [], by_hash: Map(), new_ends: [] }
 }
 
 // Gives the next end its outcome.
@@ -33,9 +41,16 @@ fn Ends.push(edit self, take outcome: Outcome<T, E>) {
   claim @size() == before.size() + 1 and @at(before.size()).is_same_as(outcome)
   claim every end in 0..before.size() { identical(@at(end), before.at(end)) }
 
-  new_end = @keys.number(outcome_key(outcome))
-  if new_end == @outcomes.size { @outcomes.push(outcome) }
-  @new_ends.push(new_end)
+  key = outcome_key(outcome)
+  edit alike = @by_hash.get_or_insert(hash_of(key), [])
+  if alike.first_where(at => outcome_key(@outcomes[at]) == key) is some(known) {
+    @new_ends.push(known)
+    return
+  }
+
+  alike.push(@outcomes.size)
+  @new_ends.push(@outcomes.size)
+  @outcomes.push(outcome)
 }
 
 // Merges the ends whose outcomes are the same. Every Varying is made here.
@@ -53,7 +68,7 @@ fn collapse<T: Identifiable + Copy + Owned, E: Key + Copy + Owned>(
     }
   }
 
-  // This frees the keys, which would otherwise add to the memory that merging takes.
+  // This frees the hashes, which would otherwise add to the memory that merging takes.
   Ends { outcomes, new_ends, .. } = take ends
   merged = diagram.merge_ends(new_ends, outcomes.size)
   Varying { space, diagram: Frozen.of(merged), outcomes: Frozen.of(outcomes) }
@@ -78,4 +93,18 @@ spec fn is_key_of<T: Identifiable + Owned, E: Key + Copy + Owned>(
     :ok(value) => key is :ok(identity) and known_identity(value) == identity
     :failed(failure) => key is :failed(own) and own == failure
   }
+}
+
+// Outcomes with one hash are still compared, so SipHash's key needn't be secret.
+fn hash_of<E: Key + Copy + Owned>(key: Outcome<Identity, E>) -> Outcome<u64, E> {
+  match key {
+    :ok(identity) => :ok(siphash.siphash13([0; 16], 0, identity.bytes))
+    :failed(failure) => :failed(failure)
+  }
+}
+
+fn known_hash<T: Identifiable + Owned, E: Key + Copy + Owned>(
+  outcome: Outcome<T, E>,
+) -> Outcome<u64, E>? {
+  hash_of(outcome_key(outcome))
 }

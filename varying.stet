@@ -5,12 +5,13 @@ pub module
 part collapsing, identity, proofs/varying, space, terms
 
 import big { Nat }
+import siphash
 import sorted
 import type_parts
 
 import ./diagram { Diagram, all_scenarios, differ_only_at }
 import ./nesting
-import ./numbering { Numbering }
+import ./numbering
 
 // What a value is in one scenario.
 pub type Outcome<T: Owned, E: Owned = NoFailure> = ok(T) | failed(E)
