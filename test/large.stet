@@ -1,5 +1,6 @@
 // Times each operation on large values, and checks its answer.
 
+import tasks
 import varying { Space, Varying }
 
 fn space_of(choice_count: Size, option_count: Size) -> Space {
@@ -19,9 +20,20 @@ fn fold(choice_count: Size, option_count: Size, f: fn(Int, Int) -> Int) -> Varyi
   total
 }
 
-fn measure(title: Str, group_count: Int, make: fn() -> Varying<Int> fails varying.BadName) {
+// Each takes a few seconds at most. Work that grew with the square of its size would take minutes.
+// minutes.
+const limits = tasks.Limits { cpu: :total(60s) }
+
+fn measure(
+  title: Str,
+  group_count: Int,
+  make: concurrent fn() -> Varying<Int> fails varying.BadName,
+) {
   start = Clock.monotonic()
-  found = make().groups().size
+  found = tasks.isolated(limits, f: () => make().groups().size) catch tasks.StopReport(report) {
+    panic("{title}: {report}")
+  }
+
   if found != group_count { panic("{title}: {found} groups") }
   Console.print("{(Clock.monotonic() - start).ms()} ms: {title}")
 }
@@ -41,5 +53,10 @@ fn main() {
   measure("flat_map from 16,384 outcomes to one value of as many", 16_384, () => {
     number = fold(14, 2, (a, b) => a * 2 + b)
     number.flat_map(_ => number)
+  })
+
+  measure("nest with 200,000 constant branches", 200_000, () => {
+    space = space_of(1, 200_000)
+    space.nest("c0", List.filled_by(200_000, option => ("o{option}", space.constant(option))))
   })
 }
