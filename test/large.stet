@@ -21,7 +21,6 @@ fn fold(choice_count: Size, option_count: Size, f: fn(Int, Int) -> Int) -> Varyi
 }
 
 // Each takes a few seconds at most. Work that grew with the square of its size would take minutes.
-// minutes.
 const limits = tasks.Limits { cpu: :total(60s) }
 
 fn measure(
@@ -55,8 +54,26 @@ fn main() {
     number.flat_map(_ => number)
   })
 
-  measure("nest with 200,000 constant branches", 200_000, () => {
-    space = space_of(1, 200_000)
-    space.nest("c0", List.filled_by(200_000, option => ("o{option}", space.constant(option))))
+  measure_space_checks()
+}
+
+// Each operation that checks its values' spaces, with many small values from one large space.
+fn measure_space_checks() {
+  size = 200_000
+  space = space_of(1, size)
+  measure("nest with 200,000 constant branches", size, () => {
+    space.nest("c0", List.filled_by(size, option => ("o{option}", space.constant(option))))
+  })
+
+  position = space.branch("c0", List.filled_by(size, option => ("o{option}", option)))
+  measure("flat_map to as many constants", size, () => position.flat_map(n => space.constant(n)))
+  measure("flat_map that fails in all but one", 2, () => {
+    position.flat_map(n => if n == 0 { space.constant(n) } else { fail varying.NoFailure {} })
+  })
+
+  measure("as many combines of constants", 1, () => {
+    var total = space.constant(0)
+    for n in 0..size { total = total.combine(space.constant(n), (a, b) => a + b) }
+    total
   })
 }
