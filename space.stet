@@ -10,13 +10,15 @@ pub type Space<E: Key + Copy + Owned = NoFailure> { choices: Frozen<Choices> }
 // The failure type of a space whose calculations don't fail.
 pub data NoFailure {}
 
-// The positions are stored because `==` ignores a Map's order.
 type Choices { by_name: Map<Text, Choice> }
   claim every at, entry in @by_name.entry_list() { entry.value.position == at }
 
-type Choice { position: Size, option_positions: Map<Text, Size> }
-  claim @option_positions.size > 0
-  claim every at, entry in @option_positions.entry_list() { entry.value == at }
+// The names are kept twice: to look one up, and to compare them all without reading each.
+type Choice { position: Size, option_positions: Map<Text, Size>, option_names: Packed<u8> }
+  claim @option_positions.size > 0 and @option_names.size() == @option_positions.size
+  claim every at, entry in @option_positions.entry_list() {
+    entry.value == at and @option_names.at(at) == entry.key.bytes
+  }
 
 // A name that doesn't fit the space. This is the caller's mistake, and not a scenario's failure.
 pub type BadName =
@@ -64,14 +66,16 @@ pub fn Space.new(choices: [(Text, List<Text>)]) -> Space<E> fails BadName {
     if by_name.has(name) { fail :repeated_choice(name) }
     if options.is_empty() { fail :no_options(name) }
 
-    var option_positions = Map<Text, Size>()
+    var option_positions = Map<Text, Size>(), option_names = Packed<u8>()
     for at, option in options {
-      invariant lists_options(option_positions, options[..at])
+      invariant lists_options(option_positions, options[..at]) and option_names.size() == at
+      invariant every earlier in 0..at { option_names.at(earlier) == options[earlier].bytes }
 
       if option_positions.put(option, at) is not none { fail :repeated_option(name, option) }
+      option_names.push(option)
     }
 
-    by_name[name] = Choice { position, option_positions }
+    by_name[name] = Choice { position, option_positions, option_names }
   }
 
   Space { choices: Frozen.of(Choices { by_name }) }
@@ -100,7 +104,19 @@ pub fn Space.scenario_count(self) -> Nat {
 pub fn Space.is_same_as(self, other: Space<E>) -> Bool {
   claim result == @has_names_of(other)
 
-  @choices == other.choices
+  ours = @choices.by_name
+  theirs = other.choices.by_name
+  if ours.size != theirs.size { return false }
+  for at in 0..ours.size {
+    proof packed.same_lists_are_equal(
+      ours.value_at(at).option_names,
+      theirs.value_at(at).option_names,
+    )
+    if ours.key_at(at) != theirs.key_at(at) { return false }
+    if ours.value_at(at).option_names != theirs.value_at(at).option_names { return false }
+  }
+
+  true
 }
 
 // As a `require`, this would give a slow-guard warning at each of a user's calls.

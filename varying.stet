@@ -12,6 +12,7 @@ import type_parts
 import ./diagram { Diagram, all_scenarios, differ_only_at }
 import ./nesting
 import ./numbering
+import ./packed { Packed }
 
 // What a value is in one scenario.
 pub type Outcome<T: Owned, E: Owned = NoFailure> = ok(T) | failed(E)

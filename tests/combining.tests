@@ -63,6 +63,12 @@ test "spaces differ if any name does, or if one has more" {
   expect not space.is_same_as(Space.new([("a", ["x", "y"])]))
 }
 
+test "spaces differ if their options only run together in the same way" {
+  space = Space.new([("a", ["x", "yz"])])
+  expect not space.is_same_as(Space.new([("a", ["xy", "z"])]))
+  expect not space.is_same_as(Space.new([("a", ["x", "yz", ""])]))
+}
+
 test "combining values from different spaces panics" {
   sim.allow_panics(1)
   a = Space.new([("a", ["x", "y"])]).branch("a", [("x", 1), ("y", 2)])
