@@ -49,8 +49,8 @@ fn main() {
     number.map(n => n / 512).flat_map(high => low.map(n => max(n, high)))
   })
 
-  measure("flat_map from 16,384 outcomes to one value of as many", 16_384, () => {
-    number = fold(14, 2, (a, b) => a * 2 + b)
+  measure("flat_map from 524,288 outcomes to one value of as many", 524_288, () => {
+    number = fold(19, 2, (a, b) => a * 2 + b)
     number.flat_map(_ => number)
   })
 
