@@ -55,6 +55,9 @@ fn main() {
   })
 
   measure_space_checks()
+  measure_repeats(1, 700_000)
+  measure_repeats(2, 850)
+  measure_repeats(18, 2)
 }
 
 // Each operation that checks its values' spaces, with many small values from one large space.
@@ -75,5 +78,24 @@ fn measure_space_checks() {
     var total = space.constant(0)
     for n in 0..size { total = total.combine(space.constant(n), (a, b) => a + b) }
     total
+  })
+}
+
+// A function for `flat_map` that keeps returning a few large values, however alike those are.
+fn measure_repeats(choice_count: Size, option_count: Size) {
+  number = fold(choice_count, option_count, (a, b) => a * option_count + b)
+  size = option_count.pow(choice_count)
+  title = "flat_map from {choice_count} of {option_count} options, to two values by turns"
+
+  negated = number.map(n => -n)
+  measure("{title}, with other outcomes in the same places", size, () => {
+    number.flat_map(n => if n % 2 == 0 { number } else { negated })
+  })
+
+  // These only part in their last scenarios, so telling them apart by reading them is slow.
+  first = number.map(n => if n == size - 1 { 0 } else { n })
+  second = number.map(n => if n == size - 1 { 1 } else { n })
+  measure("{title}, with the same outcomes in other places", size - 1, () => {
+    number.flat_map(n => if n % 2 == 0 { first } else { second })
   })
 }
