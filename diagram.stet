@@ -14,22 +14,27 @@ part proofs/counting, proofs/diagram
 import big { Nat }
 
 import ./numbering { Numbering, has_no_repeats, uses_all_below }
+import ./packed { Packed }
 
 pub type Diagram { layers: List<Layer> }
   claim is_chain(@layers)
 
-// An option leads from a state to `rows[state][option]`. If the choice makes no difference, there
-// are no rows, and every scenario keeps its state.
-type Layer { option_count: Size, state_count: Size, rows: List<List<Size>>, next_state_count: Size }
+// An option leads from a state to `table.at(state)[option]`. If the choice makes no difference,
+// there are no rows, and every scenario keeps its state.
+type Layer { option_count: Size, state_count: Size, table: Packed<Size>, next_state_count: Size }
   claim @option_count > 0
-  claim if @rows.size == 0 { @state_count == @next_state_count } else { @rows.size == @state_count }
-  claim every row in @rows { row.size == @option_count }
-  claim every row in @rows {
+  claim if @rows().size == 0 {
+    @state_count == @next_state_count
+  } else {
+    @rows().size == @state_count
+  }
+  claim every row in @rows() { row.size == @option_count }
+  claim every row in @rows() {
     every next in row { next < @next_state_count }
   }
   // Something leads to each of the next states.
-  claim @rows.size == 0 or every next in 0..@next_state_count {
-    any row in @rows { row.has(next) }
+  claim @rows().size == 0 or every next in 0..@next_state_count {
+    any row in @rows() { row.has(next) }
   }
 
 pub spec fn Diagram.choice_count(self) -> Int { @layers.size }
@@ -154,16 +159,16 @@ pub proof fn consulted_choices_matter(diagram: Diagram, choice: Size) {
   claim diagram.end(found.first) != diagram.end(found.second)
 }
 
-fn Layer.is_skipped(self) -> Bool { @rows.is_empty() }
+fn Layer.is_skipped(self) -> Bool { @table.size() == 0 }
 
 fn Layer.step(self, state: Size, option: Size) -> Size {
-  if @is_skipped() { state } else { @rows[state][option] }
+  if @is_skipped() { state } else { @table.at(state)[option] }
 }
 
 fn skipped_layer(option_count: Size, state_count: Size) -> Layer {
   require option_count > 0
 
-  Layer { option_count, state_count, rows: [], next_state_count: state_count }
+  Layer { option_count, state_count, table: Packed(), next_state_count: state_count }
 }
 
 // Returns the diagram in which every scenario has end 0.
@@ -188,7 +193,7 @@ pub fn Diagram.of_choice(option_counts: [Size], choice: Size) -> Diagram {
     skipped_layer(option_counts[at], if at <= choice { 1 } else { end_count })
   })
 
-  layers[choice] = Layer { ..layers[choice], rows: [row], next_state_count: end_count }
+  layers[choice] = Layer { ..layers[choice], table: Packed.of([row]), next_state_count: end_count }
   prove every scenario: List<Int> {
     if is_path(layers, scenario) and choice < scenario.size {
       walk(layers, scenario) == scenario[choice]
@@ -264,16 +269,16 @@ pub fn Diagram.scenario_counts(self) -> List<Nat> {
 
 // Given how many scenarios reach each state before this layer, returns the same for those after it.
 fn Layer.counts_after(self, counts: [Nat]) -> List<Nat> {
-  proved require counts.size == @rows.size
+  proved require counts.size == @rows().size
 
   claim result.size == @next_state_count
   claim every next, count in result { count.value() == inflow(self, counts, counts.size, next) }
 
   var later = List.filled(@next_state_count, Nat.zero())
-  for state, row in @rows {
+  for state in 0..@table.size() {
     invariant every next, count in later { count.value() == inflow(self, counts, state, next) }
 
-    for option, target in row {
+    for option, target in @table.at(state) {
       invariant every next, count in later {
         count.value()
           == inflow(self, counts, state, next)
@@ -364,16 +369,16 @@ fn Layer.merge(self, after: Merged) -> (Layer, Merged) {
 
   numbered = numbering.number_all(rows)
   before = Merged { new_states: numbered.numbers, count: numbered.keys.size }
-  (Layer { ..skipped, state_count: before.count, rows: numbered.keys }, before)
+  (Layer { ..skipped, state_count: before.count, table: Packed.of(numbered.keys) }, before)
 }
 
 fn Layer.renamed_rows(self, after: Merged) -> List<List<Size>> {
-  proved require after.new_states.size == @next_state_count and @rows.size > 0
+  proved require after.new_states.size == @next_state_count and @rows().size > 0
 
-  claim result.size == @rows.size and every row in result { row.size == @option_count }
-  claim every state in 0..@rows.size {
+  claim result.size == @rows().size and every row in result { row.size == @option_count }
+  claim every state in 0..@rows().size {
     every option in 0..@option_count {
-      result[state][option] == after.new_states[@rows[state][option]]
+      result[state][option] == after.new_states[@rows()[state][option]]
     }
   }
 
@@ -385,7 +390,18 @@ fn Layer.renamed_rows(self, after: Merged) -> List<List<Size>> {
     any row in result { row.has(next) }
   }
 
-  @rows.map(row => row.map(next => after.new_states[next]))
+  rows =
+    List.filled_by(@table.size(), state => @table.at(state).map(next => after.new_states[next]))
+  prove every next in 0..after.count {
+    any row in rows { row.has(next) }
+  } by {
+    old_next = after.new_states.find(next) else 0
+    state = @rows().find_where(row => row.has(old_next)) else 0
+    option = @rows()[state].find(old_next) else 0
+    prove rows[state][option] == next
+  }
+
+  rows
 }
 
 // A diagram that follows two others at once. Each of its ends stands for a pair of theirs that some
@@ -469,7 +485,7 @@ fn Layer.pair(self, other: Layer, take pairs: List<(Size, Size)>) -> (Layer, Lis
   layer = Layer {
     option_count: @option_count,
     state_count: pairs.size,
-    rows,
+    table: Packed.of(rows),
     next_state_count: later.size(),
   }
 

@@ -17,6 +17,25 @@ pub fn Packed.new() -> Packed<T> {
   Packed { items: [], bounds: [0] }
 }
 
+pub fn Packed.of(lists: [List<T>]) -> Packed<T> {
+  claim result.lists() == lists
+
+  var packed = Packed<T>()
+  for done, list in lists {
+    invariant packed.size() == done and every at in 0..done { packed.at(at) == lists[at] }
+
+    packed.push(list)
+  }
+
+  packed
+}
+
+pub spec fn Packed.lists(self) -> [List<T>] {
+  claim result.size == @size() and every at in 0..@size() { result[at] == @at(at) }
+
+  range_list(0, @size()).map(at => @items[@bounds[at]..@bounds[at + 1]])
+}
+
 pub fn Packed.size(self) -> Size { @bounds.size - 1 }
 
 pub fn Packed.at(self, at: Size) -> [T] {

@@ -21,7 +21,7 @@ spec fn skipped_factor(layers: [Layer], first: Int) -> Int {
 
   if first < 0 or first >= layers.size { return 1 }
   later = skipped_factor(layers, first + 1)
-  if layers[first].rows.size == 0 { later * layers[first].option_count } else { later }
+  if layers[first].rows().size == 0 { later * layers[first].option_count } else { later }
 }
 
 // How many of the first few options lead from one state to another.
@@ -125,7 +125,7 @@ proof fn skipped_inflow(
   state_limit: Int,
   next: Int,
 ) {
-  require layer.rows.size == 0, 0 <= next
+  require layer.rows().size == 0, 0 <= next
   decreases state_limit
 
   claim path_inflow(layers, layer, starts, state_limit, next)
@@ -143,7 +143,7 @@ proof fn skipped_inflow(
 }
 
 proof fn skipping_multiplies(layers: [Layer], depth: Int, state: Int) {
-  require is_chain(layers), 0 <= depth < layers.size, layers[depth].rows.size == 0
+  require is_chain(layers), 0 <= depth < layers.size, layers[depth].rows().size == 0
   require 0 <= state < width(layers, depth)
 
   claim reaching(layers, depth + 1, state)

@@ -2,6 +2,8 @@
 
 part of diagram
 
+spec fn Layer.rows(self) -> [List<Size>] { @table.lists() }
+
 // The number of states after the first few layers.
 spec fn width(layers: [Layer], count: Int) -> Int {
   if 0 < count <= layers.size { layers[count - 1].next_state_count } else { 1 }
@@ -18,8 +20,8 @@ spec fn is_path(layers: [Layer], path: [Int]) -> Bool {
 }
 
 spec fn leads(layer: Layer, state: Int, option: Int) -> Int {
-  if 0 <= state < layer.rows.size and 0 <= option < layer.rows[state].size {
-    layer.rows[state][option]
+  if 0 <= state < layer.rows().size and 0 <= option < layer.rows()[state].size {
+    layer.rows()[state][option]
   } else {
     state
   }
@@ -35,8 +37,8 @@ spec fn walk(layers: [Layer], path: [Int]) -> Int {
 }
 
 spec fn is_minimal_layer(layer: Layer) -> Bool {
-  has_no_repeats(layer.rows)
-    and (layer.rows.size == 0 or any row in layer.rows {
+  has_no_repeats(layer.rows())
+    and (layer.rows().size == 0 or any row in layer.rows() {
       any next in row { next != row[0] }
     })
 }
@@ -135,7 +137,7 @@ spec fn path_to(layers: [Layer], depth: Int, state: Int) -> [Int] {
   claim result.size == depth and is_path(layers, result) and walk(layers, result) == state
 
   if depth == 0 { return [] }
-  rows = layers[depth - 1].rows
+  rows = layers[depth - 1].rows()
   earlier =
     rows.find_where(row => row.has(state)) else return path_to(layers, depth - 1, state) + [0]
   path_to(layers, depth - 1, earlier) + [rows[earlier].find(state) else 0]
@@ -152,7 +154,7 @@ pub spec fn Diagram.fork(self, choice: Size) -> Fork {
 // Returns two paths through the first `depth` layers that part at one choice and never meet again.
 spec fn fork_at(layers: [Layer], choice: Int, depth: Int) -> Fork {
   require is_chain(layers), every layer in layers { is_minimal_layer(layer) }
-  require 0 <= choice < depth <= layers.size, layers[choice].rows.size > 0
+  require 0 <= choice < depth <= layers.size, layers[choice].rows().size > 0
   decreases depth
 
   claim result.first.size == depth and differ_only_at(result.first, result.second, choice)
@@ -175,13 +177,13 @@ spec fn fork_at(layers: [Layer], choice: Int, depth: Int) -> Fork {
 
 // Returns a state, and an option that leads from it to somewhere that option 0 doesn't.
 spec fn parting(layer: Layer) -> (Int, Int) {
-  require is_minimal_layer(layer), layer.rows.size > 0
+  require is_minimal_layer(layer), layer.rows().size > 0
 
   claim 0 <= result.0 < layer.state_count and 0 <= result.1 < layer.option_count
   claim leads(layer, result.0, result.1) != leads(layer, result.0, 0)
 
-  state = layer.rows.find_where(row => row.any(next => next != row[0])) else 0
-  row = layer.rows[state]
+  state = layer.rows().find_where(row => row.any(next => next != row[0])) else 0
+  row = layer.rows()[state]
   (state, row.find_where(next => next != row[0]) else 0)
 }
 
@@ -191,12 +193,12 @@ spec fn separating_option(layer: Layer, a: Int, b: Int) -> Int {
 
   claim 0 <= result < layer.option_count and leads(layer, a, result) != leads(layer, b, result)
 
-  if layer.rows.size == 0 { return 0 }
-  prove layer.rows[a] != layer.rows[b]
+  if layer.rows().size == 0 { return 0 }
+  prove layer.rows()[a] != layer.rows()[b]
   for option in 0..layer.option_count {
-    invariant every earlier in 0..option { layer.rows[a][earlier] == layer.rows[b][earlier] }
+    invariant every earlier in 0..option { layer.rows()[a][earlier] == layer.rows()[b][earlier] }
 
-    if layer.rows[a][option] != layer.rows[b][option] { return option }
+    if layer.rows()[a][option] != layer.rows()[b][option] { return option }
   }
 
   0
