@@ -83,7 +83,7 @@ of 3 options, with 1.6 million different outcomes, take about 1 s and 250 MB.
 
 The order of the choices never changes a value, but it can change its size exponentially.
 Declare a deciding choice before those that only matter under one of its options, and keep related
-choices together. `flat_map` reads the whole of each result, even one that's returned many times.
+choices together.
 
 ## What's proved
 These are proved for any choices and options, and for any function of yours that has no effects. A

@@ -68,10 +68,16 @@ fn collapse<T: Identifiable + Copy + Owned, E: Key + Copy + Owned>(
     }
   }
 
+  var fingerprint: u64 = 0
+  for key, _ in ends.by_hash {
+    if key is :ok(hash) { fingerprint = splitmix.mix(fingerprint +% hash) }
+  }
+
   // This frees the hashes, which would otherwise add to the memory that merging takes.
   Ends { outcomes, new_ends, .. } = take ends
   merged = diagram.merge_ends(new_ends, outcomes.size)
-  Varying { space, diagram: Frozen.of(merged), outcomes: Frozen.of(outcomes) }
+  merged.add_to_hash(edit fingerprint)
+  Varying { space, diagram: Frozen.of(merged), outcomes: Frozen.of(outcomes), fingerprint }
 }
 
 fn outcome_key<T: Identifiable + Owned, E: Key + Copy + Owned>(

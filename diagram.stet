@@ -12,6 +12,7 @@
 part proofs/counting, proofs/diagram
 
 import big { Nat }
+import splitmix
 
 import ./numbering { Numbering, has_no_repeats, uses_all_below }
 import ./packed { Packed }
@@ -220,6 +221,14 @@ pub fn Diagram.end_of(self, scenario: [Size]) -> Size {
 
 // In a minimal diagram, this is true only if the choice alone can change a scenario's end.
 pub fn Diagram.consults(self, choice: Size) -> Bool { not @layers[choice].is_skipped() }
+
+// Mixes the whole diagram into a hash.
+pub fn Diagram.add_to_hash(self, edit hash: u64) {
+  for layer in @layers {
+    hash = splitmix.mix(hash +% splitmix.increment)
+    for next in layer.table.items { hash = splitmix.mix(hash +% u64(next)) }
+  }
+}
 
 // Returns how many scenarios reach each end.
 pub fn Diagram.scenario_counts(self) -> List<Nat> {

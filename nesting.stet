@@ -4,10 +4,10 @@ import ./diagram { Diagram, Paired }
 import ./numbering
 
 // Each end of the result stands for an end of `outer`, and the end that the same scenario reaches
-// in that end's own diagram, `inners[end]`.
+// in that end's own diagram, `inners[end]`. The fingerprints hint at which of those are repeats.
 //
 // It's `internal` for the same reason as `merge_ends`.
-internal fn nest(outer: Diagram, inners: [Frozen<Diagram>]) -> Paired {
+internal fn nest(outer: Diagram, inners: [Frozen<Diagram>], fingerprints: [u64]) -> Paired {
   proved require inners.size == outer.end_count()
 
   claim result.diagram.has_choices_of(outer) and result.diagram.end_count() == result.ends.size
@@ -19,7 +19,7 @@ internal fn nest(outer: Diagram, inners: [Frozen<Diagram>]) -> Paired {
   }
 
   // Many ends usually have the same diagram, which then only has to be followed once.
-  shapes = numbering.number_all(inners)
+  shapes = numbering.number_large(inners, fingerprints)
   wanted = label(outer, shapes.numbers.map(number => some(number)))
   inner_ends = follow(wanted, shapes.keys, 0, shapes.keys.size)
 

@@ -55,6 +55,33 @@ pub fn number_all<K: Key + Copy + Owned>(items: [K]) -> Numbered<K> {
   Numbered { keys: numbering.into_list(), numbers }
 }
 
+// Like `number_all`, for large items that are slow to hash, but quick to compare with themselves.
+// An item isn't hashed if it equals the last one that had its hint. Any hints give the right
+// answer.
+pub fn number_large<K: Key + Copy + Owned>(items: [K], hints: [u64]) -> Numbered<K> {
+  require hints.size == items.size
+
+  claim result.numbers.size == items.size
+  claim every at in 0..items.size { result.keys[result.numbers[at]] == items[at] }
+  claim every key in result.keys { items.has(key) }
+
+  var numbering = Numbering<K>(), numbers = List<Size>(), last_with_hint = Map<u64, Size>()
+  for done, item in items {
+    invariant numbers.size == done and uses_all_below(numbers, numbering.list().size)
+    invariant every at in 0..done { numbering.list()[numbers[at]] == items[at] }
+
+    numbers.push(
+      if last_with_hint.put(hints[done], done) is some(last) and items[last] == item {
+        numbers[last]
+      } else {
+        numbering.number(item)
+      }
+    )
+  }
+
+  Numbered { keys: numbering.into_list(), numbers }
+}
+
 pub spec fn has_no_repeats<K: Exact + Equal>(keys: [K]) -> Bool {
   every i in 0..keys.size {
     every j in 0..i { keys[i] != keys[j] }

@@ -4,7 +4,7 @@
 // through copies of one Frozen. On nested lists or Maps, it would still go through every item.
 
 pub type Packed<T: Key + Copy + Owned> {
-  items: List<T>,
+  pub readonly items: List<T>,
   // Where each list starts among the items, and then where the last one ends.
   bounds: List<Size>,
 }

@@ -7,6 +7,7 @@ part collapsing, identity, proofs/varying, space, terms
 import big { Nat }
 import siphash
 import sorted
+import splitmix
 import type_parts
 
 import ./diagram { Diagram, all_scenarios, differ_only_at }
@@ -30,6 +31,8 @@ pub type Varying<T: Identifiable + Copy + Owned, E: Key + Copy + Owned = NoFailu
   space: Space<E>,
   diagram: Frozen<Diagram>,
   outcomes: Frozen<List<Outcome<T, E>>>,
+  // Different values seldom share this hash. Only speed depends on that.
+  fingerprint: u64,
 }
   claim @space.fits(@diagram) and @diagram.is_minimal()
   // There's an outcome for each of the diagram's ends, and no two are the same.
@@ -283,7 +286,8 @@ fn substitute<T: Identifiable + Copy + Owned, E: Key + Copy + Owned>(
   }
 
   for inner in inners { space.panic_unless_same(inner.space) }
-  nested = nesting.nest(diagram, inners.map(inner => inner.diagram))
+  fingerprints = inners.map(inner => inner.fingerprint)
+  nested = nesting.nest(diagram, inners.map(inner => inner.diagram), fingerprints)
   var ends = Ends<T, E>()
   for done, (outer, inner) in nested.ends {
     invariant ends.size() == done
