@@ -1,0 +1,16 @@
+// Library types with private fields, which a user can't give a line.
+
+import time
+import varying { Space }
+
+data Delivery { due: time.Timestamp }
+
+fn timestamp(text: Str) -> time.Timestamp { time.Timestamp.read(text) else panic("it's valid") }
+
+test "a record that holds a timestamp can vary" {
+  soon = Delivery { due: timestamp("2027-01-07T12:00:00Z") }
+  later = Delivery { due: timestamp("2027-01-07T12:00:00.000000001Z") }
+  delivery = Space.new([("supplier", ["acme", "bolt", "core"])])
+    .branch("supplier", [("acme", soon), ("bolt", later), ("core", soon)])
+  expect delivery.groups().size == 2 and delivery.pick([("supplier", "bolt")]) == later
+}
