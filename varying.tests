@@ -1,4 +1,10 @@
 import big
+import bitset { BitSet }
+import half { BF16, F16 }
+import idmap { IdMap }
+import json
+import math
+import random
 import time
 
 fn is_same<T: Identifiable>(a: T, b: T) -> Bool { identity_of(a) == identity_of(b) }
@@ -186,4 +192,66 @@ test "how a collection was built doesn't count" {
   map[1] = 2
   expect is_same(map, Map.of_pairs([(1, 2), (3, 4)]))
   expect is_same(sorted.SortedSet.of([2, 1, 2]), sorted.SortedSet.of([1, 2]))
+}
+
+test "every bit of a library's number or generator counts" (bits: u64) {
+  expect_each_bit_counts(bits, 16, n => F16.from_bits(u16.wrap(n)))
+  expect_each_bit_counts(bits, 16, n => BF16.from_bits(u16.wrap(n)))
+  expect_each_bit_counts(bits, 64, n => BitSet.of_words([n]))
+  expect_each_bit_counts(bits, 64, n => random.new(i128(n)))
+}
+
+test "every part of a library's type counts" {
+  expect_all_apart([
+    "2027-01-07T12:00:00Z",
+    "2027-01-07T12:00:00.000000001Z",
+    "2027-01-07T12:00:01Z",
+    "1927-01-07T12:00:00Z",
+  ].map(text => time.Timestamp.read(text) else panic("it's valid")))
+
+  expect_all_apart([
+    `{}`,
+    `[]`,
+    `{"a": 1}`,
+    `{"b": 1}`,
+    `{"a": 1.0}`,
+    `{"a": "1"}`,
+    `{"a": 1, "b": 2}`,
+    `{"b": 2, "a": 1}`,
+    `{"a": {"b": 2}}`,
+  ].map(text => json.Tree.read_json(text) else panic("it's valid")))
+
+  urls: List<Url> = ["/a", "/a/", "/a?b", "/A"]
+  expect_all_apart(urls)
+
+  // Items that rank alike stay where they were pushed, and `unordered` shows that.
+  expect_all_apart(short_lists<u8>([0, 1, 2]).map(items => {
+    var heap = Heap<u8>()
+    for item in items { heap.push(item, (_, _) => false) }
+    heap
+  }))
+
+  // The first two only part once the 1 is taken away again.
+  expect_all_apart([[1.0, 0.0], [1.0, 1e-30], [2.0, 0.0]].map(terms => {
+    var sum = math.ExactSum()
+    sum.add_all(terms)
+    sum
+  }))
+}
+
+test "an IdMap's ids count, and so does the next one that it would give" {
+  var first = IdMap<u8>(), second = IdMap<u8>()
+  _ = second.remove(second.add(7))
+  expect not is_same(first, second)
+  expect not is_same(first.add(7), second.add(7)) and not is_same(first, second)
+}
+
+test "how a library's type was built doesn't count" {
+  var bits = BitSet.of([1, 500])
+  bits.remove(500)
+  expect is_same(bits, BitSet.of([1]))
+  expect is_same(
+    time.Timestamp.read("2027-01-07T12:00:00Z"),
+    time.Timestamp.read("2027-01-07T13:00:00.0+01:00"),
+  )
 }
