@@ -68,10 +68,12 @@ A panic, such as dividing by zero, isn't a failure and ends the whole call. Test
 above, or run that code in `tasks.isolated` and fail if it's stopped.
 
 ## Types
-Numbers, text, Lists, Maps, Sets, tuples, optionals, variants and `data` records work as they are. Any
-other record needs one line in its module: `pub Invoice is Identifiable { may read }`. For a type
-that can't have that, such as a stored function, put it in a record whose line gives its own
-`identify`.
+Numbers, text, collections, times, Urls, JSON trees, tuples, optionals, variants and `data` records
+work as they are, and so does any type whose `StandIn` says that it's lossless. Any other record of
+yours needs one line in its module: `pub Invoice is Identifiable { may read }`.
+
+The rest, such as a stored function, a Path, a MonotonicTime or a Varying itself, have to go in a
+record whose line gives its own `identify`.
 
 Outcomes collapse only if no function could tell them apart. So 0.0 and -0.0 differ, as do Maps or
 Sets in different orders, and NaN equals NaN.

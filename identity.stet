@@ -80,6 +80,15 @@ F64 is Identifiable {
   fn identify(self, edit identity: Identity) { @bits().identify(edit identity) }
 }
 
+// Their stand-ins make all NaNs one, but unlike an F32's, their bits tell those apart.
+half.F16 is Identifiable {
+  fn identify(self, edit identity: Identity) { @bits().identify(edit identity) }
+}
+
+half.BF16 is Identifiable {
+  fn identify(self, edit identity: Identity) { @bits().identify(edit identity) }
+}
+
 Duration is Identifiable {
   fn identify(self, edit identity: Identity) { @micros().identify(edit identity) }
 }
@@ -140,6 +149,36 @@ sorted.SortedMap<K: Key + Ordered + Copy + Owned + Identifiable, V: Copy + Owned
   fn identify(self, edit identity: Identity) { @stand_in().identify(edit identity) }
 }
 
+Heap<T: Identifiable> is Identifiable {
+  fn identify(self, edit identity: Identity) {
+    @size.identify(edit identity)
+    for item in @unordered() { item.identify(edit identity) }
+  }
+}
+
+Url is Identifiable {
+  fn identify(self, edit identity: Identity) { (copy Str(self)).identify(edit identity) }
+}
+
+json.Fields is Identifiable {
+  fn identify(self, edit identity: Identity) {
+    @names.identify(edit identity)
+    @values.identify(edit identity)
+  }
+}
+
+time.Timestamp is Identifiable {
+  fn identify(self, edit identity: Identity) { Identifiable.identify(@stand_in(), edit identity) }
+}
+
+math.ExactSum is Identifiable {
+  fn identify(self, edit identity: Identity) { Identifiable.identify(@stand_in(), edit identity) }
+}
+
+random.Rng is Identifiable {
+  fn identify(self, edit identity: Identity) { Identifiable.identify(@stand_in(), edit identity) }
+}
+
 every Decimal is Identifiable {
   fn identify(self, edit identity: Identity) { @units.identify(edit identity) }
 }
@@ -168,5 +207,23 @@ every variant of Identifiable is Identifiable {
         for part in case { values[part].identify(edit identity) }
       }
     }
+  }
+}
+
+// This comes last, so it's only for types whose parts are hidden.
+every StandIn of Identifiable is Identifiable {
+  fn identify(self, edit identity: Identity) {
+    _ = keeps_everything<Self>
+    @stand_in().identify(edit identity)
+  }
+}
+
+// A stand-in that left something out would merge different outcomes, so it stops the build.
+const keeps_everything<T: StandIn>: Bool = refuse_unless_lossless<T>()
+
+fn refuse_unless_lossless<T: StandIn>() -> Bool {
+  if T.is_lossless { return true }
+  fail type_parts.Refused {
+    message: "This type's stand-in isn't lossless, so it needs its own line for Identifiable.",
   }
 }

@@ -5,9 +5,14 @@ pub module
 part collapsing, identity, proofs/varying, space, terms
 
 import big { Nat }
+import half
+import json
+import math
+import random
 import siphash
 import sorted
 import splitmix
+import time
 import type_parts
 
 import ./diagram { Diagram, all_scenarios, differ_only_at }

@@ -1,11 +1,6 @@
 import big
 import bitset { BitSet }
-import half { BF16, F16 }
 import idmap { IdMap }
-import json
-import math
-import random
-import time
 
 fn is_same<T: Identifiable>(a: T, b: T) -> Bool { identity_of(a) == identity_of(b) }
 
@@ -195,31 +190,40 @@ test "how a collection was built doesn't count" {
 }
 
 test "every bit of a library's number or generator counts" (bits: u64) {
-  expect_each_bit_counts(bits, 16, n => F16.from_bits(u16.wrap(n)))
-  expect_each_bit_counts(bits, 16, n => BF16.from_bits(u16.wrap(n)))
+  expect_each_bit_counts(bits, 16, n => half.F16.from_bits(u16.wrap(n)))
+  expect_each_bit_counts(bits, 16, n => half.BF16.from_bits(u16.wrap(n)))
   expect_each_bit_counts(bits, 64, n => BitSet.of_words([n]))
   expect_each_bit_counts(bits, 64, n => random.new(i128(n)))
 }
 
-test "every part of a library's type counts" {
-  expect_all_apart([
-    "2027-01-07T12:00:00Z",
-    "2027-01-07T12:00:00.000000001Z",
-    "2027-01-07T12:00:01Z",
-    "1927-01-07T12:00:00Z",
-  ].map(text => time.Timestamp.read(text) else panic("it's valid")))
+test "half-precision NaNs stay apart, since their bits show" {
+  expect_all_apart([0x7c01, 0x7c02, 0xfe00].map(bits => half.F16.from_bits(u16(bits))))
+  expect_all_apart([0x7f81, 0x7f82, 0xffc0].map(bits => half.BF16.from_bits(u16(bits))))
+}
 
-  expect_all_apart([
-    `{}`,
-    `[]`,
-    `{"a": 1}`,
-    `{"b": 1}`,
-    `{"a": 1.0}`,
-    `{"a": "1"}`,
-    `{"a": 1, "b": 2}`,
-    `{"b": 2, "a": 1}`,
-    `{"a": {"b": 2}}`,
-  ].map(text => json.Tree.read_json(text) else panic("it's valid")))
+test "every part of a library's type counts" {
+  expect_all_apart(
+    [
+      "2027-01-07T12:00:00Z",
+      "2027-01-07T12:00:00.000000001Z",
+      "2027-01-07T12:00:01Z",
+      "1927-01-07T12:00:00Z",
+    ].map(text => time.Timestamp.read(text) else panic("it's valid"))
+  )
+
+  expect_all_apart(
+    [
+      `{}`,
+      `[]`,
+      `{"a": 1}`,
+      `{"b": 1}`,
+      `{"a": 1.0}`,
+      `{"a": "1"}`,
+      `{"a": 1, "b": 2}`,
+      `{"b": 2, "a": 1}`,
+      `{"a": {"b": 2}}`,
+    ].map(text => json.Tree.read_json(text) else panic("it's valid"))
+  )
 
   urls: List<Url> = ["/a", "/a/", "/a?b", "/A"]
   expect_all_apart(urls)
@@ -246,10 +250,34 @@ test "an IdMap's ids count, and so does the next one that it would give" {
   expect not is_same(first.add(7), second.add(7)) and not is_same(first, second)
 }
 
+test "IdMaps with one identity go on to give the same ids" {
+  // Each of these starts with three values, and then removes some, or adds one for a 3.
+  maps = short_lists<u8>([0, 1, 2, 3]).map(steps => {
+    var map = IdMap<u8>()
+    ids = List.filled_by(3, _ => map.add(0))
+    for step in steps {
+      if step == 3 { _ = map.add(0) } else { _ = map.remove(ids[step]) }
+    }
+
+    map
+  })
+
+  for first in maps {
+    for second in maps {
+      if is_same(first, second) { expect ids_after_adding(first) == ids_after_adding(second) }
+    }
+  }
+}
+
+fn ids_after_adding(take map: IdMap<u8>) -> List<u64> {
+  for _ in 0..4 { _ = map.add(0) }
+  map.ids().map(id => id.number())
+}
+
 test "how a library's type was built doesn't count" {
   var bits = BitSet.of([1, 500])
   bits.remove(500)
-  expect is_same(bits, BitSet.of([1]))
+  expect is_same(bits, BitSet.of([1])) and bits.key() == BitSet.of([1]).key()
   expect is_same(
     time.Timestamp.read("2027-01-07T12:00:00Z"),
     time.Timestamp.read("2027-01-07T13:00:00.0+01:00"),
