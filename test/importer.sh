@@ -1,0 +1,40 @@
+#!/bin/sh
+# Adds the package to a new program, runs README.md's examples, and proves a claim of that program's
+# from the package's own.
+set -eu
+package=$PWD
+folder=$(mktemp -d)
+trap 'rm -rf "$folder"' EXIT
+stet new "$folder/user" tool empty >/dev/null
+cd "$folder/user"
+stet add "$package" acme/varying >/dev/null 2>&1
+
+# Runs README.md's nth block of code.
+run_example() {
+  awk -v wanted="$1" '
+    /^```stet/ { inside = ++count == wanted; next }
+    /^```/ { inside = 0 }
+    inside
+  ' "$package/README.md" >src/main.stet
+  stet run src/main.stet | paste -sd '|' -
+}
+
+[ "$(run_example 1)" = "135|supplier|155 in 4|135 in 2" ]
+[ "$(run_example 2)" = "250|0" ]
+
+cat >src/main.stet <<'END'
+import acme/varying { Space, Varying }
+
+pub fn is_dear(cost: Varying<Int>) -> Varying<Bool> {
+  claim every scenario: List<Int> {
+    if cost.is_scenario(scenario) and cost.at(scenario) is :ok(amount) {
+      result.at(scenario).is_value(amount > 100)
+    }
+  }
+
+  cost.map(amount => amount > 100)
+}
+
+fn main() { Console.print("{is_dear(Space.new([]).constant(5)).pick([])}") }
+END
+stet prove
