@@ -45,6 +45,10 @@ An unknown, repeated or missing name fails with `BadName`. Combining values from
 declared differently panics. Your functions should depend only on their arguments, since one call
 stands for many scenarios.
 
+To use two values together, call `combine`. In `a.flat_map(x => b.map(y => f(x, y)))`, `f` is given
+every x with every y, even if no scenario has both. A failure on such a pair is dropped, but a panic
+still ends the call.
+
 ## Failures
 Name your failure type on the space. A function that fails then fails only its own scenarios, and
 later steps pass them by. The type can't hold a float, a Map or a Set.
@@ -81,11 +85,18 @@ Sets in different orders, and NaN equals NaN.
 ## Size
 The cost follows the number of different partial results, and not the number of scenarios. Counting
 the heads of 200 coins takes about 0.2 s. If nothing collapses, every scenario is stored: 13 choices
-of 3 options, with 1.6 million different outcomes, take about 1 s and 250 MB.
+of 3 options, with 1.6 million different outcomes, take about 1.2 s and 290 MB.
 
 The order of the choices never changes a value, but it can change its size exponentially.
 Declare a deciding choice before those that only matter under one of its options, and keep related
 choices together.
+
+Three things cost more than the size of the result suggests:
+- Each outcome is read in full to compare it, even a part that it shares through a `Frozen`. That
+  takes time, but little memory: about 0.6 s for a 1 MB table in each of 1,000 outcomes.
+- `nest` and `flat_map` go over the deciding value again for each branch that sorts the scenarios in
+  a new way. A choice of 16,000 options, with a different pattern under each, takes about 6 s.
+- Spaces that were declared separately are compared name by name, so share one.
 
 ## What's proved
 These are proved for any choices and options, and for any function of yours that has no effects. A
@@ -100,8 +111,8 @@ gives the same identity.
   failed. It fails with `BadName` exactly when a name is unknown or repeated, or a relevant choice is
   left out.
 - **Picking after a `combine` gives the very same Int, or the same failure, as picking before it,**
-  where both picks have the names that they need. proved.stet puts the two rules above together for
-  that case.
+  and it needs no name that picking before it doesn't. proved.stet puts the two rules above
+  together for that case.
 - **A choice is listed as relevant exactly when changing it alone alters some scenario's outcome.**
 - **No value stores the same outcome twice.** `groups` lists each one that some scenario has, once,
   with the exact number of scenarios that have it. `scenario_count` is exact too.
@@ -120,9 +131,12 @@ gives the same identity.
   function, in the words of terms.stet. Otherwise your program has nothing here to prove.
 
 ### Only tested
-- How often your function is called, and that it's never given a mix of values that no scenario has.
+- How often your function is called, and that `combine` never gives it a pair that no scenario has.
   The diagram underneath is proved to list each pair once, and only if some scenario has it.
-- The order of the groups, and which `BadName` a mistake gets. Time and memory are only measured.
+- The order of the groups, and which `BadName` a mistake gets.
+- Time and memory. A script limits the time for large values, and a test limits the memory for
+  shared ones. Comparing a large space or value with itself is only quick because Stet's `==` skips
+  flat lists that share their memory, which its documents don't promise.
 
 Generated calculations are compared with a model that works out each scenario on its own, in
 generated spaces and on Ints, floats and Maps. That covers whole and partial picks, groups, relevant

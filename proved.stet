@@ -27,6 +27,7 @@ pub fn pick_after_and_before(
   named: [(Text, Text)],
 ) -> (Outcome<Int, Problem>, Outcome<Int, Problem>) fails BadName {
   claim succeeds == (a.is_settled_by(named) and b.is_settled_by(named))
+
   // The two are the same value, or the same failure.
   claim if succeeds { result.0 == result.1 }
 

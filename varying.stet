@@ -107,6 +107,9 @@ pub fn Varying.combine<T, E, U: Identifiable + Copy + Owned, R: Identifiable + C
 // Like `map`, for a function whose result varies too. A scenario gets what that result is in the
 // same scenario, so it doesn't matter what the result is, or whether it failed, in any other.
 //
+// Each result is still worked out for every scenario. So in `a.flat_map(x => b.map(y => f(x, y)))`,
+// f is given pairs that no scenario has. `combine` avoids that.
+//
 // It panics if a result is from a different space.
 pub fn Varying.flat_map<T, E, U: Identifiable + Copy + Owned>(
   self,

@@ -27,6 +27,19 @@ test "a branch's failure doesn't show where the branch isn't taken" {
   expect rent.relevant_choices().is_empty() and rent.pick([]) == 60
 }
 
+test "a map inside a flat_map sees mixes that no scenario has, but its failures there are dropped" {
+  floors = plans().branch("office", [("stay", [100].list()), ("move", [60, 70].list())])
+  ours = plans().branch("office", [("stay", 0), ("move", 1)])
+  var seen = List<(Int, Int)>()
+  rent = floors.flat_map(rents => ours.map(floor => {
+    seen.push((rents.size, floor))
+    rents.get(floor) else fail NoQuote {}
+  }))
+
+  expect seen == [(1, 0), (1, 1), (2, 0), (2, 1)]
+  expect rent.groups().map(group => group.outcome) == [:ok(100), :ok(70)]
+}
+
 test "nest needs each option once" {
   one = plans().constant(1)
   expect plans().nest("office", [("stay", one)]) fails :missing_option("office", "move")
