@@ -70,8 +70,5 @@ proof fn same_start<T: Key + Copy + Owned>(a: Packed<T>, b: Packed<T>, count: Si
   claim every at in 0..count + 1 { a.bounds[at] == b.bounds[at] }
   claim a.items[..a.bounds[count]] == b.items[..b.bounds[count]]
 
-  if count > 0 {
-    same_start(a, b, count - 1)
-    prove a.at(count - 1) == b.at(count - 1)
-  }
+  if count > 0 { same_start(a, b, count - 1) }
 }

@@ -69,7 +69,6 @@ pub fn Space.new(choices: [(Text, List<Text>)]) -> Space<E> fails BadName {
     var option_positions = Map<Text, Size>(), option_names = Packed<u8>()
     for at, option in options {
       invariant lists_options(option_positions, options[..at]) and option_names.size() == at
-      invariant every earlier in 0..at { option_names.at(earlier) == options[earlier].bytes }
 
       if option_positions.put(option, at) is not none { fail :repeated_option(name, option) }
       option_names.push(option)

@@ -63,6 +63,8 @@ proof fn ends_count_outcomes<T: Identifiable + Copy + Owned, E: Key + Copy + Own
 
   diagram.every_end_is_counted(value.diagram, end)
   prove value.diagram.option_counts() == value.space.all_option_counts()
+
+  // No two outcomes are the same, so counting by outcome is counting by end.
   prove every scenario in value.space.scenarios() {
     value.at(scenario).is_same_as(value.outcomes[end]) == (value.diagram.end(scenario) == end)
   }
