@@ -1,37 +1,41 @@
 # Notes
 
 ## Open questions about the spec
-- **Is a panic a "failure"?** We take a failure to be Stet's `fail`. A panic, such as an overflow or
-  a division by zero, is a bug and ends the whole call, unless the caller's function isolates it.
-  The package could isolate every call, at about 0.5 µs each. But a function then couldn't change
-  what it captures, and every failure type would need a case for a panic.
-- **Should a failure be able to hold a float, a Map or a Set?** It can't, so `over_budget(F64)`
-  doesn't compile. Comparing failures by identity, as values are, would allow it. But a failure with
-  private fields would then need a line, and keeping different failures apart would only be tested.
-- **Does "any type" include those that can't be read?** A stored function, a Path, a MonotonicTime
-  and a Varying need a record with its own `identify`. The alternative is to accept them and never
-  collapse them, which would list choices as relevant that aren't.
-- **What do the counts count?** Every scenario of the declared choices, including the choices that
-  don't affect the value. So the counts of any two values in one space can be compared.
-- **What are "equal outcomes"?** Those that no function can tell apart, which is stricter than `==`
-  for floats and Maps. Otherwise picking after a calculation could differ from picking before it.
+- **Does rule 2 reach a value that my function captures?** We take "that operation's inputs" at its
+  word. In `a.flat_map(x => b.map(y => f(x, y)))`, the inner `map` has just `b` for an input, so f
+  still meets every x with every remaining y. The `map` can't know which scenarios it's wanted for.
+  `combine` avoids such pairs, and so does narrowing `b` to the scenarios that have x.
+- **Should "ruled out" be a failure type of its own?** A pick fails with `BadName.ruled_out`, so
+  callers that declare `fails BadName` still compile, though a `match` on every case needs one more
+  arm. With its own type, `catch BadName(_)` wouldn't catch it, but each such caller would change.
 
 ## Rules that must always hold
 1. Picking a scenario after a calculation gives exactly what picking it before would.
-2. `combine` never gives my function a mix of values that no scenario has, such as the rent for
-   moving with the fares for staying, and no such mix ever shows in a result.
-3. A choice is listed as relevant exactly when changing it alone alters the outcome in some scenario.
+2. No operation gives my function a value, failure or mix that no remaining scenario of that
+   operation's inputs has, such as the rent for moving with the fares for staying. No such mix ever
+   shows in a result.
+3. A choice is listed as relevant exactly when two remaining scenarios that differ in it alone have
+   different outcomes.
 4. A failure in one scenario never spoils another.
 5. Equal outcomes are stored once, and my function runs once for each different input.
-6. Every scenario is counted once, under its own outcome.
+6. Every remaining scenario is counted once, under its own outcome, and no other is counted.
+7. Narrowing never changes a remaining scenario's outcome, and narrowing all of a calculation's
+   inputs gives exactly what narrowing its result does.
+8. With a high enough limit, an outcome's descriptions cover each of its scenarios once, and no
+   other.
+9. No operation goes through the scenarios one by one.
 
 ## Other rules
 - If both sides of a `combine` had failed in a scenario, it keeps the left side's failure.
-- Groups come in the order of their first scenarios, with the last choice changing fastest. Relevant
-  choices come in the order that they were declared.
+- Groups come in the order of their first remaining scenarios, with the last choice changing
+  fastest. Descriptions come in the order of their first scenarios too. Relevant choices, and the
+  choices in a description, come in the order that they were declared.
 - A failure is an outcome like any other, so a choice that only changes how a scenario fails is
   relevant, and each different failure has a group.
-- If a `pick` leaves out several relevant choices, it names the one that was declared first.
+- If the remaining scenarios that fit a `pick` have several outcomes, it names the first declared
+  choice that's relevant among them. If none is, it names the first choice in which the first of
+  them differs from the first with another outcome.
+- With a limit of 0, `describe` lists nothing, and says that there are more if the outcome has any.
 - A choice needs at least one option. A space may have no choices, and then has one scenario.
 - Names are compared exactly, byte for byte.
 - Two spaces with the same choices and options, in the same order, are the same space.
