@@ -4,10 +4,10 @@ part of varying
 
 // The outcomes at a diagram's first few ends. Those that are the same are only stored once.
 type Ends<T: Identifiable + Copy + Owned, E: Key + Copy + Owned> {
-  outcomes: List<Outcome<T, E>>,
+  outcomes: List<Status<T, E>>,
   // The positions of the outcomes that have each hash. Their identities aren't kept, since each has
   // its own copy of whatever the outcomes share through a Frozen.
-  by_hash: Map<Outcome<u64, E>, List<Size>>,
+  by_hash: Map<Status<u64, E>, List<Size>>,
   // Each end's position in `outcomes`.
   new_ends: List<Size>,
 }
@@ -22,7 +22,7 @@ type Ends<T: Identifiable + Copy + Owned, E: Key + Copy + Owned> {
 
 spec fn Ends.size(self) -> Int { @new_ends.size }
 
-spec fn Ends.at(self, end: Int) -> Outcome<T, E> {
+spec fn Ends.at(self, end: Int) -> Status<T, E> {
   require 0 <= end < @size()
 
   @outcomes[@new_ends[end]]
@@ -35,7 +35,7 @@ fn Ends.new() -> Ends<T, E> {
 }
 
 // Gives the next end its outcome.
-fn Ends.push(edit self, take outcome: Outcome<T, E>) {
+fn Ends.push(edit self, take outcome: Status<T, E>) {
   spec before = old self
 
   claim @size() == before.size() + 1 and @at(before.size()).is_same_as(outcome)
@@ -77,40 +77,50 @@ fn collapse<T: Identifiable + Copy + Owned, E: Key + Copy + Owned>(
   Ends { outcomes, new_ends, .. } = take ends
   merged = diagram.merge_ends(new_ends, outcomes.size)
   merged.add_to_hash(edit fingerprint)
-  Varying { space, diagram: Frozen.of(merged), outcomes: Frozen.of(outcomes), fingerprint }
+  ruled_out = outcomes.find_where(outcome => outcome is :ruled_out)
+  Varying {
+    space,
+    diagram: Frozen.of(merged),
+    outcomes: Frozen.of(outcomes),
+    ruled_out,
+    fingerprint,
+  }
 }
 
 fn outcome_key<T: Identifiable + Owned, E: Key + Copy + Owned>(
-  outcome: Outcome<T, E>,
-) -> Outcome<Identity, E> {
+  outcome: Status<T, E>,
+) -> Status<Identity, E> {
   claim is_key_of(result, outcome)
 
   match outcome {
     :ok(value) => :ok(identity_of(value))
     :failed(failure) => :failed(failure)
+    :ruled_out => :ruled_out
   }
 }
 
 spec fn is_key_of<T: Identifiable + Owned, E: Key + Copy + Owned>(
-  key: Outcome<Identity, E>,
-  outcome: Outcome<T, E>,
+  key: Status<Identity, E>,
+  outcome: Status<T, E>,
 ) -> Bool {
   match outcome {
     :ok(value) => key is :ok(identity) and known_identity(value) == identity
     :failed(failure) => key is :failed(own) and own == failure
+    :ruled_out => key is :ruled_out
   }
 }
 
 // Outcomes with one hash are still compared, so SipHash's key needn't be secret.
-fn hash_of<E: Key + Copy + Owned>(key: Outcome<Identity, E>) -> Outcome<u64, E> {
+fn hash_of<E: Key + Copy + Owned>(key: Status<Identity, E>) -> Status<u64, E> {
   match key {
     :ok(identity) => :ok(siphash.siphash13([0; 16], 0, identity.bytes))
     :failed(failure) => :failed(failure)
+    :ruled_out => :ruled_out
   }
 }
 
 fn known_hash<T: Identifiable + Owned, E: Key + Copy + Owned>(
-  outcome: Outcome<T, E>,
-) -> Outcome<u64, E>? {
+  outcome: Status<T, E>,
+) -> Status<u64, E>? {
   hash_of(outcome_key(outcome))
 }

@@ -1,6 +1,8 @@
 // This file is only here for its proofs, and the package's users can't import it.
 
-import ./varying { BadName, Group, Identifiable, Outcome, Space, Varying, have_one_identity }
+import big
+
+import ./varying { BadName, Group, Identifiable, Space, Status, Varying, have_one_identity }
 
 // The other claims only say that values have one identity. For these types, that makes them the
 // very same value.
@@ -25,7 +27,7 @@ pub fn pick_after_and_before(
   b: Varying<Int, Problem>,
   f: fn(Int, Int) -> Int fails Problem,
   named: [(Text, Text)],
-) -> (Outcome<Int, Problem>, Outcome<Int, Problem>) fails BadName {
+) -> (Status<Int, Problem>, Status<Int, Problem>) fails BadName {
   claim succeeds == (a.is_settled_by(named) and b.is_settled_by(named))
 
   // The two are the same value, or the same failure.
@@ -41,15 +43,19 @@ pub fn pick_after_and_before(
     }
   }
 
-  before = Outcome<Int, Problem>.ok(f(left.value(), right.value())) catch problem {
-    :failed(problem)
+  before: Status<Int, Problem> = match left {
+    :ok(x) => match right {
+      :ok(y) => Status<Int, Problem>.ok(f(x, y)) catch problem { :failed(problem) }
+      else => right
+    }
+    else => left
   }
 
   proof if after is :ok(x) and before is :ok(y) { ints_are_exact(x, y) }
   (after, before)
 }
 
-fn picked(a: Varying<Int, Problem>, named: [(Text, Text)]) -> Outcome<Int, Problem> fails BadName {
+fn picked(a: Varying<Int, Problem>, named: [(Text, Text)]) -> Status<Int, Problem> fails BadName {
   claim succeeds == a.is_settled_by(named)
   claim if succeeds {
     any scenario: List<Int> { a.space().matches(scenario, named) }
@@ -59,7 +65,7 @@ fn picked(a: Varying<Int, Problem>, named: [(Text, Text)]) -> Outcome<Int, Probl
     if succeeds and a.space().matches(scenario, named) { result == a.at(scenario) }
   }
 
-  Outcome<Int, Problem>.ok(a.pick(named)) catch Problem(problem) { :failed(problem) }
+  Status<Int, Problem>.ok(a.pick(named)) catch Problem(problem) { :failed(problem) }
 }
 
 // A generic function's claims are proved for the uses that the package makes of it. Without these,
@@ -100,6 +106,19 @@ pub fn any_recover<T: Identifiable + Copy + Owned, E: Key + Copy + Owned>(
   f: fn(E) -> T fails E,
 ) -> Varying<T, E> {
   a.recover(f)
+}
+
+pub fn any_narrow<T: Identifiable + Copy + Owned, E: Key + Copy + Owned>(
+  a: Varying<T, E>,
+  condition: Varying<Bool, E>,
+) -> Varying<T, E> {
+  a.narrow(condition)
+}
+
+pub fn any_scenario_count<T: Identifiable + Copy + Owned, E: Key + Copy + Owned>(
+  a: Varying<T, E>,
+) -> big.Nat {
+  a.scenario_count()
 }
 
 pub fn any_relevant_choices<T: Identifiable + Copy + Owned, E: Key + Copy + Owned>(

@@ -20,7 +20,8 @@ type Choice { position: Size, option_positions: Map<Text, Size>, option_names: P
     entry.value == at and @option_names.at(at) == entry.key.bytes
   }
 
-// A name that doesn't fit the space. This is the caller's mistake, and not a scenario's failure.
+// Names that don't fit the space, or that a value has no one outcome for. This is about what the
+// caller asked for, and isn't a scenario's failure.
 pub type BadName =
   | unknown_choice(Text)
   | repeated_choice(Text)
@@ -29,6 +30,7 @@ pub type BadName =
   | unknown_option(choice: Text, option: Text)
   | repeated_option(choice: Text, option: Text)
   | missing_option(choice: Text, option: Text)
+  | ruled_out
 
 BadName is Shown {
   fn text(self) -> Text {
@@ -40,6 +42,7 @@ BadName is Shown {
       :unknown_option(choice, option) => "the choice '{choice}' has no option '{option}'"
       :repeated_option(choice, option) => "the option '{option}' of '{choice}' is given twice"
       :missing_option(choice, option) => "there's no value for the option '{option}' of '{choice}'"
+      :ruled_out => "every scenario with those options is ruled out"
     }
   }
 }
@@ -130,12 +133,12 @@ pub fn Space.constant<E, T: Identifiable + Copy + Owned>(self, take value: T) ->
     if @is_scenario(scenario) { result.at(scenario).is_value(value) }
   }
 
-  @everywhere(Outcome<T, E>.ok(value))
+  @everywhere(Status<T, E>.ok(value))
 }
 
 fn Space.everywhere<E, T: Identifiable + Copy + Owned>(
   self,
-  take outcome: Outcome<T, E>,
+  take outcome: Status<T, E>,
 ) -> Varying<T, E> {
   claim identical(result.space, self)
   claim every scenario: List<Int> {

@@ -114,11 +114,15 @@ pub spec fn Varying.space(self) -> Space<E> { @space }
 
 pub spec fn Varying.is_scenario(self, options: [Int]) -> Bool { @space.is_scenario(options) }
 
-// A value's outcome in a scenario.
-pub spec fn Varying.at(self, scenario: [Int]) -> Outcome<T, E> {
+// A value's outcome in a scenario, or that it's ruled out.
+pub spec fn Varying.at(self, scenario: [Int]) -> Status<T, E> {
   require @is_scenario(scenario)
 
   @outcomes[@diagram.end(scenario)]
+}
+
+pub spec fn Varying.remains(self, scenario: [Int]) -> Bool {
+  @is_scenario(scenario) and @at(scenario) is not :ruled_out
 }
 
 // Whether changing just this choice alters the outcome of some scenario.
@@ -148,53 +152,80 @@ pub spec fn Outcome.is_same_as<T: Identifiable + Owned, E: Key + Copy + Owned>(
   other: Outcome<T, E>,
 ) -> Bool {
   match other {
+    :ok(value) => self is :ok(own) and have_one_identity(own, value)
+    :failed(failure) => self is :failed(own) and own == failure
+  }
+}
+
+// Whether a scenario remains, with an outcome that's the same as this one.
+pub spec fn Status.is_outcome<T: Identifiable + Owned, E: Key + Copy + Owned>(
+  self,
+  outcome: Outcome<T, E>,
+) -> Bool {
+  match outcome {
     :ok(value) => @is_value(value)
     :failed(failure) => @is_failure(failure)
   }
 }
 
+// Whether two scenarios have the same outcome, or are both ruled out.
+pub spec fn Status.is_same_as<T: Identifiable + Owned, E: Key + Copy + Owned>(
+  self,
+  other: Status<T, E>,
+) -> Bool {
+  match other {
+    :ok(value) => @is_value(value)
+    :failed(failure) => @is_failure(failure)
+    :ruled_out => self is :ruled_out
+  }
+}
+
 // These four say what `map`, `combine`, `recover` and `flat_map` would give if there were only one
 // scenario.
-pub spec fn Outcome.is_mapped<T: Identifiable + Owned, E: Key + Copy + Owned, A: Owned>(
+pub spec fn Status.is_mapped<T: Identifiable + Owned, E: Key + Copy + Owned, A: Owned>(
   self,
-  input: Outcome<A, E>,
+  input: Status<A, E>,
   f: fn(A) -> T fails E,
 ) -> Bool {
   match input {
     :ok(value) => @is_end_of(() => f(value))
     :failed(failure) => @is_failure(failure)
+    :ruled_out => self is :ruled_out
   }
 }
 
-pub spec fn Outcome.is_combined<T: Identifiable + Owned, E: Key + Copy + Owned, A: Owned, B: Owned>(
+pub spec fn Status.is_combined<T: Identifiable + Owned, E: Key + Copy + Owned, A: Owned, B: Owned>(
   self,
-  left: Outcome<A, E>,
-  right: Outcome<B, E>,
+  left: Status<A, E>,
+  right: Status<B, E>,
   f: fn(A, B) -> T fails E,
 ) -> Bool {
   match left {
     :ok(a) => match right {
       :ok(b) => @is_end_of(() => f(a, b))
       :failed(failure) => @is_failure(failure)
+      :ruled_out => self is :ruled_out
     }
-    :failed(failure) => @is_failure(failure)
+    :failed(failure) => if right is :ruled_out { self is :ruled_out } else { @is_failure(failure) }
+    :ruled_out => self is :ruled_out
   }
 }
 
-pub spec fn Outcome.is_recovered<T: Identifiable + Owned, E: Key + Copy + Owned>(
+pub spec fn Status.is_recovered<T: Identifiable + Owned, E: Key + Copy + Owned>(
   self,
-  input: Outcome<T, E>,
+  input: Status<T, E>,
   f: fn(E) -> T fails E,
 ) -> Bool {
   match input {
     :ok(value) => @is_value(value)
     :failed(failure) => @is_end_of(() => f(failure))
+    :ruled_out => self is :ruled_out
   }
 }
 
-pub spec fn Outcome.is_flat_mapped<T: Identifiable + Copy + Owned, E: Key + Copy + Owned, A: Owned>(
+pub spec fn Status.is_flat_mapped<T: Identifiable + Copy + Owned, E: Key + Copy + Owned, A: Owned>(
   self,
-  input: Outcome<A, E>,
+  input: Status<A, E>,
   f: fn(A) -> Varying<T, E> fails E,
   space: Space<E>,
   scenario: [Int],
@@ -207,11 +238,25 @@ pub spec fn Outcome.is_flat_mapped<T: Identifiable + Copy + Owned, E: Key + Copy
       space.has_names_of(inner.space) and @is_same_as(inner.at(scenario))
     }
     :failed(failure) => @is_failure(failure)
+    :ruled_out => self is :ruled_out
   }
 }
 
+pub spec fn Status.is_narrowed<T: Identifiable + Owned, E: Key + Copy + Owned>(
+  self,
+  input: Status<T, E>,
+  is_allowed: Bool,
+) -> Bool {
+  if is_allowed { @is_same_as(input) } else { self is :ruled_out }
+}
+
+// Whether a condition leaves a scenario as it was.
+pub spec fn allows<E: Owned>(condition: Status<Bool, E>) -> Bool {
+  condition is not :ok(false) and condition is not :ruled_out
+}
+
 // Whether this is how a call ends: with the value that it returns, or else with its failure.
-pub spec fn Outcome.is_end_of<T: Identifiable + Owned, E: Key + Copy + Owned>(
+pub spec fn Status.is_end_of<T: Identifiable + Owned, E: Key + Copy + Owned>(
   self,
   call: fn() -> T fails E,
 ) -> Bool {
@@ -219,11 +264,11 @@ pub spec fn Outcome.is_end_of<T: Identifiable + Owned, E: Key + Copy + Owned>(
   @is_value(value)
 }
 
-pub spec fn Outcome.is_value<T: Identifiable + Owned, E>(self, value: T) -> Bool {
+pub spec fn Status.is_value<T: Identifiable + Owned, E>(self, value: T) -> Bool {
   self is :ok(own) and have_one_identity(own, value)
 }
 
-pub spec fn Outcome.is_failure<T, E: Key + Copy + Owned>(self, failure: E) -> Bool {
+pub spec fn Status.is_failure<T, E: Key + Copy + Owned>(self, failure: E) -> Bool {
   self is :failed(own) and own == failure
 }
 

@@ -20,7 +20,7 @@ import ./nesting
 import ./numbering
 import ./packed { Packed }
 
-// What a value is in one scenario.
+// What a value is in one remaining scenario.
 pub type Outcome<T: Owned, E: Owned = NoFailure> = ok(T) | failed(E)
 
 // Returns the value, or fails as its calculation did.
@@ -31,11 +31,26 @@ pub fn Outcome.value<T, E: Copy + Owned>(self) -> read T fails E {
   }
 }
 
-// A T in each scenario of a space, or an E where its calculation failed. It's cheap to copy.
+// What a value is in any scenario: its outcome, unless that scenario is ruled out. Callers only
+// meet this in claims.
+pub type Status<T: Owned, E: Owned = NoFailure> = ok(T) | failed(E) | ruled_out
+
+fn Status.outcome<T: Copy + Owned, E: Copy + Owned>(self) -> Outcome<T, E>? {
+  match self {
+    :ok(value) => Outcome<T, E>.ok(value)
+    :failed(failure) => Outcome<T, E>.failed(failure)
+    :ruled_out => none
+  }
+}
+
+// A T in each remaining scenario of a space, or an E where its calculation failed. All of them
+// remain until it's narrowed. It's cheap to copy.
 pub type Varying<T: Identifiable + Copy + Owned, E: Key + Copy + Owned = NoFailure> {
   space: Space<E>,
   diagram: Frozen<Diagram>,
-  outcomes: Frozen<List<Outcome<T, E>>>,
+  outcomes: Frozen<List<Status<T, E>>>,
+  // The scenarios that are ruled out share an end, if there are any.
+  ruled_out: Size?,
   // Different values seldom share this hash. Only speed depends on that.
   fingerprint: u64,
 }
@@ -46,8 +61,12 @@ pub type Varying<T: Identifiable + Copy + Owned, E: Key + Copy + Owned = NoFailu
     every j in 0..@outcomes.size { @outcomes[i].is_same_as(@outcomes[j]) == (i == j) }
   }
 
-// Applies a function in every scenario, calling it once for each different value. Where it fails,
-// that's the outcome of just those scenarios. One that had already failed stays as it was.
+  claim if @ruled_out is some(end) { end < @outcomes.size }
+  claim every end in 0..@outcomes.size { (@outcomes[end] is :ruled_out) == (@ruled_out == end) }
+
+// Applies a function in every remaining scenario, calling it once for each different value. Where
+// it fails, that's the outcome of just those scenarios. One that had already failed stays as it
+// was.
 pub fn Varying.map<T, E, U: Identifiable + Copy + Owned>(
   self,
   f: fn(T) -> U fails E,
@@ -62,14 +81,19 @@ pub fn Varying.map<T, E, U: Identifiable + Copy + Owned>(
     invariant ends.size() == done
     invariant every end in 0..done { ends.at(end).is_mapped(@outcomes[end], f) }
 
-    ends.push(attempt(() => f(outcome.value())))
+    ends.push(match outcome {
+      :ok(value) => attempt(() => f(value))
+      :failed(failure) => :failed(failure)
+      :ruled_out => :ruled_out
+    })
   }
 
   collapse(@space, @diagram, ends)
 }
 
 // Applies a function to two values in every scenario, calling it once for each different pair that
-// some scenario has. Where both had already failed, the outcome is this one's failure.
+// some scenario has. A scenario that's ruled out of either is ruled out of the result. Where both
+// had already failed, the outcome is this one's failure.
 //
 // It panics if the two are from different spaces.
 pub fn Varying.combine<T, E, U: Identifiable + Copy + Owned, R: Identifiable + Copy + Owned>(
@@ -98,17 +122,26 @@ pub fn Varying.combine<T, E, U: Identifiable + Copy + Owned, R: Identifiable + C
 
     first = @outcomes[left]
     second = other.outcomes[right]
-    ends.push(attempt(() => f(first.value(), second.value())))
+    ends.push(match first {
+      :ok(a) => match second {
+        :ok(b) => attempt(() => f(a, b))
+        :failed(failure) => :failed(failure)
+        :ruled_out => :ruled_out
+      }
+      :failed(failure) if second is not :ruled_out => :failed(failure)
+      else => :ruled_out
+    })
   }
 
   collapse(@space, paired.diagram, ends)
 }
 
 // Like `map`, for a function whose result varies too. A scenario gets what that result is in the
-// same scenario, so it doesn't matter what the result is, or whether it failed, in any other.
+// same scenario, so it doesn't matter whether the result failed or is ruled out in any other.
 //
-// Each result is still worked out for every scenario. So in `a.flat_map(x => b.map(y => f(x, y)))`,
-// f is given pairs that no scenario has. `combine` avoids that.
+// Each result is still worked out for all of its own scenarios. So in
+// `a.flat_map(x => b.map(y => f(x, y)))`, f is given pairs that no scenario has. `combine` avoids
+// that.
 //
 // It panics if a result is from a different space.
 pub fn Varying.flat_map<T, E, U: Identifiable + Copy + Owned>(
@@ -127,8 +160,10 @@ pub fn Varying.flat_map<T, E, U: Identifiable + Copy + Owned>(
     invariant results.size == done
     invariant every end in 0..done { results[end].stands_for(@outcomes[end], f, @space) }
 
-    results.push(f(outcome.value()) catch failure {
-      @space.everywhere(Outcome<U, E>.failed(failure))
+    results.push(match outcome {
+      :ok(value) => f(value) catch failure { @space.everywhere(Status<U, E>.failed(failure)) }
+      :failed(failure) => @space.everywhere(Status<U, E>.failed(failure))
+      :ruled_out => @space.everywhere(Status<U, E>.ruled_out)
     })
   }
 
@@ -136,6 +171,7 @@ pub fn Varying.flat_map<T, E, U: Identifiable + Copy + Owned>(
 }
 
 // Gives the scenarios that failed a value, calling the function once for each different failure.
+// Those that are ruled out stay so.
 pub fn Varying.recover(self, f: fn(E) -> T fails E) -> Varying<T, E> {
   claim identical(result.space, @space)
   claim every scenario: List<Int> {
@@ -153,6 +189,38 @@ pub fn Varying.recover(self, f: fn(E) -> T fails E) -> Varying<T, E> {
   collapse(@space, @diagram, ends)
 }
 
+// Rules out the scenarios where a condition is false, or is itself ruled out. Where the condition
+// failed, a scenario is left as it was.
+//
+// It panics if the condition is from a different space.
+pub fn Varying.narrow(self, condition: Varying<Bool, E>) -> Varying<T, E> {
+  claim identical(result.space, @space) and @space.has_names_of(condition.space)
+  claim every scenario: List<Int> {
+    if @is_scenario(scenario) {
+      result.at(scenario).is_narrowed(@at(scenario), allows(condition.at(scenario)))
+    }
+  }
+
+  @space.panic_unless_same(condition.space)
+  paired = @diagram.pair(condition.diagram)
+  var ends = Ends<T, E>()
+  for done, (own, answer) in paired.ends {
+    invariant ends.size() == done
+    invariant every end, (i, j) in paired.ends[..done] {
+      i < @outcomes.size
+        and j < condition.outcomes.size
+        and ends.at(end).is_narrowed(@outcomes[i], allows(condition.outcomes[j]))
+    }
+
+    ends.push(match condition.outcomes[answer] {
+      :ok(true) | :failed(_) => @outcomes[own]
+      :ok(false) | :ruled_out => :ruled_out
+    })
+  }
+
+  collapse(@space, paired.diagram, ends)
+}
+
 // Returns the value in one scenario, or fails as its calculation did there. The scenario pairs
 // choices with their options, in any order, and may leave out those that aren't relevant.
 pub fn Varying.pick(self, scenario: [(Text, Text)]) -> T fails E | BadName {
@@ -167,11 +235,16 @@ pub fn Varying.pick(self, scenario: [(Text, Text)]) -> T fails E | BadName {
       match @at(whole) {
         :ok(value) => succeeds and identical(result, value)
         :failed(_) => fails
+        :ruled_out => true
       }
     }
   }
 
-  @outcomes[@end_for(scenario)].value()
+  match @outcomes[@end_for(scenario)] {
+    :ok(value) => value
+    :failed(failure) => fail failure
+    :ruled_out => fail BadName.ruled_out
+  }
 }
 
 // Returns the end of all the scenarios that have the named options.
@@ -223,20 +296,20 @@ fn Varying.end_for(self, named: [(Text, Text)]) -> Size fails BadName {
 // An outcome, and how many scenarios have it. A few dozen choices would overflow an Int.
 pub data Group<T: Owned, E: Owned = NoFailure> { outcome: Outcome<T, E>, count: Nat }
 
-// Returns a group for each different outcome. The counts cover every scenario of the space.
+// Returns a group for each different outcome. The counts cover every remaining scenario.
 //
-// Groups are in the order of their first scenarios, where those are listed like the digits of a
-// counter: options as they were declared, and the last choice changing fastest.
+// Groups are in the order of their first remaining scenarios, where those are listed like the
+// digits of a counter: options as they were declared, and the last choice changing fastest.
 pub fn Varying.groups(self) -> List<Group<T, E>> {
   claim every group in result {
     group.count.value() > 0
       and group.count.value()
-        == @space.scenarios().count(scenario => @at(scenario).is_same_as(group.outcome))
+        == @space.scenarios().count(scenario => @at(scenario).is_outcome(group.outcome))
   }
 
   claim every scenario: List<Int> {
-    if @is_scenario(scenario) {
-      any group in result { @at(scenario).is_same_as(group.outcome) }
+    if @remains(scenario) {
+      any group in result { @at(scenario).is_outcome(group.outcome) }
     }
   }
 
@@ -253,7 +326,22 @@ pub fn Varying.groups(self) -> List<Group<T, E>> {
     ends_count_outcomes(self, end)
   }
 
-  List.filled_by(counts.size, end => Group { outcome: @outcomes[end], count: counts[end] })
+  var groups = List<Group<T, E>>()
+  groups.reserve(counts.size)
+  for end, status in @outcomes {
+    if status.outcome() is some(outcome) { groups.push(Group { outcome, count: counts[end] }) }
+  }
+
+  groups
+}
+
+// Returns how many scenarios remain, which may be none.
+pub fn Varying.scenario_count(self) -> Nat {
+  claim result.value() == @space.scenarios().count(scenario => @at(scenario) is not :ruled_out)
+
+  all = @space.scenario_count()
+  end = @ruled_out else return all
+  all.checked_sub(@diagram.scenario_counts()[end]) else panic("they're some of the space's")
 }
 
 // Returns each choice that alters the outcome of some scenario when it alone is changed, in the
@@ -274,8 +362,8 @@ pub fn Varying.relevant_choices(self) -> List<Text> {
   })
 }
 
-fn attempt<T: Owned, E: Owned>(f: fn() -> T fails E) -> Outcome<T, E> {
-  Outcome<T, E>.ok(f()) catch failure { :failed(failure) }
+fn attempt<T: Owned, E: Owned>(f: fn() -> T fails E) -> Status<T, E> {
+  Status<T, E>.ok(f()) catch failure { :failed(failure) }
 }
 
 // Gives each scenario the outcome that it has in `inners[its end in the diagram]`.

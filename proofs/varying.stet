@@ -5,13 +5,14 @@ part of varying
 // Whether this is what `f` returns for an outcome, or else has the failure in every scenario.
 spec fn Varying.stands_for<T, E, A: Owned>(
   self,
-  input: Outcome<A, E>,
+  input: Status<A, E>,
   f: fn(A) -> Varying<T, E> fails E,
   space: Space<E>,
 ) -> Bool {
   match input {
     :ok(value) => identical(self, f(value)) catch failure { @always_fails(failure, space) }
     :failed(failure) => @always_fails(failure, space)
+    :ruled_out => identical(@space, space) and every scenario: List<Int> { not @remains(scenario) }
   }
 }
 
