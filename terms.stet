@@ -125,12 +125,12 @@ pub spec fn Varying.remains(self, scenario: [Int]) -> Bool {
   @is_scenario(scenario) and @at(scenario) is not :ruled_out
 }
 
-// Whether changing just this choice alters the outcome of some scenario.
+// Whether two remaining scenarios differ in just this choice, and have different outcomes.
 pub spec fn Varying.depends_on(self, choice: Int) -> Bool {
   any first: List<Int> {
     any second: List<Int> {
-      @is_scenario(first)
-        and @is_scenario(second)
+      @remains(first)
+        and @remains(second)
         and differ_only_at(first, second, choice)
         and not @at(first).is_same_as(@at(second))
     }

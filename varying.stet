@@ -344,21 +344,19 @@ pub fn Varying.scenario_count(self) -> Nat {
   all.checked_sub(@diagram.scenario_counts()[end]) else panic("they're some of the space's")
 }
 
-// Returns each choice that alters the outcome of some scenario when it alone is changed, in the
-// order that they were declared.
+// Returns each choice for which two remaining scenarios differ in it alone, and have different
+// outcomes. They're in the order that they were declared.
+//
+// So if narrowing has left choices that can only change together, none of those is listed. A value
+// can then have several outcomes, and no relevant choice.
 pub fn Varying.relevant_choices(self) -> List<Text> {
   claim result == range_list(0, @space.choice_count())
     .filter(choice => @depends_on(choice))
     .map(choice => @space.choice_name(choice))
 
-  prove every choice in 0..@space.choice_count() {
-    @depends_on(choice) == @diagram.consults(choice)
-  } by {
-    relevant_if_consulted(self, choice)
-  }
-
+  relevance = @diagram.relevance(@ruled_out)
   @space.choices.by_name.filter_map((name, choice) => {
-    if @diagram.consults(choice.position) { Text(name) } else { none }
+    if relevance[choice.position] { Text(name) } else { none }
   })
 }
 

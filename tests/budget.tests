@@ -51,3 +51,8 @@ fn outcome_text(outcome: Outcome<Int, Problem>) -> Text {
     :failed(problem) => Text(problem.name)
   }
 }
+
+// The new city is York, and it's either stay with Acme or move with Bolt.
+pub fn tied_total() -> Varying<Int, Problem> {
+  total().narrow(by_place((moves, is_hull, is_bolt) => not is_hull and moves == is_bolt))
+}
