@@ -115,6 +115,13 @@ pub fn any_narrow<T: Identifiable + Copy + Owned, E: Key + Copy + Owned>(
   a.narrow(condition)
 }
 
+pub fn any_settle<T: Identifiable + Copy + Owned, E: Key + Copy + Owned>(
+  a: Varying<T, E>,
+  options: [(Text, Text)],
+) -> Varying<T, E> fails BadName {
+  a.settle(options)
+}
+
 pub fn any_scenario_count<T: Identifiable + Copy + Owned, E: Key + Copy + Owned>(
   a: Varying<T, E>,
 ) -> big.Nat {

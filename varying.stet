@@ -189,6 +189,26 @@ pub fn Varying.recover(self, f: fn(E) -> T fails E) -> Varying<T, E> {
   collapse(@space, @diagram, ends)
 }
 
+// Rules out the scenarios that lack any of the named options. Its names are checked as `pick`'s
+// are.
+pub fn Varying.settle(self, options: [(Text, Text)]) -> Varying<T, E> fails BadName {
+  claim succeeds == @space.accepts(options)
+  claim if succeeds { identical(result.space, @space) }
+  claim every scenario: List<Int> {
+    if succeeds and @is_scenario(scenario) {
+      result.at(scenario).is_narrowed(@at(scenario), @space.matches(scenario, options))
+    }
+  }
+
+  restricted = @diagram.restrict(@space.positions_in(options))
+  var ends = Ends<T, E>()
+  for end in restricted.ends {
+    ends.push(if end is some(own) { @outcomes[own] } else { :ruled_out })
+  }
+
+  collapse(@space, restricted.diagram, ends)
+}
+
 // Rules out the scenarios where a condition is false, or is itself ruled out. Where the condition
 // failed, a scenario is left as it was.
 //
