@@ -21,14 +21,18 @@ pub proof fn texts_are_exact(a: Text, b: Text) {
 
 pub type Problem = by_zero(Int) | negative
 
-// Picks after a calculation, and before it. It only fails if a name is wrong or missing.
+// Picks after a calculation, and before it. It only fails if a name is wrong or missing, or if no
+// scenario with those options remains in both values.
 pub fn pick_after_and_before(
   a: Varying<Int, Problem>,
   b: Varying<Int, Problem>,
   f: fn(Int, Int) -> Int fails Problem,
   named: [(Text, Text)],
 ) -> (Status<Int, Problem>, Status<Int, Problem>) fails BadName {
-  claim succeeds == (a.is_settled_by(named) and b.is_settled_by(named))
+  claim succeeds
+    == (a.is_settled_by(named)
+      and b.is_settled_by(named)
+      and any scenario: List<Int> { a.is_match(scenario, named) and b.is_match(scenario, named) })
 
   // The two are the same value, or the same failure.
   claim if succeeds { result.0 == result.1 }
@@ -38,8 +42,10 @@ pub fn pick_after_and_before(
   left = picked(a, named)
   right = picked(b, named)
   prove every scenario: List<Int> {
-    if a.space().matches(scenario, named) {
-      b.space().matches(scenario, named) and after.is_combined(left, right, f)
+    if total.is_match(scenario, named) {
+      a.is_match(scenario, named)
+        and b.is_match(scenario, named)
+        and after.is_combined(left, right, f)
     }
   }
 
@@ -57,12 +63,8 @@ pub fn pick_after_and_before(
 
 fn picked(a: Varying<Int, Problem>, named: [(Text, Text)]) -> Status<Int, Problem> fails BadName {
   claim succeeds == a.is_settled_by(named)
-  claim if succeeds {
-    any scenario: List<Int> { a.space().matches(scenario, named) }
-  }
-
   claim every scenario: List<Int> {
-    if succeeds and a.space().matches(scenario, named) { result == a.at(scenario) }
+    if succeeds and a.is_match(scenario, named) { result == a.at(scenario) }
   }
 
   Status<Int, Problem>.ok(a.pick(named)) catch Problem(problem) { :failed(problem) }

@@ -137,11 +137,20 @@ pub spec fn Varying.depends_on(self, choice: Int) -> Bool {
   }
 }
 
-// Whether the names are right, and leave out no choice that the value depends on.
+// Whether a scenario remains, and has each of the named options.
+pub spec fn Varying.is_match(self, scenario: [Int], named: [(Text, Text)]) -> Bool {
+  @remains(scenario) and @space.matches(scenario, named)
+}
+
+pub spec fn Varying.has_match(self, named: [(Text, Text)]) -> Bool {
+  any scenario: List<Int> { @is_match(scenario, named) }
+}
+
+// Whether the names are right, and the remaining scenarios that have them have just one outcome.
 pub spec fn Varying.is_settled_by(self, named: [(Text, Text)]) -> Bool {
-  @space.accepts(named) and every choice in 0..@space.choice_count() {
-    if @depends_on(choice) {
-      any pair in named { pair.0 == @space.choice_name(choice) }
+  @space.accepts(named) and @has_match(named) and every first: List<Int> {
+    every second: List<Int> {
+      if @is_match(first, named) and @is_match(second, named) { @at(first).is_same_as(@at(second)) }
     }
   }
 }

@@ -241,13 +241,14 @@ pub fn Varying.narrow(self, condition: Varying<Bool, E>) -> Varying<T, E> {
   collapse(@space, paired.diagram, ends)
 }
 
-// Returns the value in one scenario, or fails as its calculation did there. The scenario pairs
-// choices with their options, in any order, and may leave out those that aren't relevant.
+// Returns the value of the remaining scenarios that have the named options, or fails as their
+// calculation did. Choices can be in any order, and can be left out if that leaves one outcome.
+//
+// It fails with `BadName.ruled_out` if none of those scenarios remains, and with
+// `BadName.missing_choice` if they have several outcomes.
 pub fn Varying.pick(self, scenario: [(Text, Text)]) -> T fails E | BadName {
   claim (fails BadName) == not @is_settled_by(scenario)
-  claim if @is_settled_by(scenario) {
-    any whole: List<Int> { @space.matches(whole, scenario) }
-  }
+  claim (fails BadName.ruled_out) == (@space.accepts(scenario) and not @has_match(scenario))
 
   // A claim can't compare the failure with an E. `picked` in proved.stet does, for one type.
   claim every whole: List<Int> {
@@ -263,54 +264,24 @@ pub fn Varying.pick(self, scenario: [(Text, Text)]) -> T fails E | BadName {
   match @outcomes[@end_for(scenario)] {
     :ok(value) => value
     :failed(failure) => fail failure
-    :ruled_out => fail BadName.ruled_out
+    :ruled_out => panic("that end isn't picked")
   }
 }
 
-// Returns the end of all the scenarios that have the named options.
+// Returns the end of all the remaining scenarios that have the named options.
 fn Varying.end_for(self, named: [(Text, Text)]) -> Size fails BadName {
   claim succeeds == @is_settled_by(named)
-  claim if succeeds {
-    any scenario: List<Int> { @space.matches(scenario, named) }
-  }
-
+  claim (fails BadName.ruled_out) == (@space.accepts(named) and not @has_match(named))
   claim every scenario: List<Int> {
-    if succeeds and @space.matches(scenario, named) { result == @diagram.end(scenario) }
-  }
-
-  prove every choice in 0..@space.choice_count() {
-    @depends_on(choice) == @diagram.consults(choice)
-  } by {
-    relevant_if_consulted(self, choice)
+    if succeeds and @is_match(scenario, named) { result == @diagram.end(scenario) }
   }
 
   given = @space.positions_in(named)
-  var positions = List<Size>()
-  for choice, position in given {
-    invariant positions.size == choice
-    invariant every at in 0..choice {
-      positions[at] == (given[at] else 0) and (given[at] is not none or not @diagram.consults(at))
-    }
-
-    if position is none and @diagram.consults(choice) {
-      fail BadName.missing_choice(@space.choices.by_name.keys()[choice])
-    }
-
-    positions.push(position else 0)  // If it's left out, every option gives the same outcome.
+  match @diagram.pick(given, @ruled_out) {
+    :end(end) => end
+    :undecided(choice) => fail BadName.missing_choice(@space.choices.by_name.key_at(choice))
+    :ruled_out => fail BadName.ruled_out
   }
-
-  prove @diagram.is_scenario(positions) and @space.matches(positions, named)
-  prove every scenario: List<Int> {
-    if @space.matches(scenario, named) { @diagram.end(scenario) == @diagram.end(positions) }
-  } by {
-    prove every at in 0..given.size {
-      if given[at] is some(option) { scenario[at] == option }
-    }
-
-    diagram.only_consulted_choices_matter(@diagram, scenario, positions)
-  }
-
-  @diagram.end_of(positions)
 }
 
 // An outcome, and how many scenarios have it. A few dozen choices would overflow an Int.

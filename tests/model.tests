@@ -20,6 +20,9 @@ type Step =
   | recover(u8)
   | flat_map(u8, [u8; 4])
   | nest(Choice, [u8; 3])
+  | settle(u8, [Small; 5])
+  | narrow(u8, u8, Small)
+  | narrow_by_mask(u8, u32)
 
 type Steps = List<Step> where it.size <= 12
 
@@ -44,8 +47,24 @@ fn World.new(option_counts: [Int]) -> World {
   World { space, option_counts, scenarios }
 }
 
-// The model of a value is its outcome in each of a world's scenarios.
-type Table = List<Outcome<Int, Problem>>
+// An option for some of the choices.
+type Given = List<Int?>
+
+fn fits(scenario: [Int], given: Given) -> Bool {
+  indexes(given.size).all(choice => given[choice] is none or given[choice] == scenario[choice])
+}
+
+fn names_of(given: Given) -> List<(Text, Text)> {
+  indexes(given.size).filter_map(choice => {
+    (choice_names[choice], option_name(choice, try given[choice]))
+  })
+}
+
+fn indexes(count: Size) -> List<Int> { List.filled_by(count, at => at) }
+
+// The model of a value is its outcome in each of a world's scenarios, or none if that's ruled out.
+type Entry = Outcome<Int, Problem>?
+type Table = List<Entry>
 
 // The model only has the numbers 0 to 4. The package is given them in some other form, and goes
 // wrong if it takes two of those to be the same, or one of them to be two.
@@ -188,10 +207,8 @@ fn World.take_step<T: Form>(self, made: [Both<T>], step: Step) -> Both<T> {
       })
 
       for at, a in input.table {
-        table.push(match plainly(a, :subtract, :ok(1)) {
-          :ok(n) => picked(made, inner_picks[n]).table[at]
-          :failed(problem) => :failed(problem)
-        })
+        index = plainly(a, :subtract, :ok(1))
+        table.push(if index is :ok(n) { picked(made, inner_picks[n]).table[at] } else { index })
       }
 
       expect is_each_once(calls, input.table.filter_map(a => if a is :ok(x) { x } else { none }))
@@ -209,35 +226,101 @@ fn World.take_step<T: Form>(self, made: [Both<T>], step: Step) -> Both<T> {
 
       Both { value: @space.nest(choice_names[choice], branches.reversed()), table }
     }
-  }
-}
+    :settle(pick, options) => {
+      input = picked(made, pick)
+      given: Given = List.filled_by(@option_counts.size, choice => {
+        if options[choice] < @option_counts[choice] - choice % 2 {
+          Int(options[choice])
+        } else {
+          none
+        }
+      })
 
-fn World.expect_agreement<T: Form>(self, value: Varying<T, Problem>, table: Table) {
-  choices = List.filled_by(@option_counts.size, choice => choice)
-  relevant = choices.filter(choice => @matters_alone(choice, table))
-  expect value.relevant_choices() == relevant.map(choice => choice_names[choice])
-
-  for at, scenario in @scenarios {
-    // The last of these leaves out different choices in each scenario.
-    for given in [choices, relevant, choices.filter(choice => (at >> choice) % 2 == 0).reversed()] {
-      named = given.map(choice => (choice_names[choice], option_name(choice, scenario[choice])))
-      if relevant.first_where(choice => not given.has(choice)) is some(missing) {
-        expect value.pick(named) fails BadName.missing_choice(name)
-          and name == choice_names[missing]
-        continue
-      }
-
-      match table[at] {
-        :ok(n) => expect value.pick(named).number() == n
-        :failed(expected) => expect value.pick(named) fails Problem(found) and found == expected
+      table = kept(input.table, at => fits(@scenarios[at], given))
+      Both { value: input.value.settle(names_of(given).reversed()), table }
+    }
+    :narrow(pick, condition_pick, n) => {
+      input = picked(made, pick)
+      source = picked(made, condition_pick)
+      table = kept(input.table, at => source.table[at] is not none and source.table[at] != :ok(n))
+      Both { value: input.value.narrow(source.value.map(a => a.number() != n)), table }
+    }
+    :narrow_by_mask(pick, mask) => {
+      input = picked(made, pick)
+      condition = @positions().map(at => has_bit(mask, at))
+      Both {
+        value: input.value.narrow(condition),
+        table: kept(input.table, at => has_bit(mask, at)),
       }
     }
   }
+}
+
+fn kept(table: Table, remains: fn(Int) -> Bool) -> Table {
+  List.filled_by(table.size, at => if remains(at) { table[at] } else { none })
+}
+
+// Any few scenarios can be kept, so that choices are often tied together.
+fn has_bit(mask: u32, at: Int) -> Bool { ((mask *% 0x9e37_79b9) >> (at % 31)) % 2 == 1 }
+
+// Returns the value that's each scenario's position in the list of them.
+fn World.positions(self) -> Varying<Int, Problem> {
+  var position = @space.constant(0)
+  for choice, count in @option_counts {
+    branches = indexes(count).map(at => (option_name(choice, at), at))
+    position =
+      position.combine(@space.branch(choice_names[choice], branches), (a, b) => a * count + b)
+  }
+
+  position
+}
+
+fn World.expect_agreement<T: Form>(self, value: Varying<T, Problem>, table: Table) {
+  choices = indexes(@option_counts.size)
+  relevant = choices.filter(choice => @matters_alone(choice, table))
+  expect value.relevant_choices() == relevant.map(choice => choice_names[choice])
+
+  var picks = Set<Given>()
+  for at, scenario in @scenarios {
+    // The last of these leaves out different choices in each scenario.
+    for named in [choices, relevant, [], choices.filter(choice => (at >> choice) % 2 == 0)] {
+      picks.add(choices.map(choice => if named.has(choice) { scenario[choice] } else { none }))
+    }
+  }
+
+  for given in picks { @expect_pick(value, table, given) }
 
   var counts = Map<Outcome<Int, Problem>, Int>()
-  for outcome in table { counts.increment(outcome) }
+  for entry in table {
+    if entry is some(outcome) { counts.increment(outcome) }
+  }
+
   expect value.groups().map(group => (as_number(group.outcome), group.count))
     == counts.map((outcome, n) => (outcome, Nat.from_u64(u64(n))))
+  expect value.scenario_count() == Nat.from_u64(u64(table.count(entry => entry is not none)))
+}
+
+fn World.expect_pick<T: Form>(self, value: Varying<T, Problem>, table: Table, given: Given) {
+  named = names_of(given).reversed()
+  those = kept(table, at => fits(@scenarios[at], given))
+  first = those.find_where(entry => entry is not none) else {
+    expect value.pick(named) fails BadName.ruled_out
+    return
+  }
+
+  if those.find_where(entry => entry is not none and entry != those[first]) is some(other) {
+    choices = indexes(given.size)
+    missing = choices.find_where(choice => @matters_alone(choice, those))
+      else choices.find_where(choice => @scenarios[first][choice] != @scenarios[other][choice])
+      else panic("no scenario is listed twice")
+    expect value.pick(named) fails BadName.missing_choice(name) and name == choice_names[missing]
+    return
+  }
+
+  match those[first] else panic("it remains") {
+    :ok(n) => expect value.pick(named).number() == n
+    :failed(expected) => expect value.pick(named) fails Problem(found) and found == expected
+  }
 }
 
 fn as_number<T: Form>(outcome: Outcome<T, Problem>) -> Outcome<Int, Problem> {
@@ -247,12 +330,15 @@ fn as_number<T: Form>(outcome: Outcome<T, Problem>) -> Outcome<Int, Problem> {
   }
 }
 
+// Whether two remaining scenarios differ in just this choice, and have different outcomes.
 fn World.matters_alone(self, choice: Int, table: Table) -> Bool {
   for at, scenario in @scenarios {
+    if table[at] is none { continue }
     for option in 0..@option_counts[choice] {
       var changed = scenario
       changed[choice] = option
-      if table[@scenarios.find(changed) else panic("all are listed")] != table[at] { return true }
+      other = table[@scenarios.find(changed) else panic("all are listed")]
+      if other is not none and other != table[at] { return true }
     }
   }
 
@@ -271,11 +357,8 @@ fn calculate(a: Int, operation: Operation, b: Int) -> Int fails Problem {
   }
 }
 
-fn plainly(
-  a: Outcome<Int, Problem>,
-  operation: Operation,
-  b: Outcome<Int, Problem>,
-) -> Outcome<Int, Problem> {
+fn plainly(a: Entry, operation: Operation, b: Entry) -> Entry {
+  if a is none or b is none { return none }
   :ok(x) = a else return a
   :ok(y) = b else return b
   Outcome<Int, Problem>.ok(calculate(x, operation, y)) catch problem { :failed(problem) }

@@ -1,0 +1,97 @@
+// Finds the one end of the remaining scenarios that have some given options.
+
+part of diagram
+
+// If they have several ends, `undecided` holds a choice that parts them.
+pub type Picked = end(Size) | undecided(Size) | ruled_out
+
+// Whether a scenario has the given options, and remains.
+pub spec fn Diagram.is_candidate(self, scenario: [Int], given: [Size?], ruled_out: Size?) -> Bool {
+  @is_scenario(scenario)
+    and has_options(scenario, given)
+    and not is_state(ruled_out, @end(scenario))
+}
+
+pub spec fn Diagram.is_picked(self, picked: Picked, given: [Size?], ruled_out: Size?) -> Bool {
+  match picked {
+    :end(end) => (any scenario: List<Int> { @is_candidate(scenario, given, ruled_out) })
+      and every scenario: List<Int> {
+        if @is_candidate(scenario, given, ruled_out) { @end(scenario) == end }
+      }
+    :undecided(_) => any first: List<Int> {
+      any second: List<Int> {
+        @is_candidate(first, given, ruled_out)
+          and @is_candidate(second, given, ruled_out)
+          and @end(first) != @end(second)
+      }
+    }
+    :ruled_out => every scenario: List<Int> { not @is_candidate(scenario, given, ruled_out) }
+  }
+}
+
+pub fn Diagram.pick(self, given: [Size?], ruled_out: Size?) -> Picked {
+  require given.size == @layers.size
+
+  claim @is_picked(result, given, ruled_out)
+
+  // Most picks are answered by one or two scenarios, however large the diagram is.
+  var scenario = given.map(option => option else 0)
+  first = @end_of(scenario)
+  choice = @first_left_out(given) else {
+    return if ruled_out == first { :ruled_out } else { :end(first) }
+  }
+
+  scenario[choice] = @layers[choice].option_count - 1
+  second = @end_of(scenario)
+  if first != second and ruled_out != first and ruled_out != second { return :undecided(choice) }
+
+  @pick_among_all(given, ruled_out)
+}
+
+// Returns the first choice that's consulted, and isn't given.
+fn Diagram.first_left_out(self, given: [Size?]) -> Size? {
+  for choice, option in given {
+    if option is none and @consults(choice) { return choice }
+  }
+
+  none
+}
+
+fn Diagram.pick_among_all(self, given: [Size?], ruled_out: Size?) -> Picked {
+  restricted = @restrict(given)
+  ends = restricted.ends.map(end => if end == ruled_out { none } else { end })
+  end = ends.first_where(end => end is not none) else return :ruled_out
+  if end is some(only) and ends.all(other => other is none or other == end) { return :end(only) }
+
+  numbered = numbering.number_all(ends)
+  merged = restricted.diagram.merge_ends(numbered.numbers, numbered.keys.size)
+  :undecided(merged.choice_to_ask_for(numbered.keys.find(none)))
+}
+
+// Returns the first choice that matters. If none does, it returns the first in which the first
+// remaining scenario differs from the first with another end. There have to be two such ends.
+fn Diagram.choice_to_ask_for(self, ruled_out: Size?) -> Size {
+  dead = @dead_states(ruled_out)
+  var agreeing = Set<Bundle>()
+  for choice in 0..@layers.size {
+    if @has_clashing_row(choice, dead, edit agreeing) { return choice }
+  }
+
+  // Ends are numbered in the order of their first scenarios. Two of those are followed back until
+  // they meet.
+  var first: Size = if ruled_out == 0 { 1 } else { 0 }
+  var second: Size = if ruled_out == 0 or ruled_out == 1 { 2 } else { 1 }
+  for choice, layer in reverse @layers {
+    first = layer.first_state_before(first)
+    second = layer.first_state_before(second)
+    if first == second { return choice }
+  }
+
+  panic("every scenario starts in the same state")
+}
+
+fn Layer.first_state_before(self, next: Size) -> Size {
+  if @is_skipped() { return next }
+  position = @table.items.find(next) else panic("something leads to each state")
+  position / @option_count
+}
