@@ -158,6 +158,14 @@ pub fn any_flat_map<T: Identifiable + Copy + Owned, E: Key + Copy + Owned, U: Id
   a.flat_map(f)
 }
 
+pub fn any_describe<T: Identifiable + Copy + Owned, E: Key + Copy + Owned>(
+  a: Varying<T, E>,
+  outcome: varying.Outcome<T, E>,
+  limit: Size,
+) -> varying.Descriptions {
+  a.describe(outcome, limit)
+}
+
 pub fn any_groups<T: Identifiable + Copy + Owned, E: Key + Copy + Owned>(
   a: Varying<T, E>,
 ) -> List<Group<T, E>> {

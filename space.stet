@@ -334,6 +334,28 @@ fn Space.positions_in(self, scenario: [(Text, Text)]) -> List<Size?> fails BadNa
   positions
 }
 
+// The reverse of `positions_in`, with the choices in the order that they were declared.
+fn Space.names_of(self, positions: [Size?]) -> List<(Text, Text)> {
+  var names = List<(Text, Text)>()
+  for at, position in positions {
+    option = position else continue
+    choices = @choices.by_name
+    names.push((choices.key_at(at), choices.value_at(at).option_positions.key_at(option)))
+  }
+
+  names
+}
+
+// Returns how many scenarios have the options at these positions.
+fn Space.count_with(self, positions: [Size?]) -> Nat {
+  var count = Nat.from_u64(1)
+  for choice, option_count in @option_counts() {
+    if positions[choice] is none { count = count.mul(Nat.from_u64(u64(option_count))) }
+  }
+
+  count
+}
+
 spec fn Space.are_positions_in(self, positions: [Size?], named: [(Text, Text)]) -> Bool {
   positions.size == @choice_count() and every choice, position in positions {
     match position {

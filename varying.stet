@@ -35,6 +35,13 @@ pub fn Outcome.value<T, E: Copy + Owned>(self) -> read T fails E {
 // meet this in claims.
 pub type Status<T: Owned, E: Owned = NoFailure> = ok(T) | failed(E) | ruled_out
 
+fn Outcome.status<T: Copy + Owned, E: Copy + Owned>(self) -> Status<T, E> {
+  match self {
+    :ok(value) => :ok(value)
+    :failed(failure) => :failed(failure)
+  }
+}
+
 fn Status.outcome<T: Copy + Owned, E: Copy + Owned>(self) -> Outcome<T, E>? {
   match self {
     :ok(value) => Outcome<T, E>.ok(value)
@@ -349,6 +356,33 @@ pub fn Varying.relevant_choices(self) -> List<Text> {
   @space.choices.by_name.filter_map((name, choice) => {
     if relevance[choice.position] { Text(name) } else { none }
   })
+}
+
+// Options for some choices, as `pick` takes them, and how many scenarios have them all.
+pub data Description { options: List<(Text, Text)>, count: Nat }
+
+pub data Descriptions { listed: List<Description>, has_more: Bool }
+
+// Says which remaining scenarios have an outcome, in up to `limit` descriptions. Every scenario
+// that fits one remains and has that outcome, and none fits two. They're in the order of their
+// first scenarios.
+//
+// Going through the choices as they were declared, a description names one if, given the options
+// named so far, changing it alone can change whether a scenario remains with that outcome.
+pub fn Varying.describe(self, outcome: Outcome<T, E>, limit: Int) -> Descriptions {
+  require limit >= 0
+
+  key = outcome_key(outcome.status())
+  end = @outcomes.find_where(own => outcome_key(own) == key)
+    else return Descriptions { listed: [], has_more: false }
+
+  trails = @diagram.describe(end, limit)
+  listed = trails[..min(limit, trails.size)].map(trail => {
+    given = trail.options(@space.choices.by_name.size)
+    Description { options: @space.names_of(given), count: @space.count_with(given) }
+  })
+
+  Descriptions { listed, has_more: trails.size > limit }
 }
 
 fn attempt<T: Owned, E: Owned>(f: fn() -> T fails E) -> Status<T, E> {

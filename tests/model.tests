@@ -1,7 +1,7 @@
 // Compares the package with a model that works out every scenario on its own.
 
 import big { Nat }
-import varying { BadName, Identifiable, Outcome, Space, Varying }
+import varying { BadName, Description, Identifiable, Outcome, Space, Varying }
 
 // Few choices, options and values, so that they often meet and collapse.
 type OptionCount = Int where 1 <= it <= 3
@@ -128,6 +128,18 @@ test "so does one on floats or Maps, where == can mislead" (
   world = World.new(option_counts.map(count => Int(count)))
   world.expect_agreement_after<F64>(steps)
   world.expect_agreement_after<Stock>(steps)
+}
+
+// Drawn calculations seldom tie choices together in every way that they can be.
+test "so does every value of a tiny space, with any scenarios ruled out" {
+  set_time_limit(120s)
+  world = World.new(each([2, 2, 2].list(), [3, 2].list(), [2, 3].list()))
+  positions = world.positions()
+  for code in 0..3.pow(world.scenarios.size) {
+    digits = indexes(world.scenarios.size).map(at => code / 3.pow(at) % 3)
+    value = positions.map(at => digits[at]).narrow(positions.map(at => digits[at] != 0))
+    world.expect_agreement(value, kept(digits.map(n => :ok(n)), at => digits[at] != 0))
+  }
 }
 
 fn World.expect_agreement_after<T: Form>(self, steps: [Step]) {
@@ -298,6 +310,49 @@ fn World.expect_agreement<T: Form>(self, value: Varying<T, Problem>, table: Tabl
   expect value.groups().map(group => (as_number(group.outcome), group.count))
     == counts.map((outcome, n) => (outcome, Nat.from_u64(u64(n))))
   expect value.scenario_count() == Nat.from_u64(u64(table.count(entry => entry is not none)))
+
+  for n in 0..5 { @expect_descriptions(value, table, :ok(T.of_number(n))) }
+  for problem in [Problem.negative, :by_zero(0), :by_zero(1), :by_zero(2)] {
+    @expect_descriptions(value, table, :failed(problem))
+  }
+}
+
+fn World.expect_descriptions<T: Form>(
+  self,
+  value: Varying<T, Problem>,
+  table: Table,
+  outcome: Outcome<T, Problem>,
+) {
+  wanted = as_number(outcome)
+  described = @described(table.map(entry => :ok(if entry == wanted { 1 } else { 0 })), [])
+  expected = described.map(given => Description {
+    options: names_of(given),
+    count: Nat.from_u64(u64(@scenarios.count(scenario => fits(scenario, given)))),
+  })
+
+  for limit in Set.of([0, 1, max(expected.size - 1, 0), expected.size, Int.max_value()]) {
+    found = value.describe(outcome, limit)
+    expect found.listed == expected[..min(limit, expected.size)]
+    expect found.has_more == (expected.size > limit)
+  }
+
+  // Whatever they name, they have to cover each of the outcome's scenarios once, and no other.
+  listed = value.describe(outcome, @scenarios.size).listed
+  for at, scenario in @scenarios {
+    names = names_of(scenario.map(option => some(option)))
+    expect listed.count(description => description.options.all(pair => names.has(pair)))
+      == if table[at] == wanted { 1 } else { 0 }
+  }
+}
+
+// Lists the descriptions that start with some options, for a table with 1 in the wanted scenarios.
+fn World.described(self, is_wanted: Table, start: Given) -> List<Given> {
+  those = kept(is_wanted, at => fits(@scenarios[at], start))
+  if not those.any(entry => entry is :ok(1)) { return [] }
+  choice = start.size
+  if choice == @option_counts.size { return [start] }
+  if not @matters_alone(choice, those) { return @described(is_wanted, start + [none]) }
+  indexes(@option_counts[choice]).flat_map(option => @described(is_wanted, start + [some(option)]))
 }
 
 fn World.expect_pick<T: Form>(self, value: Varying<T, Problem>, table: Table, given: Given) {
