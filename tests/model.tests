@@ -142,6 +142,36 @@ test "so does every value of a tiny space, with any scenarios ruled out" {
   }
 }
 
+test "narrowing all of a calculation's inputs gives what narrowing its result does" (
+  steps: Steps,
+  mask: u32,
+  n: Small,
+) {
+  world = World.new([2, 3, 2])
+
+  // The condition is true, false, a failure or ruled out, depending on the scenario.
+  positions = world.positions()
+  condition = positions.narrow(positions.map(at => at != n))
+    .map(at => if at == 2 * n { fail Problem.negative } else { has_bit(mask, at) })
+  remains = indexes(12).map(at => at != n and (at == 2 * n or has_bit(mask, at)))
+
+  var whole = List<Both<Int>>(), narrowed = List<Both<Int>>()
+  for step in indexes(3).map(choice => Step.branch(choice, [1, 0, 2])) + steps {
+    result = world.take_step(whole, step)
+    after = Both {
+      value: result.value.narrow(condition),
+      table: kept(result.table, at => remains[at]),
+    }
+
+    is_input = step is :constant(_) | :branch(_, _)
+    before = if is_input { after } else { world.take_step(narrowed, step) }
+    expect before.value.groups() == after.value.groups()
+    world.expect_agreement(before.value, after.table)
+    whole.push(result)
+    narrowed.push(before)
+  }
+}
+
 fn World.expect_agreement_after<T: Form>(self, steps: [Step]) {
   expect @space.scenario_count() == Nat.from_u64(u64(@scenarios.size))
 
