@@ -9,7 +9,7 @@
 // States are numbered in the order that scenarios first reach them, so two minimal diagrams that
 // sort the scenarios in the same way are `==`.
 
-part describing, picking, proofs/counting, proofs/diagram, relevance, restricting
+part describing, picking, proofs/counting, proofs/diagram, proofs/relevance, relevance, restricting
 
 import big { Nat }
 import splitmix

@@ -71,9 +71,13 @@ fn Diagram.pick_among_all(self, given: [Size?], ruled_out: Size?) -> Picked {
 // Returns the first choice that matters. If none does, it returns the first in which the first
 // remaining scenario differs from the first with another end. There have to be two such ends.
 fn Diagram.choice_to_ask_for(self, ruled_out: Size?) -> Size {
+  proved require @is_minimal()
+
   dead = @dead_states(ruled_out)
   var agreeing = Set<Bundle>()
   for choice in 0..@layers.size {
+    invariant all_agree(@layers, dead, agreeing)
+
     if @has_clashing_row(choice, dead, edit agreeing) { return choice }
   }
 

@@ -38,12 +38,20 @@ internal fn Diagram.relevance(self, ruled_out: Size?) -> List<Bool> {
   claim every choice, matters in result { matters == @turns_on(choice, ruled_out) }
 
   if ruled_out is none {
+    prove every choice in 0..@layers.size { @turns_on(choice, none) == @consults(choice) } by {
+      matters_if_consulted(self, choice)
+    }
+
     return List.filled_by(@layers.size, choice => @consults(choice))
   }
 
   dead = @dead_states(ruled_out)
   var relevance = List<Bool>(), agreeing = Set<Bundle>()
   for choice in 0..@layers.size {
+    invariant relevance.size == choice and all_agree(@layers, dead, agreeing)
+    invariant every at, matters in relevance { matters == @turns_on(at, ruled_out) }
+
+    proof matters_if_a_row_clashes(self, dead, choice)
     relevance.push(@has_clashing_row(choice, dead, edit agreeing))
   }
 
@@ -53,16 +61,46 @@ internal fn Diagram.relevance(self, ruled_out: Size?) -> List<Bool> {
 // Returns the state at each depth, if there is one, from which every way leads to a dead end. A
 // minimal diagram can't have two.
 fn Diagram.dead_states(self, dead_end: Size?) -> List<Size?> {
+  proved require @is_minimal()
+
+  claim are_dead(@layers, result) and result[@layers.size] == dead_end
+
   var dead = List<Size?>.filled(@layers.size + 1, dead_end)
-  for choice, layer in reverse @layers { dead[choice] = layer.dead_state(dead[choice + 1]) }
+  for choice, layer in reverse @layers {
+    invariant dead.size == @layers.size + 1 and dead[@layers.size] == dead_end
+    invariant every at in choice..@layers.size { marks_dead(@layers[at], dead[at], dead[at + 1]) }
+
+    dead[choice] = layer.dead_state(dead[choice + 1])
+  }
+
   dead
 }
 
 fn Layer.dead_state(self, dead_after: Size?) -> Size? {
+  proved require is_minimal_layer(self)
+
+  claim marks_dead(self, result, dead_after)
+
+  prove every state in 0..@state_count { leads(self, state, 0) >= 0 }
   dead = try dead_after
   if @is_skipped() { return dead }
   for state in 0..@table.size() {
-    if @table.at(state).all(next => next == dead) { return state }
+    invariant every earlier in 0..state {
+      any option in 0..@option_count { leads(self, earlier, option) != dead }
+    }
+
+    if @table.at(state).all(next => next == dead) {
+      prove every other in 0..@state_count {
+        if other != state {
+          any option in 0..@option_count { leads(self, other, option) != dead }
+        }
+      } by {
+        option = separating_option(self, other, state)
+        prove leads(self, other, option) != dead
+      }
+
+      return state
+    }
   }
 
   none
@@ -72,17 +110,37 @@ fn Layer.dead_state(self, dead_after: Size?) -> Size? {
 data Bundle { depth: Size, states: List<Size> }
 
 fn Diagram.bundle(self, depth: Size, take states: List<Size>, dead: [Size?]) -> Bundle {
+  require depth < dead.size
+
+  claim result.depth == depth and result.is_live(dead)
+  claim result.clashes(@layers, dead) == any_clash(@layers, dead, depth, old states)
+
+  spec all = states
   states.retain(state => dead[depth] != state)
   states.sort()
   states.dedup()
+  prove every state in states { all.has(state) and not is_state(dead[depth], state) }
+  prove every state in all { is_state(dead[depth], state) or states.has(state) }
   Bundle { depth, states }
 }
 
 // `agreeing` has the bundles that are known to have no clash.
 fn Diagram.has_clashing_row(self, choice: Size, dead: [Size?], edit agreeing: Set<Bundle>) -> Bool {
+  proved require choice < @layers.size and are_dead(@layers, dead)
+  proved require all_agree(@layers, dead, agreeing)
+
+  claim result == any_row_clashes(@layers, dead, choice) and all_agree(@layers, dead, agreeing)
+
   table = @layers[choice].table
   for state in 0..table.size() {
+    invariant all_agree(@layers, dead, agreeing)
+    invariant every earlier in 0..state {
+      not any_clash(@layers, dead, choice + 1, @layers[choice].rows()[earlier])
+    }
+
     row = @bundle(choice + 1, copy table.at(state), dead)
+    prove row.clashes(@layers, dead)
+      == any_clash(@layers, dead, choice + 1, @layers[choice].rows()[state])
     if @has_clash(row, dead, edit agreeing) { return true }
   }
 
@@ -92,10 +150,28 @@ fn Diagram.has_clashing_row(self, choice: Size, dead: [Size?], edit agreeing: Se
 // Following a bundle as a whole suits a choice with many options, but can meet exponentially many
 // others. Following each pair in it can't. So this does that, once it has spent what that would.
 fn Diagram.has_clash(self, bundle: Bundle, dead: [Size?], edit agreeing: Set<Bundle>) -> Bool {
+  proved require are_dead(@layers, dead) and bundle.is_live(dead)
+  proved require all_agree(@layers, dead, agreeing)
+
+  claim result == bundle.clashes(@layers, dead) and all_agree(@layers, dead, agreeing)
+
   if @search(bundle, dead, edit agreeing) is some(answer) { return answer }
-  for at, first in bundle.states {
-    for second in bundle.states[at + 1..] {
-      pair = Bundle { depth: bundle.depth, states: [first, second] }
+  states = bundle.states
+  for first in 0..states.size {
+    invariant all_agree(@layers, dead, agreeing)
+    invariant every i in 0..first {
+      every j in 0..first { not clash(@layers, dead, bundle.depth, states[i], states[j]) }
+    }
+
+    for second in 0..first {
+      invariant all_agree(@layers, dead, agreeing)
+      invariant every j in 0..second {
+        not clash(@layers, dead, bundle.depth, states[first], states[j])
+          and not clash(@layers, dead, bundle.depth, states[j], states[first])
+      }
+
+      pair = Bundle { depth: bundle.depth, states: [states[second], states[first]] }
+      prove pair.states[0] == states[second] and pair.states[1] == states[first]
       if @search(pair, dead, edit agreeing) else panic("a pair costs nothing") { return true }
     }
   }
@@ -105,10 +181,24 @@ fn Diagram.has_clash(self, bundle: Bundle, dead: [Size?], edit agreeing: Set<Bun
 
 // Goes depth first, since a clash is usually on the first way down. Returns none if it gives up.
 fn Diagram.search(self, start: Bundle, dead: [Size?], edit agreeing: Set<Bundle>) -> Bool? {
+  proved require are_dead(@layers, dead) and start.is_live(dead)
+  proved require all_agree(@layers, dead, agreeing)
+
+  claim all_agree(@layers, dead, agreeing)
+  claim if result is some(answer) { answer == start.clashes(@layers, dead) }
+
   if start.states.size < 2 { return false }
 
   var pending: List<Bundle> = [start], budget = start.states.size * start.states.size
   while pending.last() is some(bundle) {
+    invariant all_agree(@layers, dead, agreeing)
+    invariant if pending.size > 0 { pending[0] == start } else { not start.clashes(@layers, dead) }
+    invariant every other in pending {
+      other.is_live(dead)
+        and other.states.size >= 2
+        and (start.clashes(@layers, dead) or not other.clashes(@layers, dead))
+    }
+
     if agreeing.has(bundle) {
       _ = pending.pop()
       continue
@@ -117,8 +207,12 @@ fn Diagram.search(self, start: Bundle, dead: [Size?], edit agreeing: Set<Bundle>
     if bundle.states.size > 2 { budget -= bundle.states.size }
     if budget < 0 { return none }
 
-    choice = @next_consulted(bundle.depth)
-    if choice == @layers.size { return true }
+    choice = @next_consulted(bundle.depth, dead)
+    prove bundle.clashes(@layers, dead) == any_clash(@layers, dead, choice, bundle.states)
+    if choice == @layers.size {
+      prove clash(@layers, dead, choice, bundle.states[0], bundle.states[1])
+      return true
+    }
 
     // A bundle stays pending until all that it leads to are known to agree.
     open = @open_after(choice, bundle.states, dead, agreeing)
@@ -128,9 +222,29 @@ fn Diagram.search(self, start: Bundle, dead: [Size?], edit agreeing: Set<Bundle>
   false
 }
 
-fn Diagram.next_consulted(self, first: Size) -> Size {
+fn Diagram.next_consulted(self, first: Size, dead: [Size?]) -> Size {
+  proved require are_dead(@layers, dead) and first <= @layers.size
+
+  claim result <= @layers.size and dead[result] == dead[first]
+  claim every a: Size {
+    every b: Size {
+      clash(@layers, dead, result, a, b) == clash(@layers, dead, first, a, b)
+    }
+  }
+
   var choice = first
-  while choice < @layers.size and not @consults(choice) { choice += 1 }
+  while choice < @layers.size and not @consults(choice) {
+    invariant choice <= @layers.size and dead[choice] == dead[first]
+    invariant every a: Size {
+      every b: Size {
+        clash(@layers, dead, choice, a, b) == clash(@layers, dead, first, a, b)
+      }
+    }
+
+    proof skipping_keeps_clashes(@layers, dead, choice)
+    choice += 1
+  }
+
   choice
 }
 
@@ -142,12 +256,29 @@ fn Diagram.open_after(
   dead: [Size?],
   agreeing: Set<Bundle>,
 ) -> List<Bundle> {
+  proved require are_dead(@layers, dead) and choice < @layers.size
+  proved require all_agree(@layers, dead, agreeing)
+  proved require every state in states { not is_state(dead[choice], state) }
+
+  claim every next in result { next.is_live(dead) and next.states.size >= 2 }
+  claim any_clash(@layers, dead, choice, states)
+    == any next in result { next.clashes(@layers, dead) }
+
   layer = @layers[choice]
   var open = List<Bundle>()
   for option in 0..layer.option_count {
-    next = @bundle(choice + 1, states.map(state => layer.step(state, option)), dead)
+    invariant every next in open { next.is_live(dead) and next.states.size >= 2 }
+    invariant (any next in open { next.clashes(@layers, dead) })
+      == any earlier in 0..option { clash_by(@layers, dead, choice, states, earlier) }
+
+    stepped = states.map(state => layer.step(state, option))
+    prove every at in 0..states.size { stepped[at] == leads(layer, states[at], option) }
+    prove any_clash(@layers, dead, choice + 1, stepped)
+      == clash_by(@layers, dead, choice, states, option)
+    next = @bundle(choice + 1, stepped, dead)
     if next.states.size >= 2 and not agreeing.has(next) { open.push(next) }
   }
 
+  proof some_option_clashes(@layers, dead, choice, states)
   open
 }

@@ -352,6 +352,12 @@ pub fn Varying.relevant_choices(self) -> List<Text> {
     .filter(choice => @depends_on(choice))
     .map(choice => @space.choice_name(choice))
 
+  prove every choice in 0..@space.choice_count() {
+    @depends_on(choice) == @diagram.turns_on(choice, @ruled_out)
+  } by {
+    relevant_if_ends_differ(self, choice)
+  }
+
   relevance = @diagram.relevance(@ruled_out)
   @space.choices.by_name.filter_map((name, choice) => {
     if relevance[choice.position] { Text(name) } else { none }
