@@ -38,6 +38,8 @@ pub fn Diagram.describe(self, end: Size, limit: Int) -> List<Trail> {
 }
 
 fn Diagram.live_trails(self, dead_end: Size?, limit: Int) -> List<Trail> {
+  proved require @is_minimal()
+
   dead = @dead_states(dead_end)
   var starts: List<Start> = [Start { trail: Trail { last: none }, state: 0 }]
   for choice, layer in @layers {

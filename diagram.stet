@@ -9,7 +9,14 @@
 // States are numbered in the order that scenarios first reach them, so two minimal diagrams that
 // sort the scenarios in the same way are `==`.
 
-part describing, picking, proofs/counting, proofs/diagram, proofs/relevance, relevance, restricting
+part describing
+part picking
+part proofs/counting
+part proofs/diagram
+part proofs/relevance
+part proofs/restricting
+part relevance
+part restricting
 
 import big { Nat }
 import splitmix

@@ -18,34 +18,81 @@ pub fn Diagram.restrict(self, given: [Size?]) -> Restricted {
   claim result.diagram.has_choices_of(self) and result.diagram.end_count() == result.ends.size
   claim every scenario: List<Int> {
     if @is_scenario(scenario) {
-      0 <= result.diagram.end(scenario) < result.ends.size
-        and if has_options(scenario, given) {
-          is_state(result.ends[result.diagram.end(scenario)], @end(scenario))
-        } else {
-          result.ends[result.diagram.end(scenario)] is none
-        }
+      @restricts_to(scenario, given, result.ends, result.diagram.end(scenario))
     }
   }
 
-  claim has_no_repeats(result.ends)
-
   var layers = List<Layer>(), states: List<Size?> = [some(0)]
+  spec var history: List<List<Size?>> = [states]
   for choice, layer in @layers {
+    invariant layers.size == choice and history.size == choice + 1
+    invariant history[0].size == 1 and is_state(history[0][0], 0) and history[choice] == states
+    invariant is_chain(layers) and states.size == width(layers, choice) and states.size > 0
+    invariant every at in 0..choice { layers[at].option_count == @layers[at].option_count }
+
+    // Each finished layer follows the one that it was made from.
+    invariant every at in 0..choice {
+      is_restriction(@layers[at], given[at], layers[at], history[at], history[at + 1])
+    }
+
     (new_layer, later) = layer.restrict(given[choice], states)
     layers.push(new_layer)
     states = later
+    spec history += [states]
+  }
+
+  prove every scenario: List<Int> {
+    if @is_scenario(scenario) {
+      @restricts_to(scenario, given, states, walk(layers, scenario))
+    }
+  } by {
+    restriction_follows(@layers, given, layers, history, scenario)
   }
 
   Restricted { diagram: Diagram { layers }, ends: states }
 }
 
+// Whether one of some ends stands for a scenario's own, or is none if it lacks a given option.
+pub spec fn Diagram.restricts_to(
+  self,
+  scenario: [Int],
+  given: [Size?],
+  ends: [Size?],
+  end: Int,
+) -> Bool {
+  0 <= end < ends.size
+    and if has_options(scenario, given) {
+      is_state(ends[end], @end(scenario))
+    } else {
+      ends[end] is none
+    }
+}
+
 // Given the states before this layer, returns one that only follows it for the given option, if
 // there is one, and the states after that.
 fn Layer.restrict(self, given: Size?, take states: List<Size?>) -> (Layer, List<Size?>) {
+  proved require states.size > 0
+
+  claim result.0.option_count == @option_count and result.0.state_count == (old states).size
+  claim result.0.next_state_count == result.1.size and result.1.size > 0
+  claim is_restriction(self, given, result.0, old states, result.1)
+
   if @is_skipped() and given is none { return (skipped_layer(@option_count, states.size), states) }
 
   var later = Numbering<Size?>(), rows = List<List<Size>>()
-  for state in states { rows.push(@restricted_row(given, state, edit later)) }
+  for done, state in states {
+    invariant rows.size == done
+    invariant every at in 0..done {
+      is_restricted_row(self, given, states[at], rows[at], later.list())
+        and rows[at].size == @option_count
+    }
+
+    invariant every next in 0..later.list().size {
+      any row in rows { row.has(next) }
+    }
+
+    rows.push(@restricted_row(given, state, edit later))
+  }
 
   layer = Layer {
     option_count: @option_count,
@@ -63,8 +110,20 @@ fn Layer.restricted_row(
   state: Size?,
   edit later: Numbering<Size?>,
 ) -> List<Size> {
+  spec known = (old later).list()
+
+  claim result.size == @option_count and is_restricted_row(self, given, state, result, later.list())
+  claim known.size <= later.list().size
+    and every at in 0..known.size { later.list()[at] == known[at] }
+  claim every next in known.size..later.list().size { result.has(next) }
+
   var row = List<Size>()
   for option in 0..@option_count {
+    invariant row.size == option and is_restricted_row(self, given, state, row, later.list())
+    invariant known.size <= later.list().size
+      and every at in 0..known.size { later.list()[at] == known[at] }
+    invariant every next in known.size..later.list().size { row.has(next) }
+
     is_allowed = given is none or given == option
     row.push(
       later.number(if is_allowed and state is some(own) { @step(own, option) } else { none })

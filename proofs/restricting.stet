@@ -1,0 +1,83 @@
+// Why a restricted diagram follows the one that it was made from.
+
+part of diagram
+
+// Whether an option leads from one state to another, where none is for the scenarios set apart.
+spec fn is_restricted_step(
+  layer: Layer,
+  given: Size?,
+  state: Size?,
+  option: Int,
+  next: Size?,
+) -> Bool {
+  if state is some(own) and (given is none or is_state(given, option)) {
+    is_state(next, leads(layer, own, option))
+  } else {
+    next is none
+  }
+}
+
+spec fn is_restricted_row(
+  layer: Layer,
+  given: Size?,
+  state: Size?,
+  row: [Size],
+  after: [Size?],
+) -> Bool {
+  every option in 0..row.size {
+    row[option] < after.size and is_restricted_step(layer, given, state, option, after[row[option]])
+  }
+}
+
+spec fn is_restriction(
+  layer: Layer,
+  given: Size?,
+  restricted: Layer,
+  before: [Size?],
+  after: [Size?],
+) -> Bool {
+  every state in 0..before.size {
+    every option in 0..layer.option_count {
+      0 <= leads(restricted, state, option) < after.size
+        and is_restricted_step(
+          layer,
+          given,
+          before[state],
+          option,
+          after[leads(restricted, state, option)],
+        )
+    }
+  }
+}
+
+// `history` has what the states at each depth stand for.
+proof fn restriction_follows(
+  layers: [Layer],
+  given: [Size?],
+  restricted: [Layer],
+  history: [List<Size?>],
+  path: [Int],
+) {
+  require given.size == layers.size, restricted.size == layers.size, history.size == layers.size + 1
+  require history[0].size == 1, is_state(history[0][0], 0), is_path(layers, path)
+  require every at in 0..layers.size {
+    is_restriction(layers[at], given[at], restricted[at], history[at], history[at + 1])
+  }
+
+  decreases path.size
+
+  claim 0 <= walk(restricted, path) < history[path.size].size
+  claim if has_options(path, given) {
+    is_state(history[path.size][walk(restricted, path)], walk(layers, path))
+  } else {
+    history[path.size][walk(restricted, path)] is none
+  }
+
+  if path.size > 0 {
+    last = path.size - 1
+    restriction_follows(layers, given, restricted, history, path[..last])
+    prove has_options(path, given)
+      == (has_options(path[..last], given)
+        and (given[last] is none or is_state(given[last], path[last])))
+  }
+}
