@@ -12,6 +12,7 @@
 part describing
 part picking
 part proofs/counting
+part proofs/describing
 part proofs/diagram
 part proofs/relevance
 part proofs/restricting
