@@ -38,17 +38,18 @@ pub fn pick_after_and_before(
   claim if succeeds { result.0 == result.1 }
 
   total = a.combine(b, f)
-  after = picked(total, named)
+  prove every scenario: List<Int> {
+    total.is_match(scenario, named) == (a.is_match(scenario, named) and b.is_match(scenario, named))
+  }
+
   left = picked(a, named)
   right = picked(b, named)
   prove every scenario: List<Int> {
-    if total.is_match(scenario, named) {
-      a.is_match(scenario, named)
-        and b.is_match(scenario, named)
-        and after.is_combined(left, right, f)
-    }
+    if total.is_match(scenario, named) { total.at(scenario).is_combined(left, right, f) }
   }
 
+  prove total.space().accepts(named) and total.is_settled_by(named) == total.has_match(named)
+  after = picked(total, named)
   before: Status<Int, Problem> = match left {
     :ok(x) => match right {
       :ok(y) => Status<Int, Problem>.ok(f(x, y)) catch problem { :failed(problem) }
@@ -68,6 +69,54 @@ fn picked(a: Varying<Int, Problem>, named: [(Text, Text)]) -> Status<Int, Proble
   }
 
   Status<Int, Problem>.ok(a.pick(named)) catch Problem(problem) { :failed(problem) }
+}
+
+// Narrows both inputs of a calculation, and then just its result.
+pub fn narrow_before_and_after(
+  a: Varying<Int, Problem>,
+  b: Varying<Int, Problem>,
+  f: fn(Int, Int) -> Int fails Problem,
+  condition: Varying<Bool, Problem>,
+) -> (Varying<Int, Problem>, Varying<Int, Problem>) {
+  // The two have the same scenarios left, with the same value or failure in each.
+  claim every scenario: List<Int> {
+    if a.is_scenario(scenario) {
+      result.0.is_scenario(scenario)
+        and result.1.is_scenario(scenario)
+        and result.0.at(scenario) == result.1.at(scenario)
+    }
+  }
+
+  before = narrowed(a, condition).combine(narrowed(b, condition), f)
+  after = narrowed(a.combine(b, f), condition)
+  prove every scenario: List<Int> {
+    if a.is_scenario(scenario) { before.at(scenario) == after.at(scenario) }
+  } by {
+    if before.at(scenario) is :ok(x) and after.at(scenario) is :ok(y) { ints_are_exact(x, y) }
+  }
+
+  (before, after)
+}
+
+fn narrowed(a: Varying<Int, Problem>, condition: Varying<Bool, Problem>) -> Varying<Int, Problem> {
+  claim identical(result.space(), a.space()) and a.space().has_names_of(condition.space())
+  claim every scenario: List<Int> {
+    if a.is_scenario(scenario) {
+      result.at(scenario)
+        == if varying.allows(condition.at(scenario)) { a.at(scenario) } else { :ruled_out }
+    }
+  }
+
+  narrow = a.narrow(condition)
+  prove every scenario: List<Int> {
+    if a.is_scenario(scenario) and narrow.at(scenario) is :ok(x) and a.at(scenario) is :ok(y) {
+      x == y
+    }
+  } by {
+    if narrow.at(scenario) is :ok(x) and a.at(scenario) is :ok(y) { ints_are_exact(x, y) }
+  }
+
+  narrow
 }
 
 // A generic function's claims are proved for the uses that the package makes of it. Without these,

@@ -336,8 +336,27 @@ fn Space.positions_in(self, scenario: [(Text, Text)]) -> List<Size?> fails BadNa
 
 // The reverse of `positions_in`, with the choices in the order that they were declared.
 fn Space.names_of(self, positions: [Size?]) -> List<(Text, Text)> {
+  proved require positions.size == @choice_count()
+
+  claim @accepts(result) and @are_positions_in(positions, result)
+
   var names = List<(Text, Text)>()
   for at, position in positions {
+    invariant @accepts(names)
+    invariant every pair in names {
+      any choice in 0..at {
+        positions[choice] is not none and pair.0 == @choice_name(choice)
+      }
+    }
+
+    invariant every choice in 0..at {
+      if positions[choice] is some(option) {
+        option < @option_count(choice) and any pair in names {
+          pair.0 == @choice_name(choice) and pair.1 == @option_name(choice, option)
+        }
+      }
+    }
+
     option = position else continue
     choices = @choices.by_name
     names.push((choices.key_at(at), choices.value_at(at).option_positions.key_at(option)))
@@ -348,8 +367,20 @@ fn Space.names_of(self, positions: [Size?]) -> List<(Text, Text)> {
 
 // Returns how many scenarios have the options at these positions.
 fn Space.count_with(self, positions: [Size?]) -> Nat {
+  proved require positions.size == @choice_count()
+  proved require every choice, position in positions {
+    if position is some(option) { option < @option_count(choice) }
+  }
+
+  claim result.value() > 0
+  claim result.value() == @scenarios().count(scenario => has_options(scenario, positions))
+
   var count = Nat.from_u64(1)
   for choice, option_count in @option_counts() {
+    invariant count.value() > 0
+    invariant count.value() == diagram.fitting(@all_option_counts(), positions, choice)
+
+    proof diagram.one_more_fitting(@all_option_counts(), positions, choice)
     if positions[choice] is none { count = count.mul(Nat.from_u64(u64(option_count))) }
   }
 

@@ -93,6 +93,14 @@ pub spec fn Space.matches(self, scenario: [Int], named: [(Text, Text)]) -> Bool 
   @is_scenario(scenario) and every (choice, option) in named { @takes(scenario, choice, option) }
 }
 
+// Whether a description has good names, and counts the scenarios that have them. Some do.
+pub spec fn Space.is_counted(self, description: Description) -> Bool {
+  @accepts(description.options)
+    and description.count.value() > 0
+    and description.count.value()
+      == @scenarios().count(scenario => @matches(scenario, description.options))
+}
+
 // Whether a list names each of a choice's options once, and nothing else.
 pub spec fn Space.are_options_of(self, choice: Str, names: [Str]) -> Bool {
   @has_choice(choice)

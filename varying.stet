@@ -15,7 +15,7 @@ import splitmix
 import time
 import type_parts
 
-import ./diagram { Diagram, all_scenarios, differ_only_at }
+import ./diagram { Diagram, all_scenarios, differ_only_at, has_options }
 import ./nesting
 import ./numbering
 import ./packed { Packed }
@@ -43,6 +43,8 @@ fn Outcome.status<T: Copy + Owned, E: Copy + Owned>(self) -> Status<T, E> {
 }
 
 fn Status.outcome<T: Copy + Owned, E: Copy + Owned>(self) -> Outcome<T, E>? {
+  claim if result is some(outcome) { @stores(outcome) } else { self is :ruled_out }
+
   match self {
     :ok(value) => Outcome<T, E>.ok(value)
     :failed(failure) => Outcome<T, E>.failed(failure)
@@ -207,9 +209,26 @@ pub fn Varying.settle(self, options: [(Text, Text)]) -> Varying<T, E> fails BadN
     }
   }
 
-  restricted = @diagram.restrict(@space.positions_in(options))
+  given = @space.positions_in(options)
+  prove every scenario: List<Int> {
+    if @is_scenario(scenario) {
+      @space.matches(scenario, options) == has_options(scenario, given)
+    }
+  } by {
+    positions_match_names(@space, given, options, scenario)
+  }
+
+  restricted = @diagram.restrict(given)
   var ends = Ends<T, E>()
-  for end in restricted.ends {
+  for done, end in restricted.ends {
+    invariant ends.size() == done
+    invariant every at in 0..done {
+      match restricted.ends[at] {
+        some(own) => own < @outcomes.size and ends.at(at).is_same_as(@outcomes[own])
+        none => ends.at(at) is :ruled_out
+      }
+    }
+
     ends.push(if end is some(own) { @outcomes[own] } else { :ruled_out })
   }
 
@@ -233,14 +252,18 @@ pub fn Varying.narrow(self, condition: Varying<Bool, E>) -> Varying<T, E> {
   var ends = Ends<T, E>()
   for done, (own, answer) in paired.ends {
     invariant ends.size() == done
-    invariant every end, (i, j) in paired.ends[..done] {
-      i < @outcomes.size
-        and j < condition.outcomes.size
-        and ends.at(end).is_narrowed(@outcomes[i], allows(condition.outcomes[j]))
+    invariant every end in 0..done {
+      paired.ends[end].0 < @outcomes.size and paired.ends[end].1 < condition.outcomes.size
     }
 
+    invariant every end in 0..done {
+      ends.at(end)
+        .is_narrowed(@outcomes[paired.ends[end].0], allows(condition.outcomes[paired.ends[end].1]))
+    }
+
+    status = @outcomes[own]
     ends.push(match condition.outcomes[answer] {
-      :ok(true) | :failed(_) => @outcomes[own]
+      :ok(true) | :failed(_) => status
       :ok(false) | :ruled_out => :ruled_out
     })
   }
@@ -284,6 +307,7 @@ fn Varying.end_for(self, named: [(Text, Text)]) -> Size fails BadName {
   }
 
   given = @space.positions_in(named)
+  proof matches_are_candidates(self, given, named)
   match @diagram.pick(given, @ruled_out) {
     :end(end) => end
     :undecided(choice) => fail BadName.missing_choice(@space.choices.by_name.key_at(choice))
@@ -326,8 +350,29 @@ pub fn Varying.groups(self) -> List<Group<T, E>> {
 
   var groups = List<Group<T, E>>()
   groups.reserve(counts.size)
+  spec var group_ends = List<Size>()
   for end, status in @outcomes {
-    if status.outcome() is some(outcome) { groups.push(Group { outcome, count: counts[end] }) }
+    invariant group_ends.size == groups.size
+    invariant every i, group in groups {
+      group_ends[i] < end
+        and group.count == counts[group_ends[i]]
+        and @outcomes[group_ends[i]].stores(group.outcome)
+        and every j in 0..i { group_ends[j] < group_ends[i] }
+    }
+
+    invariant every earlier in 0..end {
+      @outcomes[earlier] is :ruled_out or group_ends.has(earlier)
+    }
+
+    if status.outcome() is some(outcome) {
+      groups.push(Group { outcome, count: counts[end] })
+      spec group_ends += [end]
+    }
+  }
+
+  prove every i, group in groups {
+    @space.scenarios().count(scenario => @at(scenario).is_outcome(group.outcome))
+      == @space.scenarios().count(scenario => @at(scenario).is_same_as(@outcomes[group_ends[i]]))
   }
 
   groups
@@ -339,6 +384,11 @@ pub fn Varying.scenario_count(self) -> Nat {
 
   all = @space.scenario_count()
   end = @ruled_out else return all
+  proof ends_count_outcomes(self, end)
+  prove every scenario in @space.scenarios() {
+    @at(scenario).is_same_as(@outcomes[end]) == (@at(scenario) is :ruled_out)
+  }
+
   all.checked_sub(@diagram.scenario_counts()[end]) else panic("they're some of the space's")
 }
 
@@ -359,9 +409,17 @@ pub fn Varying.relevant_choices(self) -> List<Text> {
   }
 
   relevance = @diagram.relevance(@ruled_out)
-  @space.choices.by_name.filter_map((name, choice) => {
-    if relevance[choice.position] { Text(name) } else { none }
-  })
+  var names = List<Text>()
+  for done, matters in relevance {
+    invariant names == range_list(0, done)
+      .filter(choice => @depends_on(choice))
+      .map(choice => @space.choice_name(choice))
+
+    prove matters == @depends_on(done)
+    if matters { names.push(@space.choices.by_name.key_at(done)) }
+  }
+
+  names
 }
 
 // Options for some choices, as `pick` takes them, and how many scenarios have them all.
@@ -378,17 +436,79 @@ pub data Descriptions { listed: List<Description>, has_more: Bool }
 pub fn Varying.describe(self, outcome: Outcome<T, E>, limit: Int) -> Descriptions {
   require limit >= 0
 
-  key = outcome_key(outcome.status())
-  end = @outcomes.find_where(own => outcome_key(own) == key)
-    else return Descriptions { listed: [], has_more: false }
+  claim result.listed.size <= limit and (result.listed.size == limit or not result.has_more)
+  claim every description in result.listed { @space.is_counted(description) }
+  claim every scenario: List<Int> {
+    every description in result.listed {
+      if @space.matches(scenario, description.options) { @at(scenario).is_outcome(outcome) }
+    }
+  }
 
+  claim every scenario: List<Int> {
+    every i in 0..result.listed.size {
+      every j in 0..i {
+        not (@space.matches(scenario, result.listed[i].options)
+          and @space.matches(scenario, result.listed[j].options))
+      }
+    }
+  }
+
+  claim every scenario: List<Int> {
+    if @is_scenario(scenario) and @at(scenario).is_outcome(outcome) and not result.has_more {
+      any description in result.listed { @space.matches(scenario, description.options) }
+    }
+  }
+
+  end = @end_with(outcome) else return Descriptions { listed: [], has_more: false }
   trails = @diagram.describe(end, limit)
-  listed = trails[..min(limit, trails.size)].map(trail => {
-    given = trail.options(@space.choices.by_name.size)
-    Description { options: @space.names_of(given), count: @space.count_with(given) }
-  })
+  listed = trails[..min(limit, trails.size)].map(trail => @space.description(trail))
+  prove every scenario: List<Int> {
+    if @is_scenario(scenario) {
+      diagram.is_described(trails, scenario, @at(scenario).is_outcome(outcome), limit)
+        and every at, description in listed {
+          @space.matches(scenario, description.options) == trails[at].covers(scenario)
+        }
+    }
+  }
 
   Descriptions { listed, has_more: trails.size > limit }
+}
+
+fn Varying.end_with(self, outcome: Outcome<T, E>) -> Size? {
+  claim if result is some(end) { end < @outcomes.size }
+  claim every end in 0..@outcomes.size { @outcomes[end].is_outcome(outcome) == (result == end) }
+
+  key = outcome_key(outcome.status())
+  for end, own in @outcomes {
+    invariant every earlier in 0..end { not @outcomes[earlier].is_outcome(outcome) }
+
+    if outcome_key(own) == key { return end }
+  }
+
+  none
+}
+
+fn Space.description(self, trail: diagram.Trail) -> Description {
+  claim @is_counted(result)
+  claim every scenario: List<Int> {
+    if @is_scenario(scenario) { @matches(scenario, result.options) == trail.covers(scenario) }
+  }
+
+  given = trail.options(@choices.by_name.size)
+  options = @names_of(given)
+  prove every scenario: List<Int> {
+    if @is_scenario(scenario) { @matches(scenario, options) == has_options(scenario, given) }
+  } by {
+    positions_match_names(self, given, options, scenario)
+  }
+
+  prove every scenario in @scenarios() {
+    @matches(scenario, options) == has_options(scenario, given)
+  } by {
+    positions_match_names(self, given, options, scenario)
+  }
+
+  Description { options, count: @count_with(given) }
 }
 
 fn attempt<T: Owned, E: Owned>(f: fn() -> T fails E) -> Status<T, E> {

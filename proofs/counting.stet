@@ -254,3 +254,58 @@ proof fn extensions_multiply(starts: [List<Int>], option_count: Int) {
 
   if starts.size > 0 { extensions_multiply(starts[..starts.size - 1], option_count) }
 }
+
+// The number of ways to take an option for each of the first few choices, where some are given.
+pub spec fn fitting(option_counts: [Int], given: [Size?], depth: Int) -> Int {
+  require 0 <= depth <= option_counts.size
+
+  all_scenarios(option_counts, depth).count(path => has_options(path, given))
+}
+
+pub proof fn one_more_fitting(option_counts: [Int], given: [Size?], depth: Int) {
+  require 0 <= depth < option_counts.size, depth < given.size, option_counts[depth] >= 0
+  require if given[depth] is some(option) { option < option_counts[depth] }
+
+  claim fitting(option_counts, given, depth + 1)
+    == fitting(option_counts, given, depth)
+      * if given[depth] is none { option_counts[depth] } else { 1 }
+
+  fitting_multiplies(all_scenarios(option_counts, depth), given, depth, option_counts[depth])
+}
+
+proof fn fitting_multiplies(starts: [List<Int>], given: [Size?], depth: Int, option_count: Int) {
+  require 0 <= depth < given.size, option_count >= 0, every start in starts { start.size == depth }
+  require if given[depth] is some(option) { option < option_count }
+  decreases starts.size
+
+  claim starts
+      .flat_map(start => extensions(start, option_count))
+      .count(path => has_options(path, given))
+    == starts.count(start => has_options(start, given))
+      * if given[depth] is none { option_count } else { 1 }
+
+  if starts.size > 0 {
+    fitting_multiplies(starts[..starts.size - 1], given, depth, option_count)
+    fitting_extensions(starts[starts.size - 1], given, option_count)
+  }
+}
+
+proof fn fitting_extensions(start: [Int], given: [Size?], option_limit: Int) {
+  require start.size < given.size, option_limit >= 0
+  decreases option_limit
+
+  spec allowed = match given[start.size] {
+    some(option) => if option < option_limit { 1 } else { 0 }
+    none => option_limit
+  }
+
+  claim extensions(start, option_limit).count(path => has_options(path, given))
+    == if has_options(start, given) { allowed } else { 0 }
+
+  if option_limit > 0 {
+    fitting_extensions(start, given, option_limit - 1)
+    prove has_options(start + [option_limit - 1], given)
+      == (has_options(start, given)
+        and (given[start.size] is none or is_state(given[start.size], option_limit - 1)))
+  }
+}

@@ -16,6 +16,13 @@ spec fn Varying.stands_for<T, E, A: Owned>(
   }
 }
 
+spec fn Status.stores<T: Owned, E: Owned>(self, outcome: Outcome<T, E>) -> Bool {
+  match outcome {
+    :ok(value) => self is :ok(own) and identical(own, value)
+    :failed(failure) => self is :failed(own) and identical(own, failure)
+  }
+}
+
 spec fn Varying.always_fails(self, failure: E, space: Space<E>) -> Bool {
   identical(@space, space) and every scenario: List<Int> {
     if @is_scenario(scenario) { @at(scenario).is_failure(failure) }
@@ -57,5 +64,40 @@ proof fn ends_count_outcomes<T: Identifiable + Copy + Owned, E: Key + Copy + Own
   // No two outcomes are the same, so counting by outcome is counting by end.
   prove every scenario in value.space.scenarios() {
     value.at(scenario).is_same_as(value.outcomes[end]) == (value.diagram.end(scenario) == end)
+  }
+}
+
+proof fn positions_match_names<E: Key + Copy + Owned>(
+  space: Space<E>,
+  given: [Size?],
+  named: [(Text, Text)],
+  scenario: [Int],
+) {
+  require space.accepts(named), space.are_positions_in(given, named), space.is_scenario(scenario)
+
+  claim space.matches(scenario, named) == has_options(scenario, given)
+
+  if space.matches(scenario, named) {
+    prove every at in 0..given.size {
+      if given[at] is some(option) { scenario[at] == option }
+    }
+  }
+
+  if has_options(scenario, given) {
+    prove every (choice, option) in named { space.takes(scenario, choice, option) }
+  }
+}
+
+proof fn matches_are_candidates<T: Identifiable + Copy + Owned, E: Key + Copy + Owned>(
+  value: Varying<T, E>,
+  given: [Size?],
+  named: [(Text, Text)],
+) {
+  require value.space.accepts(named), value.space.are_positions_in(given, named)
+
+  claim every scenario: List<Int> {
+    value.is_match(scenario, named) == value.diagram.is_candidate(scenario, given, value.ruled_out)
+  } by {
+    if value.is_scenario(scenario) { positions_match_names(value.space, given, named, scenario) }
   }
 }
