@@ -23,7 +23,7 @@
    inputs gives exactly what narrowing its result does.
 8. With a high enough limit, an outcome's descriptions cover each of its scenarios once, and no
    other.
-9. No operation goes through the scenarios one by one.
+9. Narrowing, picking, relevance and describing never go through the scenarios one by one.
 
 ## Other rules
 - If both sides of a `combine` had failed in a scenario, it keeps the left side's failure.

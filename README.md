@@ -37,15 +37,21 @@ demo/main.stet is a longer example, with a nested choice and a failure.
 | `a.combine(b, f)` | Applies `f` once to each different pair that some scenario has. For more values, combine into a tuple first. |
 | `a.flat_map(f)` | Like `map`, where `f` returns a value that varies. |
 | `a.recover(f)` | Replaces failures with values. |
-| `a.pick(scenario)` | Returns one scenario's value, or fails as that scenario did. Choices that aren't relevant can be left out. |
-| `a.groups()` | Lists each outcome with its exact count, a `big.Nat`, out of all the space's scenarios. |
-| `a.relevant_choices()` | Lists the choices that can alter the outcome when changed alone. |
+| `a.settle(options)` | Rules out the scenarios that lack any of the named options. |
+| `a.narrow(condition)` | Rules out the scenarios where a `Varying<Bool>` is false. |
+| `a.pick(options)` | Returns the value of the remaining scenarios with those options, or fails as they did. Choices can be left out if that leaves one outcome. |
+| `a.groups()` | Lists each outcome with the exact count of its remaining scenarios, a `big.Nat`. |
+| `a.scenario_count()` | Counts the scenarios that remain. |
+| `a.relevant_choices()` | Lists each choice for which two remaining scenarios differ in it alone, and have different outcomes. |
+| `a.describe(outcome, limit)` | Says which remaining scenarios have an outcome. |
 
 An unknown, repeated or missing name fails with `BadName`. Combining values from spaces that were
-declared differently panics. Your functions should depend only on their arguments, since one call
-stands for many scenarios.
+declared differently panics, and so does narrowing by one. Your functions should depend only on
+their arguments, since one call stands for many scenarios.
 
-To use two values together, call `combine`. In `a.flat_map(x => b.map(y => f(x, y)))`, `f` is given
+No operation gives your function a value, failure or mix that no remaining scenario of that
+operation's inputs has. What your function captures isn't an input, so to use two values together,
+call `combine`. In `a.flat_map(x => b.map(y => f(x, y)))`, the `map` knows only `b`, so `f` meets
 every x with every y, even if no scenario has both. A failure on such a pair is dropped, but a panic
 still ends the call.
 
@@ -70,6 +76,50 @@ fn main() {
 
 A panic, such as dividing by zero, isn't a failure and ends the whole call. Test for it and fail, as
 above, or run that code in `tasks.isolated` and fail if it's stopped.
+
+## Narrowing and describing
+`settle` and `narrow` return a new value with some scenarios ruled out. It stays in its space, and
+works with every operation and every other value.
+
+```stet
+import acme/varying { BadName, Space }
+
+fn main() {
+  space = Space.new([("office", ["stay", "move"]), ("supplier", ["Acme", "Bolt", "Core"])])
+  rent = space.branch("office", [("stay", 100), ("move", 80)])
+  parts = space.branch("supplier", [("Acme", 50), ("Bolt", 30), ("Core", 50)])
+  total = rent.combine(parts, (a, b) => a + b)
+
+  cheap = total.narrow(total.map(amount => amount < 150))
+  Console.print("{cheap.scenario_count()}")  // 4
+  Console.print("{cheap.pick([("office", "stay")])}")  // 130, since only Bolt is left
+  dear = cheap.pick([("office", "stay"), ("supplier", "Acme")]) catch BadName.ruled_out { 0 }
+  Console.print("{dear}")  // 0
+
+  for description in cheap.settle([("office", "move")]).describe(:ok(130), 10).listed {
+    options = description.options.map(pair => pair.1).join(" and ")
+    Console.print("{options} in {description.count}")  // move and Acme in 1, and then Core
+  }
+}
+```
+
+- `narrow` also rules out a scenario that's ruled out of the condition. Where the condition failed,
+  the scenario is left as it was.
+- A scenario is ruled out of a result if it's ruled out of the value being worked on, of either
+  combined value, or of the branch or function result that it takes. Other branches don't matter.
+- Ruled out isn't a failure. It wins over a failure on either side, and `recover` never undoes it.
+- `pick` fails with `BadName.ruled_out` if no remaining scenario has the options, and with
+  `BadName.missing_choice` if those that do have several outcomes.
+- **Choices that can only change together aren't listed as relevant.** If just "stay with Acme" and
+  "move with Bolt" remain, neither choice can change alone. So a value can have several outcomes and
+  no relevant choice, and naming every relevant choice may not be enough for a `pick`.
+
+`describe` takes `:ok(value)`, `:failed(failure)` or a group's outcome, and a limit of 0 or more. It
+returns up to that many descriptions in `listed`, and says whether it `has_more`. Each has `options`,
+in the form that `pick` takes, and the `count` of the scenarios with those options. All of them
+remain and have the outcome. Going through the choices as they were declared, a description names one
+exactly when, given the options named so far, changing it alone can change whether a scenario remains
+with that outcome.
 
 ## Types
 Numbers, text, collections, times, Urls, JSON trees, tuples, optionals, variants and `data` records
@@ -98,26 +148,43 @@ Three things cost more than the size of the result suggests:
   a new way. A choice of 16,000 options, with a different pattern under each, takes about 6 s.
 - Spaces that were declared separately are compared name by name, so share one.
 
+`narrow` costs about as much as `combine`, and `settle` no more. Three questions can be slow:
+- `describe` goes over the whole value once for each call: about 0.1 s for 1.6 million outcomes.
+  After that its cost follows the limit, at about 0.1 ms for each description of 200 coins.
+- A `pick` that leaves out a choice on which anything depends, even whether a scenario remains, can
+  cost as much as `settle` and `relevant_choices`. Any other takes one step for each choice.
+- Once scenarios are ruled out, `relevant_choices` has to search, and at worst compares each pair of
+  partial results. It's slowest where choices only change together: about 2 s for 12 such choices of
+  3 options, with 177,147 different outcomes.
+
 ## What's proved
 These are proved for any choices and options, and for any function of yours that has no effects. A
-scenario's outcome is its value or its failure, and two values count as the same if their `identify`
+remaining scenario's outcome is its value or its failure, and two values count as the same if their `identify`
 gives the same identity.
 
 - **Each scenario is worked out on its own.** After `map`, `combine`, `flat_map` or `recover`, a
   scenario has the outcome that your function gives for that scenario's inputs, or the failure that
   it already had. So a failure in one never spoils another. `constant`, `branch` and `nest` give
-  each scenario the outcome that you gave for it.
-- **`pick` returns the value of every scenario that has the named options,** and fails if they
-  failed. It fails with `BadName` exactly when a name is unknown or repeated, or a relevant choice is
-  left out.
+  each scenario the outcome that you gave for it. It's ruled out exactly when it's ruled out of an
+  input, or of the branch or function result that it takes.
+- **`settle` and `narrow` rule out just the scenarios that they should,** and every other keeps its
+  outcome.
+- **`pick` returns the value of every remaining scenario that has the named options,** and fails if
+  they failed. It fails with `BadName` exactly when a name is unknown or repeated, or those scenarios
+  don't have just one outcome. That's `ruled_out` exactly when the names are good and there are none.
 - **Picking after a `combine` gives the very same Int, or the same failure, as picking before it,**
-  and it needs no name that picking before it doesn't. proved.stet puts the two rules above
-  together for that case.
-- **A choice is listed as relevant exactly when changing it alone alters some scenario's outcome.**
-- **No value stores the same outcome twice.** `groups` lists each one that some scenario has, once,
-  with the exact number of scenarios that have it. `scenario_count` is exact too.
-- **`Space.new`, `branch` and `nest` accept just the right names.** `combine`, `nest` and `flat_map`
-  never return if a value is from a space that was declared differently.
+  and it needs no name that picking before it doesn't, so long as a scenario with those options
+  remains on both sides. **Narrowing both inputs of a `combine` gives each scenario just what
+  narrowing its result does,** for Ints too. proved.stet puts the rules above together for these.
+- **A choice is listed as relevant exactly when two remaining scenarios that differ in it alone have
+  different outcomes.**
+- **No value stores the same outcome twice.** `groups` lists each one that some remaining scenario
+  has, once, with the exact number of them that have it. Both `scenario_count`s are exact too.
+- **An outcome's descriptions cover no scenario twice, and none that's ruled out or has another
+  outcome.** Each covers at least one, and its count is exact. `describe` keeps to the limit, and
+  only says that there are more if it reached it. Otherwise they cover all the outcome's scenarios.
+- **`Space.new`, `branch`, `nest` and `settle` accept just the right names.** `combine`, `narrow`,
+  `nest` and `flat_map` never return if a value is from a space that was declared differently.
 
 ### Where the proofs stop
 - **Identity.** Two Ints, F64s or Texts are proved to share an identity only if they're the same
@@ -131,13 +198,17 @@ gives the same identity.
   function, in the words of terms.stet. Otherwise your program has nothing here to prove.
 
 ### Only tested
-- How often your function is called, and that `combine` never gives it a pair that no scenario has.
-  The diagram underneath is proved to list each pair once, and only if some scenario has it.
-- The order of the groups, and which `BadName` a mistake gets.
+- How often your function is called, and that it's only given what some remaining scenario has. The
+  diagram under `combine` is proved to list each pair once, and only if some scenario has it.
+- The order of the groups and the descriptions, and which choices a description names.
+- That `describe` doesn't say that there are more when the last one just fits the limit.
+- Which `BadName` a mistake gets, and which choice a `pick` says is missing.
+- That narrowing the inputs of a whole calculation gives what narrowing its result does.
 - Time and memory. A script limits the time for large values, and a test limits the memory for
   shared ones. Comparing a large space or value with itself is only quick because Stet's `==` skips
   flat lists that share their memory, which its documents don't promise.
 
 Generated calculations are compared with a model that works out each scenario on its own, in
-generated spaces and on Ints, floats and Maps. That covers whole and partial picks, groups, relevant
-choices, and the arguments that `map`, `combine`, `flat_map` and `recover` pass.
+generated spaces and on Ints, floats and Maps. That covers settling and narrowing, whole and partial
+picks, groups, relevant choices, descriptions, and the arguments that `map`, `combine`, `flat_map` and
+`recover` pass. The model also meets every way to give a few scenarios two values or rule them out.

@@ -21,6 +21,7 @@ run_example() {
 
 [ "$(run_example 1)" = "135|supplier|155 in 4|135 in 2" ]
 [ "$(run_example 2)" = "250|0" ]
+[ "$(run_example 3)" = "4|130|0|move and Acme in 1|move and Core in 1" ]
 
 cat >src/main.stet <<'END'
 import acme/varying { Space, Varying }
