@@ -28,7 +28,6 @@ pub fn Trail.options(self, choice_count: Size) -> List<Size?> {
 
   var options = List<Size?>.filled(choice_count, none), rest = self
   while rest.last is some(named) {
-    invariant options.size == choice_count
     invariant every choice in 0..choice_count {
       @option_for(choice) == (rest.option_for(choice) else options[choice])
     }
@@ -76,15 +75,7 @@ pub fn Diagram.describe(self, end: Size, limit: Int) -> List<Trail> {
   // Once the other ends are merged, a choice can only change whether a scenario reaches this one.
   numbered = numbering.number_all(List.filled_by(@end_count(), other => other == end))
   merged = @merge_ends(numbered.numbers, numbered.keys.size)
-  elsewhere = numbered.keys.find(false)
-  prove every scenario: List<Int> {
-    if @is_scenario(scenario) {
-      merged.is_scenario(scenario)
-        and (@end(scenario) == end) == not is_state(elsewhere, merged.end(scenario))
-    }
-  }
-
-  merged.live_trails(elsewhere, limit)
+  merged.live_trails(numbered.keys.find(false), limit)
 }
 
 fn Diagram.live_trails(self, dead_end: Size?, limit: Int) -> List<Trail> {
@@ -99,9 +90,6 @@ fn Diagram.live_trails(self, dead_end: Size?, limit: Int) -> List<Trail> {
   dead = @dead_states(dead_end)
   var starts = List<Start>()
   if dead[0] != 0 { starts.push(Start { trail: Trail { last: none }, state: 0 }) }
-  prove every scenario: List<Int> {
-    every start in starts { start.trail.covers(scenario) }
-  }
 
   for choice, layer in @layers {
     invariant every start in starts { start.is_live(choice, width(@layers, choice), dead[choice]) }
@@ -111,27 +99,10 @@ fn Diagram.live_trails(self, dead_end: Size?, limit: Int) -> List<Trail> {
       }
     }
 
-    prove every scenario: List<Int> {
-      if @is_scenario(scenario) {
-        0 <= walk(@layers, scenario[..choice]) < layer.state_count
-          and walk(@layers, scenario[..choice + 1])
-            == leads(layer, walk(@layers, scenario[..choice]), scenario[choice])
-      }
-    }
-
     if not layer.is_skipped() { starts = layer.extend(choice, starts, dead, limit) }
   }
 
-  trails = starts.map(start => start.trail)
-  prove every scenario: List<Int> {
-    if @is_scenario(scenario) {
-      is_described(trails, scenario, not is_state(dead_end, @end(scenario)), limit)
-    }
-  } by {
-    prove is_sorted_into(starts, scenario, @end(scenario), dead_end, limit)
-  }
-
-  trails
+  starts.map(start => start.trail)
 }
 
 // Takes each start through this layer, which is the one for `choice`.
@@ -168,7 +139,6 @@ fn Layer.extend(self, choice: Size, starts: [Start], dead: [Size?], limit: Int) 
     }
   })
 
-  prove every at, fork in forks { @is_extension(choice, starts[fork.0], fork.1, later[at]) }
   prove every scenario: List<Int> {
     every state in 0..@state_count {
       if choice < scenario.size
@@ -233,7 +203,6 @@ fn Layer.forks(self, starts: [Start], dead: Size?, limit: Int) -> List<(Size, Si
       forks.push((at, option))
     }
 
-    prove every i, way in ways { forks[before.size + i] == (at, way) }
     prove @has_forks_of(starts, at, dead, forks)
   }
 
@@ -252,13 +221,11 @@ fn Layer.ways_on(self, state: Size, dead: Size?) -> List<Size?> {
   }
 
   row = @table.at(state)
-  prove every option in 0..@option_count { row[option] == leads(self, state, option) }
   if row.all(next => next == row[0]) { return [none] }
 
   prove not @is_uniform(state)
   var ways = List<Size?>()
   for option, next in row {
-    invariant has_no_repeats(ways)
     invariant every way in ways {
       way is some(earlier) and earlier < option and @is_way_on(state, dead, way)
     }

@@ -54,18 +54,13 @@ internal fn Diagram.pick(self, given: [Size?], ruled_out: Size?) -> Picked {
       only_consulted_choices_matter(self, other, scenario)
     }
 
-    prove ruled_out == first or @is_candidate(scenario, given, ruled_out)
     return if ruled_out == first { :ruled_out } else { :end(first) }
   }
 
-  spec unchanged = scenario
+  // No earlier choice can matter, so this is the one to ask for if it does.
   scenario[choice] = @layers[choice].option_count - 1
   second = @end_of(scenario)
-  if first != second and ruled_out != first and ruled_out != second {
-    prove @is_candidate(unchanged, given, ruled_out) and @is_candidate(scenario, given, ruled_out)
-    prove @has_candidate(given, ruled_out, first) and @has_candidate(given, ruled_out, second)
-    return :undecided(choice)
-  }
+  if first != second and ruled_out != first and ruled_out != second { return :undecided(choice) }
 
   @pick_among_all(given, ruled_out)
 }
@@ -122,8 +117,6 @@ fn Diagram.choice_to_ask_for(self, ruled_out: Size?) -> Size {
   dead = @dead_states(ruled_out)
   var agreeing = Set<Bundle>()
   for choice in 0..@layers.size {
-    invariant all_agree(@layers, dead, agreeing)
-
     if @has_clashing_row(choice, dead, edit agreeing) { return choice }
   }
 

@@ -49,7 +49,6 @@ internal fn Diagram.relevance(self, ruled_out: Size?) -> List<Bool> {
   var relevance = List<Bool>(), agreeing = Set<Bundle>()
   for choice in 0..@layers.size {
     invariant relevance.size == choice and all_agree(@layers, dead, agreeing)
-    invariant every at, matters in relevance { matters == @turns_on(at, ruled_out) }
 
     proof matters_if_a_row_clashes(self, dead, choice)
     relevance.push(@has_clashing_row(choice, dead, edit agreeing))
@@ -66,12 +65,7 @@ fn Diagram.dead_states(self, dead_end: Size?) -> List<Size?> {
   claim are_dead(@layers, result) and result[@layers.size] == dead_end
 
   var dead = List<Size?>.filled(@layers.size + 1, dead_end)
-  for choice, layer in reverse @layers {
-    invariant dead.size == @layers.size + 1 and dead[@layers.size] == dead_end
-    invariant every at in choice..@layers.size { marks_dead(@layers[at], dead[at], dead[at + 1]) }
-
-    dead[choice] = layer.dead_state(dead[choice + 1])
-  }
+  for choice, layer in reverse @layers { dead[choice] = layer.dead_state(dead[choice + 1]) }
 
   dead
 }
@@ -133,14 +127,7 @@ fn Diagram.has_clashing_row(self, choice: Size, dead: [Size?], edit agreeing: Se
 
   table = @layers[choice].table
   for state in 0..table.size() {
-    invariant all_agree(@layers, dead, agreeing)
-    invariant every earlier in 0..state {
-      not any_clash(@layers, dead, choice + 1, @layers[choice].rows()[earlier])
-    }
-
     row = @bundle(choice + 1, copy table.at(state), dead)
-    prove row.clashes(@layers, dead)
-      == any_clash(@layers, dead, choice + 1, @layers[choice].rows()[state])
     if @has_clash(row, dead, edit agreeing) { return true }
   }
 
@@ -148,7 +135,8 @@ fn Diagram.has_clashing_row(self, choice: Size, dead: [Size?], edit agreeing: Se
 }
 
 // Following a bundle as a whole suits a choice with many options, but can meet exponentially many
-// others. Following each pair in it can't. So this does that, once it has spent what that would.
+// others. Following each pair in it can't. So this turns to the pairs once it has spent as
+// much as they would take.
 fn Diagram.has_clash(self, bundle: Bundle, dead: [Size?], edit agreeing: Set<Bundle>) -> Bool {
   proved require are_dead(@layers, dead) and bundle.is_live(dead)
   proved require all_agree(@layers, dead, agreeing)
@@ -158,20 +146,13 @@ fn Diagram.has_clash(self, bundle: Bundle, dead: [Size?], edit agreeing: Set<Bun
   if @search(bundle, dead, edit agreeing) is some(answer) { return answer }
   states = bundle.states
   for first in 0..states.size {
-    invariant all_agree(@layers, dead, agreeing)
-    invariant every i in 0..first {
-      every j in 0..first { not clash(@layers, dead, bundle.depth, states[i], states[j]) }
-    }
-
     for second in 0..first {
-      invariant all_agree(@layers, dead, agreeing)
       invariant every j in 0..second {
         not clash(@layers, dead, bundle.depth, states[first], states[j])
           and not clash(@layers, dead, bundle.depth, states[j], states[first])
       }
 
       pair = Bundle { depth: bundle.depth, states: [states[second], states[first]] }
-      prove pair.states[0] == states[second] and pair.states[1] == states[first]
       if @search(pair, dead, edit agreeing) else panic("a pair costs nothing") { return true }
     }
   }
@@ -208,7 +189,6 @@ fn Diagram.search(self, start: Bundle, dead: [Size?], edit agreeing: Set<Bundle>
     if budget < 0 { return none }
 
     choice = @next_consulted(bundle.depth, dead)
-    prove bundle.clashes(@layers, dead) == any_clash(@layers, dead, choice, bundle.states)
     if choice == @layers.size {
       prove clash(@layers, dead, choice, bundle.states[0], bundle.states[1])
       return true
@@ -234,13 +214,6 @@ fn Diagram.next_consulted(self, first: Size, dead: [Size?]) -> Size {
 
   var choice = first
   while choice < @layers.size and not @consults(choice) {
-    invariant choice <= @layers.size and dead[choice] == dead[first]
-    invariant every a: Size {
-      every b: Size {
-        clash(@layers, dead, choice, a, b) == clash(@layers, dead, first, a, b)
-      }
-    }
-
     proof skipping_keeps_clashes(@layers, dead, choice)
     choice += 1
   }
@@ -267,7 +240,6 @@ fn Diagram.open_after(
   layer = @layers[choice]
   var open = List<Bundle>()
   for option in 0..layer.option_count {
-    invariant every next in open { next.is_live(dead) and next.states.size >= 2 }
     invariant (any next in open { next.clashes(@layers, dead) })
       == any earlier in 0..option { clash_by(@layers, dead, choice, states, earlier) }
 

@@ -119,11 +119,6 @@ fn Layer.restricted_row(
 
   var row = List<Size>()
   for option in 0..@option_count {
-    invariant row.size == option and is_restricted_row(self, given, state, row, later.list())
-    invariant known.size <= later.list().size
-      and every at in 0..known.size { later.list()[at] == known[at] }
-    invariant every next in known.size..later.list().size { row.has(next) }
-
     is_allowed = given is none or given == option
     row.push(
       later.number(if is_allowed and state is some(own) { @step(own, option) } else { none })

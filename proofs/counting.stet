@@ -302,10 +302,5 @@ proof fn fitting_extensions(start: [Int], given: [Size?], option_limit: Int) {
   claim extensions(start, option_limit).count(path => has_options(path, given))
     == if has_options(start, given) { allowed } else { 0 }
 
-  if option_limit > 0 {
-    fitting_extensions(start, given, option_limit - 1)
-    prove has_options(start + [option_limit - 1], given)
-      == (has_options(start, given)
-        and (given[start.size] is none or is_state(given[start.size], option_limit - 1)))
-  }
+  if option_limit > 0 { fitting_extensions(start, given, option_limit - 1) }
 }

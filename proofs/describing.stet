@@ -71,21 +71,6 @@ spec fn Layer.is_extension(self, choice: Size, start: Start, way: Size?, next: S
   }
 }
 
-proof fn extension_covers(
-  layer: Layer,
-  choice: Size,
-  start: Start,
-  way: Size?,
-  next: Start,
-  scenario: [Int],
-) {
-  require layer.is_extension(choice, start, way, next), start.trail.option_for(choice) is none
-  require choice < scenario.size
-
-  claim next.trail.covers(scenario)
-    == (start.trail.covers(scenario) and (way is none or is_state(way, scenario[choice])))
-}
-
 proof fn extending_keeps_sorted(
   layer: Layer,
   choice: Size,
@@ -121,27 +106,13 @@ proof fn extending_keeps_sorted(
     later[at].trail.covers(scenario)
       == (starts[fork.0].trail.covers(scenario)
         and (fork.1 is none or is_state(fork.1, scenario[choice])))
-  } by {
-    extension_covers(layer, choice, starts[fork.0], fork.1, later[at], scenario)
-  }
-
-  prove every start in later { start.state == next or not start.trail.covers(scenario) }
-  prove every i in 0..later.size {
-    every j in 0..i {
-      not (later[i].trail.covers(scenario) and later[j].trail.covers(scenario))
-    }
-  } by {
-    prove forks[i] != forks[j]
   }
 
   if later.size <= limit and not is_state(dead, next) {
-    prove not is_state(dead_before, state)
     at = starts.find_where(start => start.trail.covers(scenario)) else 0
-    prove at < starts.size and starts[at].trail.covers(scenario) and starts[at].state == state
     way: Size? = if layer.is_uniform(state) { none } else { Size(scenario[choice]) }
+
+    // The scenario's own start has a fork for the option that it takes.
     prove layer.is_way_on(state, dead, way) and layer.has_forks_of(starts, at, dead, forks)
-    prove forks.has((at, way))
-    fork = forks.find((at, way)) else 0
-    prove later[fork].trail.covers(scenario)
   }
 }

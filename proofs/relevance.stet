@@ -86,8 +86,6 @@ proof fn skipping_keeps_clashes(layers: [Layer], dead: [Size?], choice: Int) {
       clash(layers, dead, choice + 1, a, b) == clash(layers, dead, choice, a, b)
     }
   }
-
-  prove every a: Size { leads(layers[choice], a, 0) == a }
 }
 
 proof fn parted_states_clash(
@@ -109,11 +107,6 @@ proof fn parted_states_clash(
 
   if depth < diagram.layers.size {
     parted_states_clash(diagram, dead, first, second, choice, depth + 1)
-    layer = diagram.layers[depth]
-    prove walk(diagram.layers, first[..depth + 1]) == leads(layer, a, first[depth])
-    prove walk(diagram.layers, second[..depth + 1]) == leads(layer, b, first[depth])
-    prove is_path(diagram.layers, first[..depth]) and is_path(diagram.layers, second[..depth])
-    prove not is_state(dead[depth], a) and not is_state(dead[depth], b)
   }
 }
 
@@ -139,9 +132,7 @@ proof fn clashing_paths_part(
   claim diagram.turns_on(choice, dead[diagram.layers.size])
 
   layers = diagram.layers
-  if first.size == layers.size {
-    prove diagram.are_parted_by(first, second, choice, dead[layers.size])
-  } else {
+  if first.size < layers.size {
     layer = layers[first.size]
     a = walk(layers, first)
     b = walk(layers, second)
@@ -150,8 +141,6 @@ proof fn clashing_paths_part(
         diagram.turns_on(choice, dead[layers.size])
       }
     } by {
-      prove walk(layers, first + [option]) == leads(layer, a, option)
-      prove walk(layers, second + [option]) == leads(layer, b, option)
       clashing_paths_part(diagram, dead, first + [option], second + [option], choice)
     }
   }
@@ -174,11 +163,6 @@ proof fn parted_scenarios_share_a_row(
   prove first[..choice] == second[..choice] and is_path(layers, first[..choice])
   state = walk(layers, first[..choice])
   prove walk(layers, first[..choice + 1]) == leads(layers[choice], state, first[choice])
-  prove walk(layers, second[..choice + 1]) == leads(layers[choice], state, second[choice])
-  prove 0 <= state < layers[choice].rows().size
-  row = layers[choice].rows()[state]
-  prove clash(layers, dead, choice + 1, row[first[choice]], row[second[choice]])
-  prove any_clash(layers, dead, choice + 1, row)
 }
 
 proof fn clashing_row_parts_scenarios(diagram: Diagram, dead: [Size?], choice: Int, state: Int) {
@@ -200,7 +184,6 @@ proof fn clashing_row_parts_scenarios(diagram: Diagram, dead: [Size?], choice: I
       }
     }
   } by {
-    prove walk(layers, start + [i]) == row[i] and walk(layers, start + [j]) == row[j]
     clashing_paths_part(diagram, dead, start + [i], start + [j], choice)
   }
 }

@@ -76,8 +76,5 @@ proof fn restriction_follows(
   if path.size > 0 {
     last = path.size - 1
     restriction_follows(layers, given, restricted, history, path[..last])
-    prove has_options(path, given)
-      == (has_options(path[..last], given)
-        and (given[last] is none or is_state(given[last], path[last])))
   }
 }
