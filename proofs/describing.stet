@@ -26,14 +26,16 @@ spec fn Layer.are_forks(self, starts: [Start], dead: Size?, forks: [(Size, Size?
 spec fn Layer.has_forks_of(
   self,
   starts: [Start],
-  at: Size,
+  at: Int,
   dead: Size?,
   forks: [(Size, Size?)],
 ) -> Bool {
-  require at < starts.size
+  require 0 <= at < starts.size
 
   every way: Size? {
-    if @is_way_on(starts[at].state, dead, way) { forks.has((at, way)) }
+    if @is_way_on(starts[at].state, dead, way) {
+      any fork in forks { fork.0 == at and fork.1 == way }
+    }
   }
 }
 
@@ -71,6 +73,21 @@ spec fn Layer.is_extension(self, choice: Size, start: Start, way: Size?, next: S
   }
 }
 
+proof fn extension_covers(
+  layer: Layer,
+  choice: Size,
+  start: Start,
+  way: Size?,
+  next: Start,
+  scenario: [Int],
+) {
+  require layer.is_extension(choice, start, way, next), start.trail.option_for(choice) is none
+  require choice < scenario.size
+
+  claim next.trail.covers(scenario)
+    == (start.trail.covers(scenario) and (way is none or is_state(way, scenario[choice])))
+}
+
 proof fn extending_keeps_sorted(
   layer: Layer,
   choice: Size,
@@ -102,10 +119,14 @@ proof fn extending_keeps_sorted(
 
   claim is_sorted_into(later, scenario, next, dead, limit)
 
+  // A fork keeps those of its start's scenarios that take its option.
   prove every at, fork in forks {
     later[at].trail.covers(scenario)
       == (starts[fork.0].trail.covers(scenario)
         and (fork.1 is none or is_state(fork.1, scenario[choice])))
+  } by {
+    // Without this, the prover takes half a minute.
+    extension_covers(layer, choice, starts[fork.0], fork.1, later[at], scenario)
   }
 
   if later.size <= limit and not is_state(dead, next) {
