@@ -1,19 +1,17 @@
 # Notes
 
 ## Open questions about the spec
-- **Does rule 2 reach a value that my function captures?** We take "that operation's inputs" at its
-  word. In `a.flat_map(x => b.map(y => f(x, y)))`, the inner `map` has just `b` for an input, so f
-  still meets every x with every remaining y. The `map` can't know which scenarios it's wanted for.
-  `combine` avoids such pairs, and so does narrowing `b` to the scenarios that have x.
-- **Should "ruled out" be a failure type of its own?** A pick fails with `BadName.ruled_out`, so
-  callers that declare `fails BadName` still compile, though a `match` on every case needs one more
-  arm. With its own type, `catch BadName(_)` wouldn't catch it, but each such caller would change.
+- **May a total of floats round differently from the loop, to be quick?** We say no. Subtotals add
+  the lines in another order, and 0.1 + 0.2 + 0.3 isn't 0.1 + 0.3 + 0.2, so a picked total wouldn't
+  be what adding the picked lines gives, which breaks rule 1. Float lines only get subtotals if no
+  sum of them can round, as with whole numbers or quarters. Amounts like 19.99 take as long as the
+  loop does, even if each line depends on one choice.
 
 ## Rules that must always hold
 1. Picking a scenario after a calculation gives exactly what picking it before would.
 2. No operation gives my function a value, failure or mix that no remaining scenario of that
    operation's inputs has, such as the rent for moving with the fares for staying. No such mix ever
-   shows in a result.
+   shows in a result. A value that my function captures isn't one of the inputs.
 3. A choice is listed as relevant exactly when two remaining scenarios that differ in it alone have
    different outcomes.
 4. A failure in one scenario never spoils another.
@@ -24,9 +22,17 @@
 8. With a high enough limit, an outcome's descriptions cover each of its scenarios once, and no
    other.
 9. Narrowing, picking, relevance and describing never go through the scenarios one by one.
+10. The order of a sum's lines never changes which scenarios remain, or which of them fail.
 
 ## Other rules
 - If both sides of a `combine` had failed in a scenario, it keeps the left side's failure.
+- A sum rules out a scenario that's ruled out of any line. Otherwise it has the failure of the first
+  line in the list that failed there. A line counts as often as it's listed, and no lines give 0.
+- A sum of floats starts from its first line, as the budget's loop did, so -0.0 alone stays -0.0.
+- A sum of Ints only panics on overflow if a remaining scenario's whole total doesn't fit.
+- A sum panics if a line is from a different space, even if it's the only line.
+- Lines that each depend on one choice add up about as fast as their subtotals, in any order, except
+  for floats that may round. Other lists are about as fast as the loop.
 - Groups come in the order of their first remaining scenarios, with the last choice changing
   fastest. Descriptions come in the order of their first scenarios too. Relevant choices, and the
   choices in a description, come in the order that they were declared.
