@@ -2,7 +2,7 @@
 
 pub module
 
-part collapsing, identity, proofs/varying, space, terms
+part collapsing, identity, proofs/varying, space, summing, terms
 
 import big { Nat }
 import half

@@ -32,9 +32,7 @@ fn budget() -> Varying<Int, Problem> {
   wages = space.branch("hiring", [("none", 200), ("one", 240)])
   signs = space.branch("logo", [("red", 5), ("blue", 5)])
 
-  var total = rent
-  for cost in [parts, wages, signs] { total = total.combine(cost, (a, b) => a + b) }
-  total
+  space.sum([rent, parts, wages, signs])
 }
 
 fn main() {

@@ -2,7 +2,7 @@
 
 import varying { Outcome, Space, Varying }
 
-pub type Problem = no_delivery
+pub type Problem = no_delivery | no_permit
 
 pub fn plans() -> Space<Problem> {
   Space<Problem>.new([
