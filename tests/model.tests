@@ -172,9 +172,66 @@ test "narrowing all of a calculation's inputs gives what narrowing its result do
   }
 }
 
+test "a sum of any calculations agrees with adding up each scenario" (
+  option_counts: OptionCounts,
+  steps: Steps,
+  picks: Picks,
+) {
+  world = World.new(option_counts.map(count => Int(count)))
+  made = world.take_steps<Int>(steps)
+  world.expect_sum(picks.map(pick => picked(made, pick)))
+}
+
+// A line on one choice. Each option has an amount, or now and then a failure or nothing.
+data Line { choice: Choice, amounts: [Small; 3], gap: u8 }
+
+type Lines = List<Line> where it.size <= 8
+type Picks = List<u8> where it.size <= 6
+
+test "so does a sum of lines that each depend on one choice, even if they're narrowed" (
+  lines: Lines,
+  mask: u32,
+) {
+  world = World.new([2, 3, 1, 2, 2])
+  world.expect_sum(List.filled_by(lines.size, at => {
+    line = lines[at]
+    whole = world.take_step<Int>([], :branch(line.choice, line.amounts))
+    n = Int(line.gap) / 8 % 4
+    match line.gap % 8 {
+      1 | 2 => Both {
+        value: whole.value.map(a => if a == n { fail Problem.by_zero(at % 3) } else { a }),
+        table: whole.table.map(a => if a == :ok(n) { :failed(:by_zero(at % 3)) } else { a }),
+      }
+      3 => world.take_step([whole], :narrow(0, 0, n))
+      4 => world.take_step([whole], :narrow_by_mask(0, mask))
+      else => whole
+    }
+  }))
+}
+
+// Reversing the lines may change a failure, but not which scenarios fail or remain.
+fn World.expect_sum(self, lines: [Both<Int>]) {
+  table: Table = List.filled_by(@scenarios.size, at => added_up(lines.map(line => line.table[at])))
+  values = lines.map(line => line.value)
+  @expect_agreement(@space.sum(values), table)
+  @expect_agreement(
+    @space.sum(values.reversed()).recover(_ => -1),
+    table.map(entry => if entry is :failed(_) { :ok(-1) } else { entry }),
+  )
+}
+
+fn added_up(entries: [Entry]) -> Entry {
+  if entries.any(entry => entry is none) { return none }
+  if entries.find_where(entry => entry is :failed(_)) is some(first) { return entries[first] }
+  :ok(entries.filter_map(entry => if entry is :ok(n) { n } else { none }).sum())
+}
+
 fn World.expect_agreement_after<T: Form>(self, steps: [Step]) {
   expect @space.scenario_count() == Nat.from_u64(u64(@scenarios.size))
+  for both in @take_steps<T>(steps) { @expect_agreement(both.value, both.table) }
+}
 
+fn World.take_steps<T: Form>(self, steps: [Step]) -> List<Both<T>> {
   var made = [@take_step<T>([], :constant(1))].list()
   for choice in 0..@option_counts.size { made.push(@take_step(made, :branch(choice, [1, 0, 2]))) }
   for step in steps {
@@ -182,7 +239,7 @@ fn World.expect_agreement_after<T: Form>(self, steps: [Step]) {
     made.push(@take_step(made, step))
   }
 
-  for both in made { @expect_agreement(both.value, both.table) }
+  made
 }
 
 fn World.take_step<T: Form>(self, made: [Both<T>], step: Step) -> Both<T> {
