@@ -230,6 +230,36 @@ pub fn Diagram.end_of(self, scenario: [Size]) -> Size {
 // In a minimal diagram, this is true only if the choice alone can change a scenario's end.
 pub fn Diagram.consults(self, choice: Size) -> Bool { not @layers[choice].is_skipped() }
 
+// Returns a choice whose option is enough to tell a scenario's end, unless that's ruled out. If
+// there's no need for any, it may return 0.
+pub fn Diagram.deciding_choice(self, ruled_out: Size?) -> Size? {
+  // The one end that's left to each state after the layer, or none if all its ways are ruled out.
+  var ends = List<Size?>.filled_by(@end_count(), end => if ruled_out == end { none } else { end })
+  for choice, layer in reverse @layers {
+    if layer.is_skipped() { continue }
+    var by_option = List<Size?>.filled(layer.option_count, none), does_option_decide = true
+    var by_state = List<Size?>.filled(layer.state_count, none), does_state_decide = true
+    for state in 0..layer.state_count {
+      for option, next in layer.table.at(state) {
+        end = ends[next] else continue
+        if replace(edit by_option[option], end) is some(other) and other != end {
+          does_option_decide = false
+        }
+
+        if replace(edit by_state[state], end) is some(other) and other != end {
+          does_state_decide = false
+        }
+      }
+    }
+
+    if does_option_decide { return choice }
+    if not does_state_decide { return none }
+    ends = by_state
+  }
+
+  0
+}
+
 // Mixes the whole diagram into a hash.
 pub fn Diagram.add_to_hash(self, edit hash: u64) {
   for layer in @layers {

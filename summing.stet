@@ -3,10 +3,22 @@
 part of varying
 
 // A number that lines can hold.
-trait Amount: Addable + Identifiable + Copy + Owned {}
+trait Amount: Addable + Identifiable + Copy + Owned {
+  // Adds up one line or more, all from this space.
+  add_up<E: Key + Copy + Owned>(space: Space<E>, lines: [Varying<Self, E>]) -> Varying<Self, E>
+}
 
-pub Int is Amount {}
-pub F64 is Amount {}
+pub Int is Amount {
+  fn add_up<E: Key + Copy + Owned>(space: Space<E>, lines: [Varying<Int, E>]) -> Varying<Int, E> {
+    if never_overflows(lines) { add_in_any_order(space, lines, 0) } else { add_in_order(lines) }
+  }
+}
+
+pub F64 is Amount {
+  fn add_up<E: Key + Copy + Owned>(space: Space<E>, lines: [Varying<F64, E>]) -> Varying<F64, E> {
+    add_in_order(lines)
+  }
+}
 
 // Adds up some lines, which are all Ints or all F64s. A scenario that's ruled out of any line is
 // ruled out of the total. Otherwise, where lines have failed, it has the first one's failure.
@@ -16,7 +28,48 @@ pub fn Space.sum<E, T: Amount>(self, lines: [Varying<T, E>]) -> Varying<T, E> {
   for line in lines { @panic_unless_same(line.space) }
   zero: T = 0
   if lines.is_empty() { return @constant(zero) }
-  add_in_order(lines)
+  T.add_up(self, lines)
+}
+
+// Whether every sum of some of the lines fits an Int.
+fn never_overflows<E: Key + Copy + Owned>(lines: [Varying<Int, E>]) -> Bool {
+  var least: i128 = 0, greatest: i128 = 0
+  for line in lines {
+    amounts = line.values() + [0]
+    least += amounts.min() else panic("it has 0")
+    greatest += amounts.max() else panic("it has 0")
+  }
+
+  least >= Int.min_value() and greatest <= Int.max_value()
+}
+
+// If each line depends on one choice, this adds up a subtotal for each choice, so that the large
+// total is only rebuilt once for each. Other lists stay in their order, since one line may cancel
+// its neighbors, and moving it could make a partial total exponentially larger.
+fn add_in_any_order<T: Amount, E: Key + Copy + Owned>(
+  space: Space<E>,
+  lines: [Varying<T, E>],
+  zero: T,
+) -> Varying<T, E> {
+  var by_choice = List<(Size, Varying<T, E>)>()
+  for line in lines {
+    choice = line.diagram.deciding_choice(line.ruled_out) else return add_in_order(lines)
+    by_choice.push((choice, line))
+  }
+
+  // The failures go in first, in the list's order, and no subtotal can then replace one. Ruling
+  // scenarios out first keeps the partial totals small.
+  var total = space.constant(zero)
+  for line in lines {
+    if line.outcomes.any(status => status is not :ok(_)) { total = total.join(line, (a, _) => a) }
+  }
+
+  by_choice.sort_by(pair => pair.0)
+  for run in by_choice.chunks_by(pair => pair.0) {
+    total = total.join(add_in_order(run.map(pair => pair.1)), (a, b) => a + b)
+  }
+
+  total
 }
 
 fn add_in_order<T: Amount, E: Key + Copy + Owned>(lines: [Varying<T, E>]) -> Varying<T, E> {
@@ -49,4 +102,8 @@ fn Varying.join<T, E, R: Identifiable + Copy + Owned>(
   }
 
   collapse(@space, paired.diagram, ends)
+}
+
+fn Varying.values(self) -> List<T> {
+  @outcomes.filter_map(status => if status is :ok(value) { value } else { none })
 }

@@ -21,21 +21,24 @@ fn fold(choice_count: Size, option_count: Size, f: fn(Int, Int) -> Int) -> Varyi
 }
 
 // Each takes a few seconds at most. Work that grew with the square of its size would take minutes.
-const limits = tasks.Limits { cpu: :total(60s) }
+const usual_cpu = 60s
 
 fn measure(
   title: Str,
   group_count: Int,
   make: concurrent fn() -> Varying<Int> fails varying.BadName,
+  cpu: Duration = usual_cpu,
 ) {
-  measure_answer(title, group_count, () => make().groups().size)
+  measure_answer(title, group_count, () => make().groups().size, cpu)
 }
 
 fn measure_answer(
   title: Str,
   expected: Int,
   work: concurrent fn() -> Int fails varying.BadName | varying.NoFailure,
+  cpu: Duration = usual_cpu,
 ) {
+  limits = tasks.Limits { cpu: :total(cpu) }
   start = Clock.monotonic()
   found = tasks.isolated(limits, f: () => work()) catch tasks.StopReport(report) {
     panic("{title}: {report}")
@@ -69,6 +72,7 @@ fn main() {
   measure_narrowing()
   measure_ties()
   measure_picks()
+  measure_sums()
 }
 
 // Each operation that checks its values' spaces, with many small values from one large space.
@@ -202,4 +206,17 @@ fn measure_picks() {
     heads = fold(200, 2, (a, b) => a + b)
     heads.combine(fold(200, 2, (_, b) => b), (n, last) => n * last).pick([("c199", "o0")])
   })
+}
+
+// The lines take the 14 choices by turns, so adding them in order takes over half a minute.
+fn department_lines(space: Space) -> List<Varying<Int>> {
+  List.filled_by(100, line => space.branch("c{line % 14}", List.filled_by(3, at => {
+    ("o{at}", 7919 * (line + 1).pow(2) * (at + 1).pow(3) % 20011)
+  })))
+}
+
+fn measure_sums() {
+  space = space_of(14, 3)
+  lines = department_lines(space)
+  measure("100 lines over 14 choices, in 5 s", 292_930, () => space.sum(lines), cpu: 5s)
 }

@@ -73,3 +73,69 @@ test "a line from a different space panics, even if it's the only one" {
 test "a line can be from a space that was declared in the same way" {
   expect summary(plans().sum([plans().constant(1), plans().constant(2)])) == "3 in 32"
 }
+
+fn numbered_space(choice_count: Size) -> Space<Problem> {
+  Space<Problem>.new(List.filled_by(choice_count, choice => ("{choice}", ["1", "2", "3"])))
+}
+
+fn line_on<T: varying.Identifiable + Copy + Owned>(
+  space: Space<Problem>,
+  choice: Int,
+  cost: fn(Int) -> T,
+) -> Varying<T, Problem> {
+  space.branch("{choice}", List.filled_by(3, at => ("{at + 1}", cost(at + 1))))
+}
+
+fn all_take(option: Str, choice_count: Size) -> List<(Text, Text)> {
+  List.filled_by(choice_count, choice => ("{choice}", Text(option)))
+}
+
+// test/large.stet limits the time that this takes.
+test "a hundred lines over fourteen choices add up" {
+  set_time_limit(120s)
+  space = numbered_space(14)
+  total = space.sum(List.filled_by(100, i => {
+    line_on(space, i % 14, j => 7919 * (i + 1).pow(2) * j.pow(3) % 20011)
+  }))
+
+  groups = total.groups().map(group => (group.outcome.value(), group.count))
+  expect groups.size == 292_930
+  expect groups.min_by(group => group.0) == (813565, Nat.from_u64(1))
+  expect groups.max_by(group => group.0) == (1246845, Nat.from_u64(1))
+  expect total.pick(all_take("1", 14)) == 981333 and total.pick(all_take("3", 14)) == 1102032
+}
+
+test "the first line's failure wins over that of an earlier choice, or an earlier subtotal" {
+  no_staff = wages().map(amount => if amount == 200 { fail Problem.no_delivery } else { amount })
+  expect summary(plans().sum([rent(), no_staff, permit()]))
+    == "no_delivery in 16, 350 in 8, no_permit in 8"
+  expect summary(plans().sum([wages(), permit(), no_staff]))
+    == "no_delivery in 8, 490 in 8, no_permit in 16"
+}
+
+// In each of these, a careless order would meet 3 to the power of 30 partial totals.
+fn powers(space: Space<Problem>) -> List<Varying<Int, Problem>> {
+  List.filled_by(30, choice => line_on(space, choice, j => j * 3.pow(choice)))
+}
+
+test "lines that are refunded later are never added to each other" {
+  space = numbered_space(30)
+  lines = powers(space) + powers(space).map(line => line.map(amount => -amount))
+  expect space.sum(lines).pick([]) == 0
+}
+
+test "a line on two choices stays beside those that it cancels" {
+  space = numbered_space(30)
+  lines = powers(space).chunks(2).list().flat_map(pair => {
+    [pair[0], pair[1], pair[0].combine(pair[1], (a, b) => -a - b)].list()
+  })
+
+  expect space.sum(lines).pick([]) == 0
+}
+
+test "a line that rules out most scenarios does so first, wherever it's listed" {
+  space = numbered_space(31)
+  settled = line_on(space, 30, j => j).settle(all_take("1", 30))
+  lines = each([settled] + powers(space), powers(space) + [settled])
+  expect space.sum(lines).groups().size == 3
+}
