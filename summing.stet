@@ -16,12 +16,16 @@ pub Int is Amount {
 
 pub F64 is Amount {
   fn add_up<E: Key + Copy + Owned>(space: Space<E>, lines: [Varying<F64, E>]) -> Varying<F64, E> {
-    add_in_order(lines)
+    // Adding -0.0 changes no float, where adding 0.0 would change -0.0.
+    if never_rounds(lines) { add_in_any_order(space, lines, -0.0) } else { add_in_order(lines) }
   }
 }
 
 // Adds up some lines, which are all Ints or all F64s. A scenario that's ruled out of any line is
 // ruled out of the total. Otherwise, where lines have failed, it has the first one's failure.
+//
+// Floats give just what adding them in the list's order does. So lines that each depend on one
+// choice are quick to add up in any order, unless they're floats whose sums may round.
 //
 // It panics if a line is from a different space.
 pub fn Space.sum<E, T: Amount>(self, lines: [Varying<T, E>]) -> Varying<T, E> {
@@ -41,6 +45,26 @@ fn never_overflows<E: Key + Copy + Owned>(lines: [Varying<Int, E>]) -> Bool {
   }
 
   least >= Int.min_value() and greatest <= Int.max_value()
+}
+
+// Whether every sum of some of the lines is exact, so that their order can't change the total. It
+// is if the amounts are all multiples of some power of two, and add up to less than 2^53 of it.
+fn never_rounds<E: Key + Copy + Owned>(lines: [Varying<F64, E>]) -> Bool {
+  var unit = F64.infinity(), greatest = 0.0
+  for line in lines {
+    // An infinity or a NaN has the same effect in any order.
+    sizes = line.values().filter(x => x.is_finite() and x != 0.0).map(x => x.abs())
+    for size in sizes { unit = min(unit, lowest_bit(size)) }
+    greatest += sizes.max() else 0.0
+  }
+
+  greatest < unit.ldexp(53)
+}
+
+// Returns the largest power of two that divides a positive, finite float.
+fn lowest_bit(x: F64) -> F64 {
+  (fraction, exponent) = x.frexp()
+  F64(1).ldexp(exponent - 53 + Int(fraction.ldexp(53)).trailing_zeros())
 }
 
 // If each line depends on one choice, this adds up a subtotal for each choice, so that the large

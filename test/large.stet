@@ -219,4 +219,14 @@ fn measure_sums() {
   space = space_of(14, 3)
   lines = department_lines(space)
   measure("100 lines over 14 choices, in 5 s", 292_930, () => space.sum(lines), cpu: 5s)
+  measure_answer("the same, as floats in quarters", 292_930, () => {
+    space.sum(lines.map(line => line.map(n => F64(n) / 4.0))).groups().size
+  }, cpu: 10s)
+
+  measure("the same, narrowed by two other choices", 278_663, () => {
+    first = space.branch("c0", [("o0", 0), ("o1", 1), ("o2", 2)])
+    last = space.branch("c13", [("o0", 0), ("o1", 1), ("o2", 2)])
+    differ = first.combine(last, (a, b) => a != b)
+    space.sum(lines.map(line => line.narrow(differ)))
+  }, cpu: 10s)
 }

@@ -1,3 +1,4 @@
+import arrays
 import big { Nat }
 import sim
 import tasks
@@ -138,4 +139,68 @@ test "a line that rules out most scenarios does so first, wherever it's listed" 
   settled = line_on(space, 30, j => j).settle(all_take("1", 30))
   lines = each([settled] + powers(space), powers(space) + [settled])
   expect space.sum(lines).groups().size == 3
+}
+
+// Checks a total of three choices' lines in every scenario, against adding up what's picked there.
+fn expect_floats_add_in_order(drawn: [(Int, [F64; 3])]) {
+  space = numbered_space(3)
+  lines = drawn.map(((choice, amounts)) => line_on(space, choice, j => amounts[j - 1]))
+  total = space.sum(lines)
+  for code in 0..27 {
+    scenario = List.filled_by(3, choice => ("{choice}", "{code / 3.pow(choice) % 3 + 1}"))
+    var expected = lines[0].pick(scenario)
+    for line in lines[1..] { expected += line.pick(scenario) }
+    expect total.pick(scenario).bits() == expected.bits()
+  }
+}
+
+const two_to_53 = 9_007_199_254_740_992.0
+
+test "floats round, and overflow, just as they do in the list's order" {
+  (a, b, c) = each(
+    (0.1, 0.2, 0.3),
+    (0.1, 0.3, 0.2),
+    (1e16, -1e16, 1.0),
+    (two_to_53 - 1.0, 1.0, 2.0),
+    (two_to_53 - 1.0, 2.0, 1.0),
+    (two_to_53 - 3.0, 1.0, 1.0),
+    (F64(1).ldexp(1023), -F64(1).ldexp(1023), F64(1).ldexp(1023)),
+    (F64(1).ldexp(-1021), -F64(1).ldexp(-1021), F64(1).ldexp(-1074)),
+    (F64.infinity(), -F64.infinity(), F64.nan()),
+    (-0.0, -0.0, -0.0),
+  )
+
+  expect_floats_add_in_order([(0, [a, 0.0, a]), (1, [b, 0.0, -b]), (0, [c, -0.0, 0.0])])
+}
+
+// Most are small multiples of a few powers of two, so that some lists round and some only just
+// don't.
+data DrawnFloat { multiple: i8, kind: u8 }
+
+fn DrawnFloat.value(self, scale: Int) -> F64 {
+  match @kind % 32 {
+    0 => -0.0
+    1 => F64(@multiple) / 0.0
+    2 => F64(@multiple % 4).ldexp(scale + 51)
+    3 => F64(@multiple % 4).ldexp(scale + 52)
+    else => F64(@multiple).ldexp(scale + @kind % 2)
+  }
+}
+
+type FloatLines = List<(u8, [DrawnFloat; 3])> where 1 <= it.size <= 6
+
+test "any floats give what adding them in order does" (lines: FloatLines) {
+  scale = each(-1074, -2, 970)
+  expect_floats_add_in_order(lines.map(((choice, amounts)) => {
+    (Int(choice % 3), arrays.map(amounts, amount => amount.value(scale)))
+  }))
+}
+
+test "floats that never round get subtotals, even with an infinity among them" {
+  space = numbered_space(30)
+  lines = powers(space).map(line => line.map(n => F64(n) / 4.0))
+  refunds = lines.map(line => line.map(amount => -amount))
+  barred = line_on(space, 0, j => if j == 1 { F64.infinity() } else { 0.5 })
+  expect space.sum(lines + refunds + [barred]).groups().map(group => group.outcome.value())
+    == [F64.infinity(), 0.5]
 }
