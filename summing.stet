@@ -2,15 +2,26 @@
 
 part of varying
 
+// A number that a partial total can be.
+trait Term: Addable + Identifiable + Copy + Owned {}
+
+pub Int is Term {}
+pub i128 is Term {}
+pub F64 is Term {}
+
 // A number that lines can hold.
-trait Amount: Addable + Identifiable + Copy + Owned {
+trait Amount: Term {
   // Adds up one line or more, all from this space.
   add_up<E: Key + Copy + Owned>(space: Space<E>, lines: [Varying<Self, E>]) -> Varying<Self, E>
 }
 
 pub Int is Amount {
   fn add_up<E: Key + Copy + Owned>(space: Space<E>, lines: [Varying<Int, E>]) -> Varying<Int, E> {
-    if never_overflows(lines) { add_in_any_order(space, lines, 0) } else { add_in_order(lines) }
+    if never_overflows(lines) { return add_in_any_order(space, lines, 0) }
+
+    // Otherwise it would depend on the order whether a partial total overflowed.
+    wide = lines.map(line => line.convert(amount => i128(amount)))
+    add_in_any_order(space, wide, 0).convert(amount => Int(amount))
   }
 }
 
@@ -27,7 +38,8 @@ pub F64 is Amount {
 // Floats give just what adding them in the list's order does. So lines that each depend on one
 // choice are quick to add up in any order, unless they're floats whose sums may round.
 //
-// It panics if a line is from a different space.
+// It panics if a line is from a different space, or if a remaining scenario's total doesn't fit an
+// Int.
 pub fn Space.sum<E, T: Amount>(self, lines: [Varying<T, E>]) -> Varying<T, E> {
   for line in lines { @panic_unless_same(line.space) }
   zero: T = 0
@@ -70,7 +82,7 @@ fn lowest_bit(x: F64) -> F64 {
 // If each line depends on one choice, this adds up a subtotal for each choice, so that the large
 // total is only rebuilt once for each. Other lists stay in their order, since one line may cancel
 // its neighbors, and moving it could make a partial total exponentially larger.
-fn add_in_any_order<T: Amount, E: Key + Copy + Owned>(
+fn add_in_any_order<T: Term, E: Key + Copy + Owned>(
   space: Space<E>,
   lines: [Varying<T, E>],
   zero: T,
@@ -96,7 +108,7 @@ fn add_in_any_order<T: Amount, E: Key + Copy + Owned>(
   total
 }
 
-fn add_in_order<T: Amount, E: Key + Copy + Owned>(lines: [Varying<T, E>]) -> Varying<T, E> {
+fn add_in_order<T: Term, E: Key + Copy + Owned>(lines: [Varying<T, E>]) -> Varying<T, E> {
   var total = lines[0]
   for line in lines[1..] { total = total.join(line, (a, b) => a + b) }
   total
@@ -126,6 +138,11 @@ fn Varying.join<T, E, R: Identifiable + Copy + Owned>(
   }
 
   collapse(@space, paired.diagram, ends)
+}
+
+// This is `map`, for the same reason.
+fn Varying.convert<T, E, R: Identifiable + Copy + Owned>(self, f: fn(T) -> R) -> Varying<R, E> {
+  @join(self, (value, _) => f(value))
 }
 
 fn Varying.values(self) -> List<T> {

@@ -229,4 +229,8 @@ fn measure_sums() {
     differ = first.combine(last, (a, b) => a != b)
     space.sum(lines.map(line => line.narrow(differ)))
   }, cpu: 10s)
+
+  measure("the same, with lines that could overflow", 292_930, () => {
+    space.sum(lines + [space.constant(Int.max_value()), space.constant(Int.min_value())])
+  }, cpu: 10s)
 }

@@ -204,3 +204,27 @@ test "floats that never round get subtotals, even with an infinity among them" {
   expect space.sum(lines + refunds + [barred]).groups().map(group => group.outcome.value())
     == [F64.infinity(), 0.5]
 }
+
+test "a total that fits never overflows on the way, in any order" {
+  big = rent().map(amount => if amount == 100 { Int.max_value() } else { 0 })
+  refund = plans().constant(-Int.max_value())
+  other = each(wages().map(_ => 1), parts().recover(_ => 0).map(amount => min(amount, 1)))
+  expected = summary(big.combine(refund, (a, b) => a + b).combine(other, (a, b) => a + b))
+  lines = [big, other, big, refund, big.map(amount => -amount)].list()
+  turn = each(0..5)
+  expect summary(plans().sum(lines[turn..] + lines[..turn])) == expected
+}
+
+test "nothing overflows in a scenario that fails or is ruled out" {
+  big = rent().map(amount => if amount == 80 { Int.max_value() } else { 0 })
+  expect summary(plans().sum([big, big, permit()])) == "10 in 16, no_permit in 16"
+  expect summary(plans().sum([big, big, parts().settle([("office", "stay")])]))
+    == "50 in 8, 30 in 8"
+}
+
+test "a total that doesn't fit panics" {
+  sim.allow_panics(1)
+  (limit, step) = each((Int.max_value(), 1), (Int.min_value(), -1))
+  lines = [plans().constant(limit), plans().branch("logo", [("red", 0), ("blue", step)])]
+  expect tasks.isolated(() => plans().sum(lines)) fails tasks.StopReport { .. }
+}
