@@ -44,7 +44,9 @@ pub fn Space.sum<E, T: Amount>(self, lines: [Varying<T, E>]) -> Varying<T, E> {
   for line in lines { @panic_unless_same(line.space) }
   zero: T = 0
   if lines.is_empty() { return @constant(zero) }
-  T.add_up(self, lines)
+
+  // There's only one way to add up two lines.
+  if lines.size <= 2 { add_in_order(lines) } else { T.add_up(self, lines) }
 }
 
 // Whether every sum of some of the lines fits an Int.
@@ -87,22 +89,29 @@ fn add_in_any_order<T: Term, E: Key + Copy + Owned>(
   lines: [Varying<T, E>],
   zero: T,
 ) -> Varying<T, E> {
-  var by_choice = List<(Size, Varying<T, E>)>()
+  var choices = List<Size>()
   for line in lines {
-    choice = line.diagram.deciding_choice(line.ruled_out) else return add_in_order(lines)
-    by_choice.push((choice, line))
+    choices.push(line.diagram.deciding_choice(line.ruled_out) else return add_in_order(lines))
   }
 
-  // The failures go in first, in the list's order, and no subtotal can then replace one. Ruling
-  // scenarios out first keeps the partial totals small.
+  // The total gets its gaps first, in the list's order, so no subtotal can replace a failure, and
+  // no amounts are kept for scenarios that will be ruled out.
   var total = space.constant(zero)
-  for line in lines {
-    if line.outcomes.any(status => status is not :ok(_)) { total = total.join(line, (a, _) => a) }
+  var subtotals = List<Varying<T, E>?>.filled(max(space.choices.by_name.size, 1), none)
+  for at, line in lines {
+    earlier = subtotals[choices[at]]
+    is_covered = if earlier is some(subtotal) {
+      subtotal.has_gaps_of(line)
+    } else {
+      line.has_no_gaps()
+    }
+
+    if not is_covered { total = total.join(line, (a, _) => a) }
+    subtotals[choices[at]] = if earlier is some(subtotal) { subtotal.plus(line) } else { line }
   }
 
-  by_choice.sort_by(pair => pair.0)
-  for run in by_choice.chunks_by(pair => pair.0) {
-    total = total.join(add_in_order(run.map(pair => pair.1)), (a, b) => a + b)
+  for entry in subtotals {
+    if entry is some(subtotal) { total = total.plus(subtotal) }
   }
 
   total
@@ -110,8 +119,26 @@ fn add_in_any_order<T: Term, E: Key + Copy + Owned>(
 
 fn add_in_order<T: Term, E: Key + Copy + Owned>(lines: [Varying<T, E>]) -> Varying<T, E> {
   var total = lines[0]
-  for line in lines[1..] { total = total.join(line, (a, b) => a + b) }
+  for line in lines[1..] { total = total.plus(line) }
   total
+}
+
+fn Varying.plus<T: Term, E>(self, other: Varying<T, E>) -> Varying<T, E> {
+  @join(other, (a, b) => a + b)
+}
+
+// A gap is a scenario that failed or is ruled out.
+fn Varying.has_no_gaps(self) -> Bool { @outcomes.all(status => status is :ok(_)) }
+
+// Whether adding a line to this would leave its gaps just as they are.
+fn Varying.has_gaps_of(self, line: Varying<T, E>) -> Bool {
+  line.has_no_gaps() or @diagram.pair(line.diagram).ends.all(((own, other)) => {
+    match line.outcomes[other] {
+      :ok(_) => true
+      :failed(_) => @outcomes[own] is not :ok(_)
+      :ruled_out => @outcomes[own] is :ruled_out
+    }
+  })
 }
 
 // This is `combine` for a function that can't fail. Generic code can only call `combine` itself if

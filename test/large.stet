@@ -233,4 +233,16 @@ fn measure_sums() {
   measure("the same, with lines that could overflow", 292_930, () => {
     space.sum(lines + [space.constant(Int.max_value()), space.constant(Int.min_value())])
   }, cpu: 10s)
+
+  measure_answer("40,000 lines over 200 coins, each with its own failure", 201, () => {
+    coins = Space<NoQuote>.new(List.filled_by(200, coin => ("c{coin}", ["o0", "o1"])))
+    quotes = List.filled_by(40_000, line => {
+      coins.branch("c{line % 200}", [("o0", false), ("o1", true)])
+        .map(is_quoted => if is_quoted { line } else { fail NoQuote { line } })
+    })
+
+    coins.sum(quotes).groups().size
+  }, cpu: 20s)
 }
+
+data NoQuote { line: Int }

@@ -225,6 +225,7 @@ test "nothing overflows in a scenario that fails or is ruled out" {
 test "a total that doesn't fit panics" {
   sim.allow_panics(1)
   (limit, step) = each((Int.max_value(), 1), (Int.min_value(), -1))
-  lines = [plans().constant(limit), plans().branch("logo", [("red", 0), ("blue", step)])]
+  pair = [plans().constant(limit), plans().branch("logo", [("red", 0), ("blue", step)])].list()
+  lines = each(pair, pair + [plans().constant(0)])
   expect tasks.isolated(() => plans().sum(lines)) fails tasks.StopReport { .. }
 }
