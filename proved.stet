@@ -119,6 +119,42 @@ fn narrowed(a: Varying<Int, Problem>, condition: Varying<Bool, Problem>) -> Vary
   narrow
 }
 
+// Adds up whole numbers. Where none of them failed or is ruled out, the total is their exact sum.
+pub fn int_sum(space: Space<Problem>, lines: [Varying<Int, Problem>]) -> Varying<Int, Problem> {
+  claim every scenario: List<Int> {
+    if space.is_scenario(scenario) and every line in lines { line.at(scenario) is :ok(_) } {
+      result.at(scenario) is :ok(total)
+        and total == lines.sum(line => if line.at(scenario) is :ok(amount) { amount } else { 0 })
+    }
+  }
+
+  space.sum(lines)
+}
+
+// Adds up two lists. If they have the same lines, in any order, the same scenarios remain and the
+// same ones fail.
+pub fn sum_in_two_orders(
+  space: Space<Problem>,
+  first: [Varying<Int, Problem>],
+  second: [Varying<Int, Problem>],
+) -> (Varying<Int, Problem>, Varying<Int, Problem>) {
+  spec have_same_lines = (every a in first {
+    any b in second { identical(a, b) }
+  })
+    and every b in second {
+      any a in first { identical(a, b) }
+    }
+
+  claim every scenario: List<Int> {
+    if have_same_lines and space.is_scenario(scenario) {
+      result.0.remains(scenario) == result.1.remains(scenario)
+        and (result.0.at(scenario) is :failed(_)) == (result.1.at(scenario) is :failed(_))
+    }
+  }
+
+  (space.sum(first), space.sum(second))
+}
+
 // A generic function's claims are proved for the uses that the package makes of it. Without these,
 // that would be just the types and functions in the demo and the script.
 
@@ -219,4 +255,18 @@ pub fn any_groups<T: Identifiable + Copy + Owned, E: Key + Copy + Owned>(
   a: Varying<T, E>,
 ) -> List<Group<T, E>> {
   a.groups()
+}
+
+pub fn any_int_sum<E: Key + Copy + Owned>(
+  space: Space<E>,
+  lines: [Varying<Int, E>],
+) -> Varying<Int, E> {
+  space.sum(lines)
+}
+
+pub fn any_float_sum<E: Key + Copy + Owned>(
+  space: Space<E>,
+  lines: [Varying<F64, E>],
+) -> Varying<F64, E> {
+  space.sum(lines)
 }

@@ -3,16 +3,29 @@
 part of varying
 
 // A number that a partial total can be.
-trait Term: Addable + Identifiable + Copy + Owned {}
+trait Term: Addable + Identifiable + Copy + Owned {
+  // A whole number's value. It's 0 for every float, so the claims say nothing of their amounts.
+  spec whole(self) -> Int
+}
 
-pub Int is Term {}
-pub i128 is Term {}
-pub F64 is Term {}
+pub Int is Term {
+  spec fn whole(self) -> Int { self }
+}
+
+pub i128 is Term {
+  spec fn whole(self) -> Int { self }
+}
+
+pub F64 is Term {
+  spec fn whole(self) -> Int { 0 }
+}
 
 // A number that lines can hold.
 trait Amount: Term {
-  // Adds up one line or more, all from this space.
+  // Adds up one line or more.
   add_up<E: Key + Copy + Owned>(space: Space<E>, lines: [Varying<Self, E>]) -> Varying<Self, E>
+    proved require space.holds(lines)
+    claim result.adds_up(lines, space)
 }
 
 pub Int is Amount {
@@ -21,14 +34,23 @@ pub Int is Amount {
 
     // Otherwise it would depend on the order whether a partial total overflowed.
     wide = lines.map(line => line.convert(amount => i128(amount)))
-    add_in_any_order(space, wide, 0).convert(amount => Int(amount))
+    prove wide.size == lines.size and every at, line in lines { wide[at].is_like(line) }
+    wide_total = add_in_any_order(space, wide, 0)
+    total = wide_total.convert(amount => Int(amount))
+    prove total.is_like(wide_total)
+    proof like_lines_add_up(total, lines, wide_total, wide, space)
+    total
   }
 }
 
 pub F64 is Amount {
   fn add_up<E: Key + Copy + Owned>(space: Space<E>, lines: [Varying<F64, E>]) -> Varying<F64, E> {
     // Adding -0.0 changes no float, where adding 0.0 would change -0.0.
-    if never_rounds(lines) { add_in_any_order(space, lines, -0.0) } else { add_in_order(lines) }
+    if never_rounds(lines) {
+      add_in_any_order(space, lines, -0.0)
+    } else {
+      add_in_order(space, lines)
+    }
   }
 }
 
@@ -41,12 +63,14 @@ pub F64 is Amount {
 // It panics if a line is from a different space, or if a remaining scenario's total doesn't fit an
 // Int.
 pub fn Space.sum<E, T: Amount>(self, lines: [Varying<T, E>]) -> Varying<T, E> {
+  claim @holds(lines) and result.adds_up(lines, self)
+
   for line in lines { @panic_unless_same(line.space) }
   zero: T = 0
   if lines.is_empty() { return @constant(zero) }
 
   // There's only one way to add up two lines.
-  if lines.size <= 2 { add_in_order(lines) } else { T.add_up(self, lines) }
+  if lines.size <= 2 { add_in_order(self, lines) } else { T.add_up(self, lines) }
 }
 
 // Whether every sum of some of the lines fits an Int.
@@ -89,9 +113,15 @@ fn add_in_any_order<T: Term, E: Key + Copy + Owned>(
   lines: [Varying<T, E>],
   zero: T,
 ) -> Varying<T, E> {
+  proved require space.holds(lines) and zero.whole() == 0
+
+  claim result.adds_up(lines, space)
+
   var choices = List<Size>()
   for line in lines {
-    choices.push(line.diagram.deciding_choice(line.ruled_out) else return add_in_order(lines))
+    choices.push(
+      line.diagram.deciding_choice(line.ruled_out) else return add_in_order(space, lines)
+    )
   }
 
   // The total gets its gaps first, in the list's order, so no subtotal can replace a failure, and
@@ -99,6 +129,11 @@ fn add_in_any_order<T: Term, E: Key + Copy + Owned>(
   var total = space.constant(zero)
   var subtotals = List<Varying<T, E>?>.filled(max(space.choices.by_name.size, 1), none)
   for at, line in lines {
+    invariant total.has_just_gaps_of(lines[..at], space)
+    invariant are_subtotals_of(subtotals, lines[..at], total)
+
+    spec total_before = total
+    spec subtotals_before = subtotals
     earlier = subtotals[choices[at]]
     is_covered = if earlier is some(subtotal) {
       subtotal.has_gaps_of(line)
@@ -106,25 +141,92 @@ fn add_in_any_order<T: Term, E: Key + Copy + Owned>(
       line.has_no_gaps()
     }
 
-    if not is_covered { total = total.join(line, (a, _) => a) }
+    if not is_covered { total = total.with_gaps_of(line) }
     subtotals[choices[at]] = if earlier is some(subtotal) { subtotal.plus(line) } else { line }
+    prove every scenario: List<Int> {
+      if space.is_scenario(scenario) {
+        total.at(scenario).joins_gaps(total_before.at(scenario), line.at(scenario))
+          and total.whole_at(scenario) == 0
+      }
+    }
+
+    prove every scenario: List<Int> {
+      if space.is_scenario(scenario) { total.at(scenario).has_gap_of(lines[..at + 1], scenario) }
+    } by {
+      one_more_gap(total_before.at(scenario), total.at(scenario), lines, at, scenario)
+    }
+
+    prove every scenario: List<Int> {
+      if space.is_scenario(scenario) and total.at(scenario) is :ok(_) {
+        whole_of(subtotals, scenario)
+          == whole_of(subtotals_before, scenario) + line.whole_at(scenario)
+      }
+    }
   }
 
-  for entry in subtotals {
+  spec gaps = total
+  for done, entry in subtotals {
+    invariant identical(total.space, space)
+    invariant every scenario: List<Int> {
+      if space.is_scenario(scenario) {
+        if gaps.at(scenario) is :ok(_) {
+          total.at(scenario) is :ok(_)
+            and total.whole_at(scenario) == whole_of(subtotals[..done], scenario)
+        } else {
+          identical(total.at(scenario), gaps.at(scenario))
+        }
+      }
+    }
+
     if entry is some(subtotal) { total = total.plus(subtotal) }
   }
 
   total
 }
 
-fn add_in_order<T: Term, E: Key + Copy + Owned>(lines: [Varying<T, E>]) -> Varying<T, E> {
+fn add_in_order<T: Term, E: Key + Copy + Owned>(
+  space: Space<E>,
+  lines: [Varying<T, E>],
+) -> Varying<T, E> {
+  proved require space.holds(lines)
+
+  claim result.adds_up(lines, space)
+
   var total = lines[0]
-  for line in lines[1..] { total = total.plus(line) }
+  for at in 1..lines.size {
+    invariant total.adds_up(lines[..at], space)
+
+    total = total.plus(lines[at])
+  }
+
   total
 }
 
 fn Varying.plus<T: Term, E>(self, other: Varying<T, E>) -> Varying<T, E> {
+  claim identical(result.space, @space)
+  claim every scenario: List<Int> {
+    if @is_scenario(scenario) {
+      result.at(scenario).joins_gaps(@at(scenario), other.at(scenario))
+        and if result.at(scenario) is :ok(_) {
+          result.whole_at(scenario) == @whole_at(scenario) + other.whole_at(scenario)
+        }
+    }
+  }
+
   @join(other, (a, b) => a + b)
+}
+
+// Gives this a line's gaps, and leaves its other amounts as they are.
+fn Varying.with_gaps_of<T: Term, E>(self, line: Varying<T, E>) -> Varying<T, E> {
+  claim identical(result.space, @space)
+  claim every scenario: List<Int> {
+    if @is_scenario(scenario) {
+      result.at(scenario).joins_gaps(@at(scenario), line.at(scenario))
+        and if result.at(scenario) is :ok(_) { result.whole_at(scenario) == @whole_at(scenario) }
+    }
+  }
+
+  @join(line, (a, _) => a)
 }
 
 // A gap is a scenario that failed or is ruled out.
@@ -132,6 +234,12 @@ fn Varying.has_no_gaps(self) -> Bool { @outcomes.all(status => status is :ok(_))
 
 // Whether adding a line to this would leave its gaps just as they are.
 fn Varying.has_gaps_of(self, line: Varying<T, E>) -> Bool {
+  claim every scenario: List<Int> {
+    if result and @is_scenario(scenario) and line.is_scenario(scenario) {
+      @at(scenario).covers(line.at(scenario))
+    }
+  }
+
   line.has_no_gaps() or @diagram.pair(line.diagram).ends.all(((own, other)) => {
     match line.outcomes[other] {
       :ok(_) => true
@@ -143,14 +251,34 @@ fn Varying.has_gaps_of(self, line: Varying<T, E>) -> Bool {
 
 // This is `combine` for a function that can't fail. Generic code can only call `combine` itself if
 // it's given a function that fails with E, and `sum` isn't.
-fn Varying.join<T, E, R: Identifiable + Copy + Owned>(
-  self,
-  other: Varying<T, E>,
-  f: fn(T, T) -> R,
-) -> Varying<R, E> {
+fn Varying.join<T, E, R: Term>(self, other: Varying<T, E>, f: fn(T, T) -> R) -> Varying<R, E> {
+  claim identical(result.space, @space)
+  claim every scenario: List<Int> {
+    if @is_scenario(scenario) {
+      other.is_scenario(scenario)
+        and result.at(scenario).joins_gaps(@at(scenario), other.at(scenario))
+        and if @at(scenario) is :ok(a) and other.at(scenario) is :ok(b) {
+          result.whole_at(scenario) == f(a, b).whole()
+        }
+    }
+  }
+
+  proof one_identity_is_one_number<R>()
   paired = @diagram.pair(other.diagram)
   var ends = Ends<R, E>()
-  for (left, right) in paired.ends {
+  for done, (left, right) in paired.ends {
+    invariant ends.size() == done
+    invariant every end in 0..done {
+      paired.ends[end].0 < @outcomes.size
+        and paired.ends[end].1 < other.outcomes.size
+        and ends.at(end)
+          .joins_gaps(@outcomes[paired.ends[end].0], other.outcomes[paired.ends[end].1])
+        and if @outcomes[paired.ends[end].0] is :ok(a)
+            and other.outcomes[paired.ends[end].1] is :ok(b) {
+              ends.at(end) is :ok(own) and own.whole() == f(a, b).whole()
+            }
+    }
+
     first = @outcomes[left]
     second = other.outcomes[right]
     ends.push(match first {
@@ -168,7 +296,15 @@ fn Varying.join<T, E, R: Identifiable + Copy + Owned>(
 }
 
 // This is `map`, for the same reason.
-fn Varying.convert<T, E, R: Identifiable + Copy + Owned>(self, f: fn(T) -> R) -> Varying<R, E> {
+fn Varying.convert<T, E, R: Term>(self, f: fn(T) -> R) -> Varying<R, E> {
+  claim identical(result.space, @space)
+  claim every scenario: List<Int> {
+    if @is_scenario(scenario) {
+      result.at(scenario).joins_gaps(@at(scenario), @at(scenario))
+        and if @at(scenario) is :ok(a) { result.whole_at(scenario) == f(a).whole() }
+    }
+  }
+
   @join(self, (value, _) => f(value))
 }
 

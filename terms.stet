@@ -267,6 +267,50 @@ pub spec fn Status.is_narrowed<T: Identifiable + Owned, E: Key + Copy + Owned>(
   if is_allowed { @is_same_as(input) } else { self is :ruled_out }
 }
 
+// Whether each line is from this space, or one that was declared in the same way.
+pub spec fn Space.holds<E, T: Identifiable + Copy + Owned>(self, lines: [Varying<T, E>]) -> Bool {
+  every line in lines { @has_names_of(line.space) }
+}
+
+// Whether this is the total of some lines, in each of a space's scenarios.
+pub spec fn Varying.adds_up<T: Term, E>(self, lines: [Varying<T, E>], space: Space<E>) -> Bool {
+  require space.holds(lines)
+
+  space.has_names_of(@space) and every scenario: List<Int> {
+    if space.is_scenario(scenario) {
+      @at(scenario).has_gap_of(lines, scenario)
+        and if @at(scenario) is :ok(_) {
+          @whole_at(scenario) == lines.sum(line => line.whole_at(scenario))
+        }
+    }
+  }
+}
+
+// Whether a scenario is ruled out just if it's ruled out of some line, and otherwise has the
+// failure of the first line that failed there, or a value if none did.
+pub spec fn Status.has_gap_of<T: Identifiable + Copy + Owned, E: Key + Copy + Owned>(
+  self,
+  lines: [Varying<T, E>],
+  scenario: [Int],
+) -> Bool {
+  require every line in lines { line.is_scenario(scenario) }
+
+  match self {
+    :ok(_) => every line in lines { line.at(scenario) is :ok(_) }
+    :failed(failure) => (every line in lines { line.at(scenario) is not :ruled_out })
+      and any first in 0..lines.size {
+        lines[first].at(scenario).is_failure(failure)
+          and every earlier in 0..first { lines[earlier].at(scenario) is :ok(_) }
+      }
+    :ruled_out => any line in lines { line.at(scenario) is :ruled_out }
+  }
+}
+
+// A line's whole number in a scenario, or 0 if it has none.
+pub spec fn Varying.whole_at<T: Term, E>(self, scenario: [Int]) -> Int {
+  if @is_scenario(scenario) and @at(scenario) is :ok(amount) { amount.whole() } else { 0 }
+}
+
 // Whether a condition leaves a scenario as it was.
 pub spec fn allows<E: Owned>(condition: Status<Bool, E>) -> Bool {
   condition is not :ok(false) and condition is not :ruled_out

@@ -2,7 +2,7 @@
 
 pub module
 
-part collapsing, identity, proofs/varying, space, summing, terms
+part collapsing, identity, proofs/summing, proofs/varying, space, summing, terms
 
 import big { Nat }
 import half
