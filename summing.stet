@@ -1,4 +1,4 @@
-// Adds up a list of lines.
+// Adds up a list of lines. A value's gaps are the scenarios where it failed or is ruled out.
 
 part of varying
 
@@ -34,10 +34,8 @@ pub Int is Amount {
 
     // Otherwise it would depend on the order whether a partial total overflowed.
     wide = lines.map(line => line.convert(amount => i128(amount)))
-    prove wide.size == lines.size and every at, line in lines { wide[at].is_like(line) }
     wide_total = add_in_any_order(space, wide, 0)
     total = wide_total.convert(amount => Int(amount))
-    prove total.is_like(wide_total)
     proof like_lines_add_up(total, lines, wide_total, wide, space)
     total
   }
@@ -132,8 +130,7 @@ fn add_in_any_order<T: Term, E: Key + Copy + Owned>(
     invariant total.has_just_gaps_of(lines[..at], space)
     invariant are_subtotals_of(subtotals, lines[..at], total)
 
-    spec total_before = total
-    spec subtotals_before = subtotals
+    spec before = total
     earlier = subtotals[choices[at]]
     is_covered = if earlier is some(subtotal) {
       subtotal.has_gaps_of(line)
@@ -145,7 +142,7 @@ fn add_in_any_order<T: Term, E: Key + Copy + Owned>(
     subtotals[choices[at]] = if earlier is some(subtotal) { subtotal.plus(line) } else { line }
     prove every scenario: List<Int> {
       if space.is_scenario(scenario) {
-        total.at(scenario).joins_gaps(total_before.at(scenario), line.at(scenario))
+        total.at(scenario).joins_gaps(before.at(scenario), line.at(scenario))
           and total.whole_at(scenario) == 0
       }
     }
@@ -153,14 +150,7 @@ fn add_in_any_order<T: Term, E: Key + Copy + Owned>(
     prove every scenario: List<Int> {
       if space.is_scenario(scenario) { total.at(scenario).has_gap_of(lines[..at + 1], scenario) }
     } by {
-      one_more_gap(total_before.at(scenario), total.at(scenario), lines, at, scenario)
-    }
-
-    prove every scenario: List<Int> {
-      if space.is_scenario(scenario) and total.at(scenario) is :ok(_) {
-        whole_of(subtotals, scenario)
-          == whole_of(subtotals_before, scenario) + line.whole_at(scenario)
-      }
+      one_more_gap(before.at(scenario), total.at(scenario), lines, at, scenario)
     }
   }
 
@@ -229,7 +219,6 @@ fn Varying.with_gaps_of<T: Term, E>(self, line: Varying<T, E>) -> Varying<T, E> 
   @join(line, (a, _) => a)
 }
 
-// A gap is a scenario that failed or is ruled out.
 fn Varying.has_no_gaps(self) -> Bool { @outcomes.all(status => status is :ok(_)) }
 
 // Whether adding a line to this would leave its gaps just as they are.
