@@ -5,7 +5,7 @@
   the lines in another order, and 0.1 + 0.2 + 0.3 isn't 0.1 + 0.3 + 0.2, so a picked total wouldn't
   be what adding the picked lines gives, which breaks rule 1. Float lines only get subtotals if no
   sum of them can round, as with whole numbers or quarters. Amounts like 19.99 take as long as the
-  loop does, even if each line depends on one choice.
+  loop does, even if each line depends on one choice: about 3 minutes for 100 lines over 14 choices.
 
 ## Rules that must always hold
 1. Picking a scenario after a calculation gives exactly what picking it before would.

@@ -32,6 +32,7 @@ demo/main.stet is a longer example, with a nested choice and a failure.
 | `space.constant(value)` | Makes a value that's the same in every scenario. |
 | `space.branch(choice, branches)` | Makes a value from a plain one for each option. |
 | `space.nest(choice, branches)` | The same, from branches that vary too. |
+| `space.sum(lines)` | Adds up a list of values, which are all Ints or all F64s. |
 | `space.scenario_count()` | Counts the scenarios. |
 | `a.map(f)` | Applies `f` once to each different value. |
 | `a.combine(b, f)` | Applies `f` once to each different pair that some scenario has. For more values, combine into a tuple first. |
@@ -46,8 +47,8 @@ demo/main.stet is a longer example, with a nested choice and a failure.
 | `a.describe(outcome, limit)` | Says which remaining scenarios have an outcome. |
 
 An unknown, repeated or missing name fails with `BadName`. Combining values from spaces that were
-declared differently panics, and so does narrowing by one. Your functions should depend only on
-their arguments, since one call stands for many scenarios.
+declared differently panics, and so does narrowing by one or adding one up. Your functions should
+depend only on their arguments, since one call stands for many scenarios.
 
 No operation gives your function a value, failure or mix that no remaining scenario of that
 operation's inputs has. What your function captures isn't an input, so to use two values together,
@@ -121,6 +122,42 @@ remain and have the outcome. Going through the choices as they were declared, a 
 exactly when, given the options named so far, changing it alone can change whether a scenario remains
 with that outcome.
 
+## Adding up lines
+`space.sum` does the job of a loop that adds each line to a total, and makes its own subtotals.
+
+```stet
+import acme/varying { Space }
+
+fn main() {
+  space = Space.new([("office", ["stay", "move"]), ("hiring", ["none", "one"])])
+  rent = space.branch("office", [("stay", 100), ("move", 80)])
+  wages = space.branch("hiring", [("none", 200), ("one", 240)])
+  fares = space.branch("office", [("stay", 5), ("move", 25)])
+
+  total = space.sum([rent, wages, fares])
+  for group in total.groups() {
+    Console.print("{group.outcome.value()} in {group.count}")  // 305 in 2, and then 345 in 2
+  }
+}
+```
+
+- No lines give 0, and a line that's listed twice counts twice.
+- A scenario that's ruled out of any line is ruled out of the total. Otherwise, where lines have
+  failed, the total has the failure of the first of them in the list.
+- Ints add up exactly. The call only panics on overflow if a remaining scenario's total doesn't fit.
+- Floats give just what adding them in the list's order gives, to the last bit.
+
+If each line depends on one choice, even after narrowing, the call is about as fast as a subtotal
+for each choice, whatever their order. A hundred lines over 14 choices of 3 take about 1 s, where
+the loop takes over 30 s. Two kinds of list are added in order, at the loop's speed:
+- **Floats whose sums may round,** such as 19.99, since subtotals would round differently. Whole
+  floats, halves and quarters are quick, unless they're huge. Keep money in whole cents.
+- **A list with a line that depends on several choices.** If there are just a few of those, sum the
+  other lines first, and then sum that total with them.
+
+Ints so large that the lines' greatest amounts, or their least, would overflow together are added in
+128 bits. That typically takes a fifth longer, and up to 3 times as long for a few large lines.
+
 ## Types
 Numbers, text, collections, times, Urls, JSON trees, tuples, optionals, variants and `data` records
 work as they are, and so does any type whose `StandIn` says that it's lossless. Any other record of
@@ -183,8 +220,13 @@ gives the same identity.
 - **An outcome's descriptions cover no scenario twice, and none that's ruled out or has another
   outcome.** Each covers at least one, and its count is exact. `describe` keeps to the limit, and
   only says that there are more if it reached it. Otherwise they cover all the outcome's scenarios.
+- **`sum` rules out just the scenarios that are ruled out of some line.** Any other has the failure
+  of the first line that failed there, or else a value. So the order of the lines never changes
+  which scenarios remain or fail. **For Ints, that value is the exact sum.** For floats it's only
+  tested.
 - **`Space.new`, `branch`, `nest` and `settle` accept just the right names.** `combine`, `narrow`,
-  `nest` and `flat_map` never return if a value is from a space that was declared differently.
+  `nest`, `flat_map` and `sum` never return if a value is from a space that was declared
+  differently.
 
 ### Where the proofs stop
 - **Identity.** Two Ints, F64s or Texts are proved to share an identity only if they're the same
@@ -192,10 +234,11 @@ gives the same identity.
   for collections. If you write your own `identify`, it's up to you.
 - **Panics.** The proofs are about calls that return or fail. Indexes and overflow are checked at run
   time where the compiler can't rule them out, and it's only tested that valid calls don't panic.
-- **Your types.** The operations are proved once, for a stand-in type. Calls that involve no value,
-  such as `Space.new`, are proved for a few failure types, and that `pick` fails with the scenario's
-  own failure is proved for one. To rely on a rule in a proof of yours, put a claim on your own
-  function, in the words of terms.stet. Otherwise your program has nothing here to prove.
+- **Your types.** The operations are proved once, for a stand-in type, and `sum` for Int and F64.
+  Calls that involve no value, such as `Space.new`, are proved for a few failure types, and that
+  `pick` fails with the scenario's own failure is proved for one. To rely on a rule in a proof of
+  yours, put a claim on your own function, in the words of terms.stet. Otherwise your program has
+  nothing here to prove.
 
 ### Only tested
 - How often your function is called, and that it's only given what some remaining scenario has. The
@@ -204,11 +247,14 @@ gives the same identity.
 - That `describe` doesn't say that there are more when the last one just fits the limit.
 - Which `BadName` a mistake gets, and which choice a `pick` says is missing.
 - That narrowing the inputs of a whole calculation gives what narrowing its result does.
+- That a `sum` of floats is what adding them in order gives, and that one of Ints never overflows on
+  the way to a total that fits.
 - Time and memory. A script limits the time for large values, and a test limits the memory for
   shared ones. Comparing a large space or value with itself is only quick because Stet's `==` skips
   flat lists that share their memory, which its documents don't promise.
 
 Generated calculations are compared with a model that works out each scenario on its own, in
 generated spaces and on Ints, floats and Maps. That covers settling and narrowing, whole and partial
-picks, groups, relevant choices, descriptions, and the arguments that `map`, `combine`, `flat_map` and
-`recover` pass. The model also meets every way to give a few scenarios two values or rule them out.
+picks, groups, relevant choices, descriptions, and the arguments that `map`, `combine`, `flat_map`
+and `recover` pass, and sums of Ints. The model also meets every way to give a few scenarios two
+values or rule them out.

@@ -1,5 +1,5 @@
 #!/bin/sh
-# Adds the package to a new program, runs README.md's examples, and proves a claim of that program's
+# Adds the package to a new program, runs README.md's examples, and proves claims of that program's
 # from the package's own.
 set -eu
 package=$PWD
@@ -22,6 +22,7 @@ run_example() {
 [ "$(run_example 1)" = "135|supplier|155 in 4|135 in 2" ]
 [ "$(run_example 2)" = "250|0" ]
 [ "$(run_example 3)" = "4|130|0|move and Acme in 1|move and Core in 1" ]
+[ "$(run_example 4)" = "305 in 2|345 in 2" ]
 
 cat >src/main.stet <<'END'
 import acme/varying { Space, Varying }
@@ -36,6 +37,19 @@ pub fn is_dear(cost: Varying<Int>) -> Varying<Bool> {
   cost.map(amount => amount > 100)
 }
 
-fn main() { Console.print("{is_dear(Space.new([]).constant(5)).pick([])}") }
+pub fn total(space: Space, lines: [Varying<Int>]) -> Varying<Int> {
+  claim every scenario: List<Int> {
+    every line in lines {
+      if result.remains(scenario) { line.remains(scenario) }
+    }
+  }
+
+  space.sum(lines)
+}
+
+fn main() {
+  space = Space.new([])
+  Console.print("{is_dear(total(space, [space.constant(5)])).pick([])}")
+}
 END
 stet prove
