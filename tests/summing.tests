@@ -1,8 +1,7 @@
-import arrays
 import big { Nat }
 import sim
 import tasks
-import varying { Outcome, Space, Varying }
+import varying { Space, Varying }
 
 import ./budget { Problem, can_deliver, plans, summary }
 
@@ -142,7 +141,7 @@ test "a line that rules out most scenarios does so first, wherever it's listed" 
 }
 
 // Checks a total of three choices' lines in every scenario, against adding up what's picked there.
-fn expect_floats_add_in_order(drawn: [(Int, [F64; 3])]) {
+fn expect_floats_add_in_order(drawn: [(Int, List<F64>)]) {
   space = numbered_space(3)
   lines = drawn.map(((choice, amounts)) => line_on(space, choice, j => amounts[j - 1]))
   total = space.sum(lines)
@@ -192,7 +191,7 @@ type FloatLines = List<(u8, [DrawnFloat; 3])> where 1 <= it.size <= 6
 test "any floats give what adding them in order does" (lines: FloatLines) {
   scale = each(-1074, -2, 970)
   expect_floats_add_in_order(lines.map(((choice, amounts)) => {
-    (Int(choice % 3), arrays.map(amounts, amount => amount.value(scale)))
+    (Int(choice % 3), amounts.map(amount => amount.value(scale)))
   }))
 }
 
