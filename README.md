@@ -196,8 +196,8 @@ Three things cost more than the size of the result suggests:
 
 ## What's proved
 These are proved for any choices and options, and for any function of yours that has no effects. A
-remaining scenario's outcome is its value or its failure, and two values count as the same if their `identify`
-gives the same identity.
+remaining scenario's outcome is its value or its failure. Two values count as the same if they have
+the same identity, which is the bytes that their `identify` writes.
 
 - **Each scenario is worked out on its own.** After `map`, `combine`, `flat_map` or `recover`, a
   scenario has the outcome that your function gives for that scenario's inputs, or the failure that
@@ -207,46 +207,50 @@ gives the same identity.
 - **`settle` and `narrow` rule out just the scenarios that they should,** and every other keeps its
   outcome.
 - **`pick` returns the value of every remaining scenario that has the named options,** and fails if
-  they failed. It fails with `BadName` exactly when a name is unknown or repeated, or those scenarios
-  don't have just one outcome. That's `ruled_out` exactly when the names are good and there are none.
-- **Picking after a `combine` gives the very same Int, or the same failure, as picking before it,**
-  and it needs no name that picking before it doesn't, so long as a scenario with those options
-  remains on both sides. **Narrowing both inputs of a `combine` gives each scenario just what
-  narrowing its result does,** for Ints too. proved.stet puts the rules above together for these.
+  they failed. It fails with `BadName` exactly when a name is unknown or repeated, those scenarios
+  have several outcomes, or none of them remains. Just the last gives `BadName.ruled_out`.
+- **Picking after a `combine` of Ints gives the same Int or failure as picking before it.** That's
+  for any options that are enough to pick from each input, so long as a scenario with those options
+  remains in both.
+- **Narrowing both inputs of a `combine` of Ints gives just what narrowing its result does.**
 - **A choice is listed as relevant exactly when two remaining scenarios that differ in it alone have
   different outcomes.**
 - **No value stores the same outcome twice.** `groups` lists each one that some remaining scenario
   has, once, with the exact number of them that have it. Both `scenario_count`s are exact too.
 - **An outcome's descriptions cover no scenario twice, and none that's ruled out or has another
   outcome.** Each covers at least one, and its count is exact. `describe` keeps to the limit, and
-  only says that there are more if it reached it. Otherwise they cover all the outcome's scenarios.
+  only sets `has_more` if it reached it. If `has_more` is false, they cover all of the outcome's
+  scenarios.
 - **`sum` rules out just the scenarios that are ruled out of some line.** Any other has the failure
   of the first line that failed there, or else a value. So the order of the lines never changes
   which scenarios remain or fail. **For Ints, that value is the exact sum.** For floats it's only
   tested.
-- **`Space.new`, `branch`, `nest` and `settle` accept just the right names.** `combine`, `narrow`,
-  `nest`, `flat_map` and `sum` never return if a value is from a space that was declared
-  differently.
+- **Bad names are refused, and good ones never are.** `Space.new` refuses a repeated choice or
+  option, or a choice with no options. `branch`, `nest` and `settle` refuse an unknown or repeated
+  name, and the first two refuse a missing option.
+- **Spaces are never mixed.** `combine`, `narrow`, `nest`, `flat_map` and `sum` never return if a
+  value is from a space that was declared differently.
 
 ### Where the proofs stop
 - **Identity.** Two Ints, F64s or Texts are proved to share an identity only if they're the same
-  value. For every other type that's only tested, bit by bit for numbers and on every small case
-  for collections. If you write your own `identify`, it's up to you.
-- **Panics.** The proofs are about calls that return or fail. Indexes and overflow are checked at run
-  time where the compiler can't rule them out, and it's only tested that valid calls don't panic.
-- **Your types.** The operations are proved once, for a stand-in type, and `sum` for Int and F64.
-  Calls that involve no value, such as `Space.new`, are proved for a few failure types, and that
-  `pick` fails with the scenario's own failure is proved for one. To rely on a rule in a proof of
-  yours, put a claim on your own function, in the words of terms.stet. Otherwise your program has
-  nothing here to prove.
+  value. For every other type, even a tuple or record of those, that's only tested. If you write an
+  `identify` that leaves something out, a scenario can get another scenario's value.
+- **Panics.** The proofs are about calls that return or fail. It's only tested that valid calls
+  finish, and don't panic. If your function panics in one scenario, that ends the call for them all.
+- **Your types.** The rules are proved for any types of value and failure, with two exceptions.
+  `sum`, and calls that involve no value, such as `Space.new`, are proved for a few failure types.
+  That `pick` fails with the scenario's own failure is proved for Ints, with one failure type.
+
+You don't have to prove anything to use the package. To rely on one of its rules in a proof of
+yours, put a claim on your own function, in the words of terms.stet.
 
 ### Only tested
-- How often your function is called, and that it's only given what some remaining scenario has. The
-  diagram under `combine` is proved to list each pair once, and only if some scenario has it.
+- How often your function is called, and that it's only given what some remaining scenario has.
 - The order of the groups and the descriptions, and which choices a description names.
 - That `describe` doesn't say that there are more when the last one just fits the limit.
 - Which `BadName` a mistake gets, and which choice a `pick` says is missing.
-- That narrowing the inputs of a whole calculation gives what narrowing its result does.
+- That picking or narrowing the inputs of a calculation of several steps gives what picking or
+  narrowing its result does. The proofs are about one step at a time.
 - That a `sum` of floats is what adding them in order gives, and that one of Ints never overflows on
   the way to a total that fits.
 - Time and memory. A script limits the time for large values, and a test limits the memory for
