@@ -64,11 +64,24 @@ pub fn pick_after_and_before(
 
 fn picked(a: Varying<Int, Problem>, named: [(Text, Text)]) -> Status<Int, Problem> fails BadName {
   claim succeeds == a.is_settled_by(named)
+  claim (fails BadName.ruled_out) == (a.space().accepts(named) and not a.has_match(named))
   claim every scenario: List<Int> {
     if succeeds and a.is_match(scenario, named) { result == a.at(scenario) }
   }
 
   Status<Int, Problem>.ok(a.pick(named)) catch Problem(problem) { :failed(problem) }
+}
+
+// A scenario's own failure is passed on unchanged even if it's a BadName. So for this type, a
+// caller can't tell from `BadName.ruled_out` that no scenario remains.
+pub fn pick_with_bad_names(a: Varying<Int, BadName>, named: [(Text, Text)]) -> Int fails BadName {
+  claim every scenario: List<Int> {
+    if a.is_settled_by(named) and a.is_match(scenario, named) and a.at(scenario) is :failed(own) {
+      fails BadName(given) and given == own
+    }
+  }
+
+  a.pick(named)
 }
 
 // Narrows both inputs of a calculation, and then just its result.

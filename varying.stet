@@ -275,12 +275,14 @@ pub fn Varying.narrow(self, condition: Varying<Bool, E>) -> Varying<T, E> {
 // calculation did. Choices can be in any order, and can be left out if that leaves one outcome.
 //
 // It fails with `BadName.ruled_out` if none of those scenarios remains, and with
-// `BadName.missing_choice` if they have several outcomes.
+// `BadName.missing_choice` if they have several outcomes. A scenario's own failure is passed on
+// unchanged, so if E is BadName too, the two can look alike.
 pub fn Varying.pick(self, scenario: [(Text, Text)]) -> T fails E | BadName {
+  // These two are about the call's own refusals. They don't count an E that it passes on.
   claim (fails BadName) == not @is_settled_by(scenario)
   claim (fails BadName.ruled_out) == (@space.accepts(scenario) and not @has_match(scenario))
 
-  // A claim can't compare the failure with an E. `picked` in proved.stet does, for one type.
+  // A claim can't compare the failure with an E. proved.stet does, for two types.
   claim every whole: List<Int> {
     if @is_settled_by(scenario) and @space.matches(whole, scenario) {
       match @at(whole) {
