@@ -41,6 +41,7 @@
 - If the remaining scenarios that fit a `pick` have several outcomes, it names the first declared
   choice that's relevant among them. If none is, it names the first choice in which the first of
   them differs from the first with another outcome.
+- A `pick` gives a scenario's own failure unchanged, whatever its type, even if it's a `BadName`.
 - With a limit of 0, `describe` lists nothing, and says that there are more if the outcome has any.
 - A choice needs at least one option. A space may have no choices, and then has one scenario.
 - Names are compared exactly, byte for byte.

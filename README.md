@@ -78,6 +78,28 @@ fn main() {
 A panic, such as dividing by zero, isn't a failure and ends the whole call. Test for it and fail, as
 above, or run that code in `tasks.isolated` and fail if it's stopped.
 
+`pick` gives a scenario's own failure unchanged, whatever its type. **So in a `Space<BadName>`, a
+scenario that failed can look like a pick that's refused,** even as one that's ruled out. To keep
+them apart, wrap a `BadName` that your function meets in a failure type of your own.
+
+```stet
+import acme/varying { BadName, Space }
+
+type Problem = no_price(BadName)
+
+fn main() {
+  space = Space<Problem>.new([("supplier", ["Acme", "Bolt"])])
+  name = space.branch("supplier", [("Acme", Text("Acme")), ("Bolt", Text("Bolt"))])
+  parts = space.branch("supplier", [("Acme", 50), ("Bolt", 30)]).settle([("supplier", "Acme")])
+  cost = name.map(supplier => {
+    parts.pick([("supplier", supplier)]) catch BadName(cause) { fail Problem.no_price(cause) }
+  })
+
+  Console.print("{cost.scenario_count()}")  // 2, since Bolt has failed, but remains
+  Console.print("{cost.pick([("supplier", "Bolt")]) catch Problem.no_price(_) { 0 }}")  // 0
+}
+```
+
 ## Narrowing and describing
 `settle` and `narrow` return a new value with some scenarios ruled out. It stays in its space, and
 works with every operation and every other value.
@@ -207,8 +229,10 @@ the same identity, which is the bytes that their `identify` writes.
 - **`settle` and `narrow` rule out just the scenarios that they should,** and every other keeps its
   outcome.
 - **`pick` returns the value of every remaining scenario that has the named options,** and fails if
-  they failed. It fails with `BadName` exactly when a name is unknown or repeated, those scenarios
-  have several outcomes, or none of them remains. Just the last gives `BadName.ruled_out`.
+  they failed. It refuses with a `BadName` exactly when a name is unknown or repeated, those
+  scenarios have several outcomes, or none of them remains. Just the last is refused with
+  `BadName.ruled_out`. But if your failure type is `BadName` too, a scenario's own failure can be
+  any of those, so getting one doesn't show that the pick was refused.
 - **Picking after a `combine` of Ints gives the same Int or failure as picking before it.** That's
   for any options that are enough to pick from each input, so long as a scenario with those options
   remains in both.
@@ -239,7 +263,8 @@ the same identity, which is the bytes that their `identify` writes.
   finish, and don't panic. If your function panics in one scenario, that ends the call for them all.
 - **Your types.** The rules are proved for any types of value and failure, with two exceptions.
   `sum`, and calls that involve no value, such as `Space.new`, are proved for a few failure types.
-  That `pick` fails with the scenario's own failure is proved for Ints, with one failure type.
+  That `pick` gives the scenario's own failure unchanged is proved for Ints, with `BadName` and one
+  other failure type. That a caller can tell it from a refusal is proved for just that other type.
 
 You don't have to prove anything to use the package. To rely on one of its rules in a proof of
 yours, put a claim on your own function, in the words of terms.stet.

@@ -21,7 +21,8 @@ type Choice { position: Size, option_positions: Map<Text, Size>, option_names: P
   }
 
 // Names that don't fit the space, or that a value has no one outcome for. This is about what the
-// caller asked for, and isn't a scenario's failure.
+// caller asked for. To fail a scenario with one, wrap it in your own type, or `pick` gives the two
+// alike.
 pub type BadName =
   | unknown_choice(Text)
   | repeated_choice(Text)

@@ -21,8 +21,9 @@ run_example() {
 
 [ "$(run_example 1)" = "135|supplier|155 in 4|135 in 2" ]
 [ "$(run_example 2)" = "250|0" ]
-[ "$(run_example 3)" = "4|130|0|move and Acme in 1|move and Core in 1" ]
-[ "$(run_example 4)" = "305 in 2|345 in 2" ]
+[ "$(run_example 3)" = "2|0" ]
+[ "$(run_example 4)" = "4|130|0|move and Acme in 1|move and Core in 1" ]
+[ "$(run_example 5)" = "305 in 2|345 in 2" ]
 
 cat >src/main.stet <<'END'
 import acme/varying { Space, Varying }
