@@ -1,0 +1,96 @@
+// Checks that calls keep pace, in time and in memory, with the work that they're compared to.
+
+import tasks
+import varying { BadName, Space, Varying }
+
+data NoQuote { line: Int }
+
+type Plans = Space<NoQuote>
+type Line = Varying<Int, NoQuote>
+
+fn main() { check_capped_budget() }
+
+// Does some work within limits, and returns its answer and the time that it took.
+fn timed<R: Copy + Owned>(
+  title: Str,
+  limits: tasks.Limits,
+  work: concurrent fn() -> R,
+) -> (R, Duration) {
+  start = Clock.monotonic()
+  answer = tasks.isolated(limits, f: () => work()) catch tasks.StopReport(stop) {
+    Log.line("{title}: {stop}")
+    panic("it didn't keep pace")
+  }
+
+  time = Clock.monotonic() - start
+  Console.print("{time.ms()} ms: {title}")
+  (answer, time)
+}
+
+// CPU time is sampled, so a very short limit can't be kept.
+fn allowing(time: Duration, memory: Int) -> tasks.Limits {
+  tasks.Limits { cpu: :total(time + 200ms), memory }
+}
+
+// Choices and options are named by their positions.
+fn plans(option_counts: [Int]) -> Plans {
+  Plans.new(List.filled_by(option_counts.size, choice => {
+    ("{choice}", List.filled_by(option_counts[choice], option => "{option}"))
+  })) catch bad {
+    panic("{bad}")
+  }
+}
+
+fn line_on(space: Plans, choice: Int, option_count: Size, cost: fn(Int) -> Int) -> Line {
+  space.branch("{choice}", List.filled_by(option_count, at => ("{at}", cost(at)))) catch bad {
+    panic("{bad}")
+  }
+}
+
+fn department_cost(line: Int, option: Int) -> Int {
+  7919 * (line + 1).pow(2) * (option + 1).pow(3) % 20011
+}
+
+fn capped(costs: Line, rent: Line, cap: Int) -> Line {
+  costs.narrow(costs.combine(rent, (a, b) => a + b <= cap))
+}
+
+// Builds a budget, and allows each question twice that time, and the same memory.
+fn expect_quick_questions(
+  title: Str,
+  relevant: [Int],
+  memory: Int,
+  build: concurrent fn() -> Line,
+) -> Line {
+  (budget, time) = timed("{title}, built", tasks.Limits { memory }, () => build())
+  limits = allowing(time * 2, memory)
+  (listed, _) = timed("{title}, relevant choices", limits, () => budget.relevant_choices())
+  (missing, _) = timed("{title}, a pick", limits, () => missing_choice(budget))
+  if listed != relevant.map(choice => "{choice}") or missing != "{relevant[0]}" {
+    panic("an answer is wrong")
+  }
+
+  budget
+}
+
+fn missing_choice(budget: Line) -> Text? {
+  _ = budget.pick([]) catch failure {
+    return if failure is BadName.missing_choice(choice) { choice } else { none }
+  }
+
+  none
+}
+
+fn check_capped_budget() {
+  space = plans([50].list() + List.filled(14, 3))
+  costs = space.sum(List.filled_by(14, i => line_on(space, i + 1, 3, j => department_cost(i, j))))
+  rent = line_on(space, 0, 50, k => 7919 * (k + 1).pow(2) % 20011)
+  relevant = List.filled_by(14, i => i + 1)
+  budget = expect_quick_questions("50 sites under a cap", relevant, 2 << 30, () => {
+    capped(costs, rent, 150_000)
+  })
+
+  if budget.groups().size != 54_526 or "{budget.scenario_count()}" != "86005148" {
+    panic("the capped budget is wrong")
+  }
+}
