@@ -1,5 +1,6 @@
 // Checks that calls keep pace, in time and in memory, with the work that they're compared to.
 
+import random
 import tasks
 import varying { BadName, Space, Varying }
 
@@ -8,7 +9,14 @@ data NoQuote { line: Int }
 type Plans = Space<NoQuote>
 type Line = Varying<Int, NoQuote>
 
-fn main() { check_capped_budget() }
+fn main() {
+  check_capped_budget()
+  var rng = random.new(1)
+  for position in [0, 1, 4, 10, 20] {
+    check_drawn_cap(edit rng, position, [40 + rng.below(40)])
+    check_drawn_cap(edit rng, position, [20 + rng.below(20), 2 + rng.below(2)])
+  }
+}
 
 // Does some work within limits, and returns its answer and the time that it took.
 fn timed<R: Copy + Owned>(
@@ -93,4 +101,32 @@ fn check_capped_budget() {
   if budget.groups().size != 54_526 or "{budget.scenario_count()}" != "86005148" {
     panic("the capped budget is wrong")
   }
+}
+
+// Some choices, declared at a position among twenty others, only count toward the cap.
+fn check_drawn_cap(edit rng: random.Rng, position: Int, site_counts: [Int]) {
+  option_counts = List.filled(position, 3) + site_counts + List.filled(20 - position, 3)
+  space = plans(option_counts)
+  var costs = List<Line>(), rents = List<Line>(), relevant = List<Int>()
+  for choice, count in option_counts {
+    is_site = position <= choice < position + site_counts.size
+    amounts = List.filled_by(count, _ => rng.below(if is_site { 400 } else { 200 }))
+    line = line_on(space, choice, count, at => amounts[at])
+    if is_site {
+      rents.push(line)
+    } else {
+      costs.push(line)
+      relevant.push(choice)
+    }
+  }
+
+  total = space.sum(costs)
+  rent = space.sum(rents)
+  cap = 2000 + 200 * site_counts.size + rng.below(100)
+  _ = expect_quick_questions(
+    "a cap on {site_counts} sites after {position} choices",
+    relevant,
+    1 << 30,
+    () => { capped(total, rent, cap) },
+  )
 }
