@@ -33,6 +33,8 @@
 - A sum panics if a line is from a different space, even if it's the only line.
 - Lines that each depend on one choice add up about as fast as their subtotals, in any order, except
   for floats that may round. Other lists are about as fast as the loop.
+- Under a spending cap that one choice only counts toward, listing the relevant choices or naming a
+  pick's missing one takes at most about twice as long as building the budget, and as much memory.
 - Groups come in the order of their first remaining scenarios, with the last choice changing
   fastest. Descriptions come in the order of their first scenarios too. Relevant choices, and the
   choices in a description, come in the order that they were declared.

@@ -212,9 +212,17 @@ Three things cost more than the size of the result suggests:
   After that its cost follows the limit, at about 0.1 ms for each description of 200 coins.
 - A `pick` that leaves out a choice on which anything depends, even whether a scenario remains, can
   cost as much as `settle` and `relevant_choices`. Any other takes one step for each choice.
-- Once scenarios are ruled out, `relevant_choices` has to search, and at worst compares each pair of
-  partial results. It's slowest where choices only change together: about 2 s for 12 such choices of
-  3 options, with 177,147 different outcomes.
+- Once scenarios are ruled out, `relevant_choices` has to search, and it takes longest to show that
+  a choice isn't relevant.
+  - Under a spending cap, a choice that only counts toward the cap typically costs less than the
+    narrowing did, wherever it's declared. A budget with 50 sites that takes 6 s to build takes
+    0.5 s to list its choices, and 1 s for a pick. Several such choices can each cost about as much
+    as the narrowing: four of them took 6 s, where building took 1.4 s.
+  - At worst it compares each pair of partial results, so its time and memory can grow with the
+    square of the value's size. That takes a choice whose options each keep different scenarios, by
+    unrelated rules. With two options that each have 7 rules, on choices declared far apart, a value
+    that's built in 20 ms takes 6 s and 700 MB. Each further rule for both multiplies that by 9.
+  - 12 choices of 3 options that only change together, with 177,147 outcomes, take about 2 s.
 
 ## What's proved
 These are proved for any choices and options, and for any function of yours that has no effects. A

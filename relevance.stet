@@ -134,17 +134,22 @@ fn Diagram.has_clashing_row(self, choice: Size, dead: [Size?], edit agreeing: Se
   false
 }
 
+// Following a pair one step takes about as long as this many states of a large bundle do.
+const pair_cost = 16
+
 // Following a bundle as a whole suits a choice with many options, but can meet exponentially many
-// others. Following each pair in it can't. So this turns to the pairs once it has spent as
-// much as they would take.
+// others. Following each pair in it can't, but meets each state once for every other. There's no
+// telling which is quicker, so the two take turns, and the whole gets as long as the pairs have
+// had. It picks up where it stopped, since `agreeing` keeps what it found.
 fn Diagram.has_clash(self, bundle: Bundle, dead: [Size?], edit agreeing: Set<Bundle>) -> Bool {
   proved require are_dead(@layers, dead) and bundle.is_live(dead)
   proved require all_agree(@layers, dead, agreeing)
 
   claim result == bundle.clashes(@layers, dead) and all_agree(@layers, dead, agreeing)
 
-  if @search(bundle, dead, edit agreeing) is some(answer) { return answer }
   states = bundle.states
+  var budget = states.size * states.size, spent_on_pairs = 0
+  if @search(bundle, budget, dead, edit agreeing) is some(answer) { return answer }
   for first in 0..states.size {
     for second in 0..first {
       invariant every j in 0..second {
@@ -153,15 +158,28 @@ fn Diagram.has_clash(self, bundle: Bundle, dead: [Size?], edit agreeing: Set<Bun
       }
 
       pair = Bundle { depth: bundle.depth, states: [states[second], states[first]] }
-      if @search(pair, dead, edit agreeing) else panic("a pair costs nothing") { return true }
+      known = agreeing.size
+      if @search(pair, 0, dead, edit agreeing) else panic("a pair costs nothing") { return true }
+      spent_on_pairs += (agreeing.size - known) * pair_cost
+      if spent_on_pairs > 2 * budget {
+        budget = spent_on_pairs
+        if @search(bundle, budget, dead, edit agreeing) is some(answer) { return answer }
+      }
     }
   }
 
   false
 }
 
-// Goes depth first, since a clash is usually on the first way down. Returns none if it gives up.
-fn Diagram.search(self, start: Bundle, dead: [Size?], edit agreeing: Set<Bundle>) -> Bool? {
+// Goes depth first, since a clash is usually on the first way down. It gives up, and returns none,
+// once it has met more than `budget` states in bundles that are larger than a pair.
+fn Diagram.search(
+  self,
+  start: Bundle,
+  budget: Int,
+  dead: [Size?],
+  edit agreeing: Set<Bundle>,
+) -> Bool? {
   proved require are_dead(@layers, dead) and start.is_live(dead)
   proved require all_agree(@layers, dead, agreeing)
 
@@ -170,7 +188,7 @@ fn Diagram.search(self, start: Bundle, dead: [Size?], edit agreeing: Set<Bundle>
 
   if start.states.size < 2 { return false }
 
-  var pending: List<Bundle> = [start], budget = start.states.size * start.states.size
+  var pending: List<Bundle> = [start], spent = 0
   while pending.last() is some(bundle) {
     invariant all_agree(@layers, dead, agreeing)
     invariant if pending.size > 0 { pending[0] == start } else { not start.clashes(@layers, dead) }
@@ -185,8 +203,8 @@ fn Diagram.search(self, start: Bundle, dead: [Size?], edit agreeing: Set<Bundle>
       continue
     }
 
-    if bundle.states.size > 2 { budget -= bundle.states.size }
-    if budget < 0 { return none }
+    if bundle.states.size > 2 { spent += bundle.states.size }
+    if spent > budget { return none }
 
     choice = @next_consulted(bundle.depth, dead)
     if choice == @layers.size {

@@ -10,7 +10,7 @@ type Plans = Space<NoQuote>
 type Line = Varying<Int, NoQuote>
 
 fn main() {
-  check_capped_budget()
+  for position in [0, 14] { check_capped_budget(50, position, 54_526, "86005148") }
   var rng = random.new(1)
   for position in [0, 1, 4, 10, 20] {
     check_drawn_cap(edit rng, position, [40 + rng.below(40)])
@@ -63,15 +63,16 @@ fn capped(costs: Line, rent: Line, cap: Int) -> Line {
   costs.narrow(costs.combine(rent, (a, b) => a + b <= cap))
 }
 
-// Builds a budget, and allows each question twice that time, and the same memory.
+// Builds a budget, and allows each question a few times as long, and the same memory.
 fn expect_quick_questions(
   title: Str,
   relevant: [Int],
+  times: Int,
   memory: Int,
   build: concurrent fn() -> Line,
 ) -> Line {
   (budget, time) = timed("{title}, built", tasks.Limits { memory }, () => build())
-  limits = allowing(time * 2, memory)
+  limits = allowing(time * times, memory)
   (listed, _) = timed("{title}, relevant choices", limits, () => budget.relevant_choices())
   (missing, _) = timed("{title}, a pick", limits, () => missing_choice(budget))
   if listed != relevant.map(choice => "{choice}") or missing != "{relevant[0]}" {
@@ -89,16 +90,21 @@ fn missing_choice(budget: Line) -> Text? {
   none
 }
 
-fn check_capped_budget() {
-  space = plans([50].list() + List.filled(14, 3))
-  costs = space.sum(List.filled_by(14, i => line_on(space, i + 1, 3, j => department_cost(i, j))))
-  rent = line_on(space, 0, 50, k => 7919 * (k + 1).pow(2) % 20011)
-  relevant = List.filled_by(14, i => i + 1)
-  budget = expect_quick_questions("50 sites under a cap", relevant, 2 << 30, () => {
+// The site is declared at a position among 14 other choices, and only counts toward the cap.
+pub fn check_capped_budget(site_count: Size, position: Int, group_count: Int, remaining: Str) {
+  space = plans(List.filled(position, 3) + [site_count] + List.filled(14 - position, 3))
+  relevant = List.filled_by(14, i => if i < position { i } else { i + 1 })
+  costs = space.sum(List.filled_by(14, i => {
+    line_on(space, relevant[i], 3, j => department_cost(i, j))
+  }))
+
+  rent = line_on(space, position, site_count, k => 7919 * (k + 1).pow(2) % 20011)
+  title = "{site_count} sites after {position} choices, under a cap"
+  budget = expect_quick_questions(title, relevant, 2, site_count * (40 << 20), () => {
     capped(costs, rent, 150_000)
   })
 
-  if budget.groups().size != 54_526 or "{budget.scenario_count()}" != "86005148" {
+  if budget.groups().size != group_count or "{budget.scenario_count()}" != remaining {
     panic("the capped budget is wrong")
   }
 }
@@ -123,10 +129,8 @@ fn check_drawn_cap(edit rng: random.Rng, position: Int, site_counts: [Int]) {
   total = space.sum(costs)
   rent = space.sum(rents)
   cap = 2000 + 200 * site_counts.size + rng.below(100)
-  _ = expect_quick_questions(
-    "a cap on {site_counts} sites after {position} choices",
-    relevant,
-    1 << 30,
-    () => { capped(total, rent, cap) },
-  )
+  title = "a cap on {site_counts} sites after {position} choices"
+  _ = expect_quick_questions(title, relevant, 2 * site_counts.size, 1 << 30, () => {
+    capped(total, rent, cap)
+  })
 }

@@ -1,0 +1,5 @@
+// The largest budgets, which need about 5 GB. Build this with `stet build`, and run it by hand.
+
+import ../test/pace
+
+fn main() { pace.check_capped_budget(200, 0, 55_319, "331378373") }
