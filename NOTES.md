@@ -1,11 +1,7 @@
 # Notes
 
 ## Open questions about the spec
-- **May a total of floats round differently from the loop, to be quick?** We say no. Subtotals add
-  the lines in another order, and 0.1 + 0.2 + 0.3 isn't 0.1 + 0.3 + 0.2, so a picked total wouldn't
-  be what adding the picked lines gives, which breaks rule 1. Float lines only get subtotals if no
-  sum of them can round, as with whole numbers or quarters. Amounts like 19.99 take as long as the
-  loop does, even if each line depends on one choice: about 3 minutes for 100 lines over 14 choices.
+None.
 
 ## Rules that must always hold
 1. Picking a scenario after a calculation gives exactly what picking it before would.
@@ -29,6 +25,7 @@
 - A sum rules out a scenario that's ruled out of any line. Otherwise it has the failure of the first
   line in the list that failed there. A line counts as often as it's listed, and no lines give 0.
 - A sum of floats starts from its first line, as the budget's loop did, so -0.0 alone stays -0.0.
+- A sum of floats never rounds differently from the loop, even if that makes it slow.
 - A sum of Ints only panics on overflow if a remaining scenario's whole total doesn't fit.
 - A sum panics if a line is from a different space, even if it's the only line.
 - Lines that each depend on one choice add up about as fast as their subtotals, in any order, except

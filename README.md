@@ -167,13 +167,15 @@ fn main() {
 - A scenario that's ruled out of any line is ruled out of the total. Otherwise, where lines have
   failed, the total has the failure of the first of them in the list.
 - Ints add up exactly. The call only panics on overflow if a remaining scenario's total doesn't fit.
-- Floats give just what adding them in the list's order gives, to the last bit.
+- Floats give just what adding them in the list's order gives, to the last bit. **So rounding can
+  split one amount into several groups:** 0.1 + 0.2 + 0.3 is 0.6000000000000001, and 0.3 + 0.2 + 0.1
+  is 0.6. Keep money in whole cents.
 
 If each line depends on one choice, even after narrowing, the call is about as fast as a subtotal
 for each choice, whatever their order. A hundred lines over 14 choices of 3 take about 1 s, where
 the loop takes over 30 s. Two kinds of list are added in order, at the loop's speed:
 - **Floats whose sums may round,** such as 19.99, since subtotals would round differently. Whole
-  floats, halves and quarters are quick, unless they're huge. Keep money in whole cents.
+  floats, halves and quarters are quick, unless they're huge.
 - **A list with a line that depends on several choices.** If there are just a few of those, sum the
   other lines first, and then sum that total with them.
 

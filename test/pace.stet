@@ -10,6 +10,7 @@ type Plans = Space<NoQuote>
 type Line = Varying<Int, NoQuote>
 
 fn main() {
+  check_narrowed_lines()
   for position in [0, 14] { check_capped_budget(50, position, 54_526, "86005148") }
   var rng = random.new(1)
   for position in [0, 1, 4, 10, 20] {
@@ -59,6 +60,69 @@ fn department_cost(line: Int, option: Int) -> Int {
   7919 * (line + 1).pow(2) * (option + 1).pow(3) % 20011
 }
 
+fn expect_right(is_right: Bool) {
+  if not is_right { panic("an answer is wrong") }
+}
+
+fn summary(total: Line) -> List<Text> {
+  total.groups().map(group => match group.outcome {
+    :ok(amount) => "{amount} in {group.count}"
+    :failed(failure) => "no quote for {failure.line} in {group.count}"
+  })
+}
+
+fn amounts(total: Line) -> List<Int> {
+  total.groups().filter_map(group => if group.outcome is :ok(amount) { amount } else { none })
+}
+
+fn sum_within(title: Str, time: Duration, space: Plans, lines: [Line]) -> Line {
+  timed(title, allowing(time, 1 << 30), () => space.sum(lines)).0
+}
+
+// Returns the names of some choices' options, which are given as positions.
+fn named(options: [(Int, Int)]) -> List<(Text, Text)> {
+  options.map(((choice, option)) => ("{choice}", "{option}"))
+}
+
+fn settled(line: Line, options: [(Int, Int)]) -> Line {
+  line.settle(named(options)) catch bad { panic("{bad}") }
+}
+
+// The rule that two choices of three options take different ones.
+fn differ(space: Plans, first: Int, second: Int) -> Varying<Bool, NoQuote> {
+  line_on(space, first, 3, at => at).combine(line_on(space, second, 3, at => at), (a, b) => a != b)
+}
+
+// The 15 rules together are huge, unless the sites have been settled first.
+fn check_narrowed_lines() {
+  sites = List.filled_by(15, site => (site, 0))
+  hiring = plans(List.filled(30, 3) + [2])
+  wages = List.filled_by(15, i => {
+    line_on(hiring, 30, 2, at => 10 + at).narrow(differ(hiring, i, 15 + i))
+  })
+
+  fixed = settled(hiring.constant(100), sites)
+  by_hiring = sum_within("16 narrowed lines on one choice", 500ms, hiring, [fixed] + wages)
+  expect_right(summary(by_hiring) == ["250 in 32768", "265 in 32768"])
+  expect_right(by_hiring.relevant_choices() == ["30"])
+
+  carriers = plans(List.filled(30, 3))
+  fares = List.filled_by(15, i => {
+    line_on(carriers, 15 + i, 3, at => 10 + at).narrow(differ(carriers, i, 15 + i))
+  })
+
+  rent = settled(line_on(carriers, 0, 3, at => 100 + at), sites)
+  by_carrier = sum_within("16 narrowed lines on 16 choices", 500ms, carriers, [rent] + fares)
+  expect_right(amounts(by_carrier) == List.filled_by(16, n => 265 + n))
+  expect_right("{by_carrier.scenario_count()}" == "32768")
+
+  space = plans(List.filled(14, 3))
+  var lines = List.filled_by(100, i => line_on(space, i % 14, 3, j => department_cost(i, j)))
+  lines[3] = settled(lines[3], [(5, 1)])
+  total = sum_within("100 lines, of which one is settled", 4s, space, lines)
+  expect_right(total.groups().size == 250_450 and "{total.scenario_count()}" == "1594323")
+}
+
 fn capped(costs: Line, rent: Line, cap: Int) -> Line {
   costs.narrow(costs.combine(rent, (a, b) => a + b <= cap))
 }
@@ -75,10 +139,7 @@ fn expect_quick_questions(
   limits = allowing(time * times, memory)
   (listed, _) = timed("{title}, relevant choices", limits, () => budget.relevant_choices())
   (missing, _) = timed("{title}, a pick", limits, () => missing_choice(budget))
-  if listed != relevant.map(choice => "{choice}") or missing != "{relevant[0]}" {
-    panic("an answer is wrong")
-  }
-
+  expect_right(listed == relevant.map(choice => "{choice}") and missing == "{relevant[0]}")
   budget
 }
 
@@ -104,9 +165,7 @@ pub fn check_capped_budget(site_count: Size, position: Int, group_count: Int, re
     capped(costs, rent, 150_000)
   })
 
-  if budget.groups().size != group_count or "{budget.scenario_count()}" != remaining {
-    panic("the capped budget is wrong")
-  }
+  expect_right(budget.groups().size == group_count and "{budget.scenario_count()}" == remaining)
 }
 
 // Some choices, declared at a position among twenty others, only count toward the cap.
@@ -116,8 +175,8 @@ fn check_drawn_cap(edit rng: random.Rng, position: Int, site_counts: [Int]) {
   var costs = List<Line>(), rents = List<Line>(), relevant = List<Int>()
   for choice, count in option_counts {
     is_site = position <= choice < position + site_counts.size
-    amounts = List.filled_by(count, _ => rng.below(if is_site { 400 } else { 200 }))
-    line = line_on(space, choice, count, at => amounts[at])
+    prices = List.filled_by(count, _ => rng.below(if is_site { 400 } else { 200 }))
+    line = line_on(space, choice, count, at => prices[at])
     if is_site {
       rents.push(line)
     } else {

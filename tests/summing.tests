@@ -214,6 +214,27 @@ test "a total that fits never overflows on the way, in any order" {
   expect summary(plans().sum(lines[turn..] + lines[..turn])) == expected
 }
 
+test "nor does a total near the least Int, or the greatest" {
+  (amounts, expected) = each(
+    ([Int.min_value(), -1, 2], -9_223_372_036_854_775_807),
+    ([Int.max_value(), 1, -2], 9_223_372_036_854_775_806),
+  )
+
+  order = each([0, 1, 2], [0, 2, 1], [1, 0, 2], [1, 2, 0], [2, 0, 1], [2, 1, 0])
+  lines = order.map(at => plans().constant(amounts[at]))
+  expect summary(plans().sum(lines)) == "{expected} in 32"
+
+  // A line on several choices has the list added in order.
+  expect summary(plans().sum(lines + [parts().map(_ => 0)])) == "{expected} in 28, no_delivery in 4"
+}
+
+test "rounding can split one amount into several groups" {
+  space = numbered_space(3)
+  lines = List.filled_by(3, choice => line_on(space, choice, j => F64(j) / 10.0))
+  totals = space.sum(lines).groups().map(group => group.outcome.value())
+  expect totals.has(0.6) and totals.has(0.6000000000000001)
+}
+
 test "nothing overflows in a scenario that fails or is ruled out" {
   big = rent().map(amount => if amount == 80 { Int.max_value() } else { 0 })
   expect summary(plans().sum([big, big, permit()])) == "10 in 16, no_permit in 16"
