@@ -13,6 +13,7 @@ fn main() {
   check_narrowed_lines()
   for position in [0, 14] { check_capped_budget(50, position, 54_526, "86005148") }
   var rng = random.new(1)
+  for _ in 0..20 { check_drawn_rules(edit rng) }
   for position in [0, 1, 4, 10, 20] {
     check_drawn_cap(edit rng, position, [40 + rng.below(40)])
     check_drawn_cap(edit rng, position, [20 + rng.below(20), 2 + rng.below(2)])
@@ -121,6 +122,42 @@ fn check_narrowed_lines() {
   lines[3] = settled(lines[3], [(5, 1)])
   total = sum_within("100 lines, of which one is settled", 4s, space, lines)
   expect_right(total.groups().size == 250_450 and "{total.scenario_count()}" == "1594323")
+}
+
+fn add_one_by_one(lines: [Line]) -> Line {
+  var total = lines[0]
+  for line in lines[1..] { total = total.combine(line, (a, b) => a + b) }
+  total
+}
+
+// The call gets three times the loop's time, and the same memory.
+fn expect_pace_of_loop(title: Str, space: Plans, lines: [Line]) {
+  memory = 256 << 20
+  (expected, time) =
+    timed("{title}, by the loop", tasks.Limits { memory }, () => add_one_by_one(lines))
+  (total, _) = timed(title, allowing(time * 3, memory), () => space.sum(lines))
+  expect_right(total.groups() == expected.groups())
+}
+
+// Lines on any choices, narrowed by rules that are only small once the sites are settled.
+fn check_drawn_rules(edit rng: random.Rng) {
+  space = plans(List.filled(34, 3))
+  choices = List.filled_by(1 + rng.below(6), _ => rng.below(34))
+  var lines = List.filled_by(20 + rng.below(40), at => {
+    prices = List.filled_by(3, _ => rng.below(5))
+    line = line_on(space, choices[at % choices.size], 3, option => prices[option])
+    site = rng.below(16)
+    if rng.below(5) == 0 { line } else { line.narrow(differ(space, site, 16 + site)) }
+  })
+
+  // The sites are settled near the start of the list, by one line or by a line for each.
+  sites = List.filled_by(16, site => (site, rng.below(3)))
+  per_line = if rng.below(2) == 0 { 1 } else { 16 }
+  for options in sites.chunks(per_line) {
+    lines.insert(rng.below(3), settled(line_on(space, rng.below(34), 3, at => at), options))
+  }
+
+  expect_pace_of_loop("{lines.size} narrowed lines", space, lines)
 }
 
 fn capped(costs: Line, rent: Line, cap: Int) -> Line {
