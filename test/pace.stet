@@ -11,6 +11,7 @@ type Line = Varying<Int, NoQuote>
 
 fn main() {
   check_narrowed_lines()
+  check_own_failures()
   for position in [0, 14] { check_capped_budget(50, position, 54_526, "86005148") }
   var rng = random.new(1)
   for _ in 0..20 { check_drawn_rules(edit rng) }
@@ -122,6 +123,35 @@ fn check_narrowed_lines() {
   lines[3] = settled(lines[3], [(5, 1)])
   total = sum_within("100 lines, of which one is settled", 4s, space, lines)
   expect_right(total.groups().size == 250_450 and "{total.scenario_count()}" == "1594323")
+}
+
+// Under an option where the cost is none, the line has no quote.
+fn quote_on(
+  space: Plans,
+  choice: Int,
+  option_count: Size,
+  line: Int,
+  cost: fn(Int) -> Int?,
+) -> Line {
+  line_on(space, choice, option_count, at => at).map(at => cost(at) else fail NoQuote { line })
+}
+
+fn check_own_failures() {
+  space = plans(List.filled(20, 200))
+  lines = List.filled_by(2000, i => {
+    quote_on(space, i / 100, 200, i, k => if k == i % 100 { none } else { k % 2 })
+  })
+
+  total = sum_within("2,000 lines with their own failures", 3s, space, lines)
+  expect_right(total.groups().size == 2021 and amounts(total) == List.filled_by(21, n => 100 * n))
+  expect_right(
+    (total.pick(named(List.filled_by(20, choice => (choice, 101)))) catch _ { 0 }) == 2000
+  )
+
+  var options = List.filled_by(20, choice => (choice, 100))
+  options[1].1 = 7
+  options[2].1 = 3
+  expect_right(summary(settled(total, options)) == ["no quote for 107 in 1"])
 }
 
 fn add_one_by_one(lines: [Line]) -> Line {
