@@ -2,4 +2,7 @@
 
 import ../test/pace
 
-fn main() { pace.check_capped_budget(200, 0, 55_319, "331378373") }
+fn main() {
+  pace.check_capped_budget(200, 0, 55_319, "331378373")
+  for position in [0, 100, 200] { pace.check_many_options(1000, position, 15s) }
+}

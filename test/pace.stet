@@ -12,6 +12,7 @@ type Line = Varying<Int, NoQuote>
 fn main() {
   check_narrowed_lines()
   check_own_failures()
+  for position in [0, 100, 200] { check_many_options(100, position, 2s) }
   for position in [0, 14] { check_capped_budget(50, position, 54_526, "86005148") }
   var rng = random.new(1)
   for _ in 0..20 { check_drawn_rules(edit rng) }
@@ -78,7 +79,7 @@ fn amounts(total: Line) -> List<Int> {
 }
 
 fn sum_within(title: Str, time: Duration, space: Plans, lines: [Line]) -> Line {
-  timed(title, allowing(time, 1 << 30), () => space.sum(lines)).0
+  timed(title, allowing(time, 2 << 30), () => space.sum(lines)).0
 }
 
 // Returns the names of some choices' options, which are given as positions.
@@ -152,6 +153,19 @@ fn check_own_failures() {
   options[1].1 = 7
   options[2].1 = 3
   expect_right(summary(settled(total, options)) == ["no quote for 107 in 1"])
+}
+
+// The site is declared at a position among 200 other choices, and its line is listed at either end.
+pub fn check_many_options(site_count: Size, position: Int, time: Duration) {
+  space = plans(List.filled(position, 2) + [site_count] + List.filled(200 - position, 2))
+  extras =
+    List.filled_by(200, i => line_on(space, if i < position { i } else { i + 1 }, 2, at => at))
+  rent = line_on(space, position, site_count, k => 1000 * k)
+  for lines in [extras + [rent], [rent] + extras] {
+    groups = summary(sum_within("{site_count} sites after {position} choices", time, space, lines))
+    expect_right(groups.size == site_count * 201)
+    expect_right(["0 in 1", "50002 in 19900", "99200 in 1"].all(group => groups.has(group)))
+  }
 }
 
 fn add_one_by_one(lines: [Line]) -> Line {
