@@ -16,6 +16,10 @@ fn main() {
   for position in [0, 14] { check_capped_budget(50, position, 54_526, "86005148") }
   var rng = random.new(1)
   for _ in 0..20 { check_drawn_rules(edit rng) }
+  for gaps in Gaps.all {
+    for _ in 0..3 { check_drawn_subtotals(edit rng, gaps) }
+  }
+
   for position in [0, 1, 4, 10, 20] {
     check_drawn_cap(edit rng, position, [40 + rng.below(40)])
     check_drawn_cap(edit rng, position, [20 + rng.below(20), 2 + rng.below(2)])
@@ -202,6 +206,66 @@ fn check_drawn_rules(edit rng: random.Rng) {
   }
 
   expect_pace_of_loop("{lines.size} narrowed lines", space, lines)
+}
+
+// What a line has in place of an amount, under one of its options.
+type Gaps = nothing | own_failure | one_failure | two_failures | ruled_out
+
+fn Gaps.line(self, space: Plans, choice: Int, prices: [Int], number: Int, gap: Int) -> Line {
+  failure = match self {
+    :one_failure => 0
+    :two_failures => number % 2
+    else => number
+  }
+
+  line = quote_on(space, choice, prices.size, failure, at => {
+    if at == gap and self is :own_failure | :one_failure | :two_failures {
+      none
+    } else {
+      prices[at]
+    }
+  })
+
+  if self is :ruled_out {
+    line.narrow(line_on(space, choice, prices.size, at => at).map(at => at != gap))
+  } else {
+    line
+  }
+}
+
+// Lines that each depend on one choice, among small choices and a few large ones. The call gets
+// three times as long as subtotals that are added in a good order, with the widest spread last.
+fn check_drawn_subtotals(edit rng: random.Rng, gaps: Gaps) {
+  var option_counts = List.filled_by(60, _ => 2 + rng.below(3))
+  for _ in 0..8 { option_counts[rng.below(60)] = 100 + rng.below(100) }
+  site = rng.below(60)
+  option_counts[site] = 50 + rng.below(50)
+  space = plans(option_counts)
+
+  var by_choice = List<List<Line>>()
+  for choice, count in option_counts {
+    prices = List.filled_by(count, at => if choice == site { 1000 * at } else { rng.below(2) })
+    by_choice.push(List.filled_by(count / 2, at => {
+      own = if at == 0 { prices } else { List.filled(count, at) }
+      gaps.line(space, choice, own, 1000 * choice + at, count - 1 - at)
+    }))
+  }
+
+  by_choice.push(by_choice.remove(site))
+  var lines = by_choice.flat_map(own => own)
+
+  // Shuffling two failures would make the total itself larger than that of the subtotals.
+  if gaps is not :two_failures { rng.shuffle(edit lines) }
+
+  title = "{lines.size} lines on one choice each, with {gaps.name}"
+  memory = 512 << 20
+  (expected, time) = timed("{title}, by subtotals", tasks.Limits { memory }, () => {
+    add_one_by_one(by_choice.map(own => add_one_by_one(own)))
+  })
+
+  (total, _) = timed(title, allowing(time * 3, memory), () => space.sum(lines))
+  expect_right(amounts(total) == amounts(expected))
+  expect_right(total.scenario_count() == expected.scenario_count())
 }
 
 fn capped(costs: Line, rent: Line, cap: Int) -> Line {
