@@ -230,9 +230,12 @@ pub fn Diagram.end_of(self, scenario: [Size]) -> Size {
 // In a minimal diagram, this is true only if the choice alone can change a scenario's end.
 pub fn Diagram.consults(self, choice: Size) -> Bool { not @layers[choice].is_skipped() }
 
-// Returns a choice whose option is enough to tell a scenario's end, unless that's ruled out. If
-// there's no need for any, it may return 0.
-pub fn Diagram.deciding_choice(self, ruled_out: Size?) -> Size? {
+// The end that each of a choice's options leads to, or none where no scenario remains. If there's
+// no choice, there's just one end.
+pub data Decided { choice: Size?, ends: List<Size?> }
+
+// Looks for a choice whose option is enough to tell a scenario's end, unless that's ruled out.
+pub fn Diagram.deciding_choice(self, ruled_out: Size?) -> Decided? {
   // The one end that's left to each state after the layer, or none if all its ways are ruled out.
   var ends = List<Size?>.filled_by(@end_count(), end => if ruled_out == end { none } else { end })
   for choice, layer in reverse @layers {
@@ -252,12 +255,12 @@ pub fn Diagram.deciding_choice(self, ruled_out: Size?) -> Size? {
       }
     }
 
-    if does_option_decide { return choice }
+    if does_option_decide { return Decided { choice, ends: by_option } }
     if not does_state_decide { return none }
     ends = by_state
   }
 
-  0
+  Decided { choice: none, ends }
 }
 
 // Mixes the whole diagram into a hash.

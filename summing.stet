@@ -117,9 +117,8 @@ fn add_in_any_order<T: Term, E: Key + Copy + Owned>(
 
   var choices = List<Size>()
   for line in lines {
-    choices.push(
-      line.diagram.deciding_choice(line.ruled_out) else return add_in_order(space, lines)
-    )
+    decided = line.diagram.deciding_choice(line.ruled_out) else return add_in_order(space, lines)
+    choices.push(decided.choice else 0)
   }
 
   // The total gets its gaps first, in the list's order, so no subtotal can replace a failure, and
