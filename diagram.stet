@@ -9,6 +9,7 @@
 // States are numbered in the order that scenarios first reach them, so two minimal diagrams that
 // sort the scenarios in the same way are `==`.
 
+part adding
 part describing
 part picking
 part proofs/counting
@@ -24,6 +25,7 @@ import splitmix
 
 import ./numbering { Numbering, has_no_repeats, uses_all_below }
 import ./packed { Packed }
+import ./subtotals { Part, Subtotals, finite_rank, part_for }
 
 pub type Diagram { layers: List<Layer> }
   claim is_chain(@layers)

@@ -16,6 +16,23 @@ pub fn Part.plus(self, other: Part) -> Part {
   }
 }
 
+// Amounts rank after every failure. An infinity or a NaN hides a finite amount, as a failure does.
+pub const infinite_rank = Size.max_items() + 1
+pub const finite_rank = infinite_rank + 1
+
+pub fn Part.rank(self) -> Int {
+  match self {
+    :failed(rank) => rank
+    :float(bits) if not F64.from_bits(bits).is_finite() => infinite_rank
+    else => finite_rank
+  }
+}
+
+// Whether this makes no difference to a total that has a part of some rank, or of a lower one.
+pub fn Part.is_hidden_by(self, rank: Int) -> Bool {
+  if self is :whole(_) { rank < infinite_rank } else { rank < @rank() }
+}
+
 pub type Subtotals {
   // The total of the lines that depend on no choice.
   pub readonly fixed: Part,
