@@ -232,6 +232,11 @@ pub fn Diagram.end_of(self, scenario: [Size]) -> Size {
 // In a minimal diagram, this is true only if the choice alone can change a scenario's end.
 pub fn Diagram.consults(self, choice: Size) -> Bool { not @layers[choice].is_skipped() }
 
+pub fn Diagram.only_consulted(self) -> Size? {
+  if @layers.count(layer => not layer.is_skipped()) != 1 { return none }
+  @layers.find_where(layer => not layer.is_skipped())
+}
+
 // The end that each of a choice's options leads to, or none where no scenario remains. If there's
 // no choice, there's just one end.
 pub data Decided { choice: Size?, ends: List<Size?> }

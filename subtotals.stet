@@ -16,6 +16,17 @@ pub fn Part.plus(self, other: Part) -> Part {
   }
 }
 
+// It panics if the amount doesn't fit.
+pub fn Part.int(self) -> Int {
+  :whole(amount) = self else panic("the lines are Ints")
+  Int(amount)
+}
+
+pub fn Part.f64(self) -> F64 {
+  :float(bits) = self else panic("the lines are floats")
+  F64.from_bits(bits)
+}
+
 // Amounts rank after every failure. An infinity or a NaN hides a finite amount, as a failure does.
 pub const infinite_rank = Size.max_items() + 1
 pub const finite_rank = infinite_rank + 1

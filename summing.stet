@@ -30,11 +30,13 @@ trait Amount: Term {
 
 pub Int is Amount {
   fn add_up<E: Key + Copy + Owned>(space: Space<E>, lines: [Varying<Int, E>]) -> Varying<Int, E> {
-    if never_overflows(lines) { return add_in_any_order(space, lines, 0) }
+    by_choice = add_by_choice(space, lines, amount => :whole(amount), part => part.int())
+    if by_choice is some(found) { return found }
+    if never_overflows(lines) { return add_in_order(space, lines) }
 
     // Otherwise it would depend on the order whether a partial total overflowed.
     wide = lines.map(line => line.convert(amount => i128(amount)))
-    wide_total = add_in_any_order(space, wide, 0)
+    wide_total = add_in_order(space, wide)
     total = wide_total.convert(amount => Int(amount))
     proof like_lines_add_up(total, lines, wide_total, wide, space)
     total
@@ -43,12 +45,9 @@ pub Int is Amount {
 
 pub F64 is Amount {
   fn add_up<E: Key + Copy + Owned>(space: Space<E>, lines: [Varying<F64, E>]) -> Varying<F64, E> {
-    // Adding -0.0 changes no float, where adding 0.0 would change -0.0.
-    if never_rounds(lines) {
-      add_in_any_order(space, lines, -0.0)
-    } else {
-      add_in_order(space, lines)
-    }
+    if not never_rounds(lines) { return add_in_order(space, lines) }
+    by_choice = add_by_choice(space, lines, amount => :float(amount.bits()), part => part.f64())
+    by_choice else add_in_order(space, lines)
   }
 }
 
@@ -103,74 +102,101 @@ fn lowest_bit(x: F64) -> F64 {
   F64(1).ldexp(exponent - 53 + Int(fraction.ldexp(53)).trailing_zeros())
 }
 
-// If each line depends on one choice, this adds up a subtotal for each choice, so that the large
-// total is only rebuilt once for each. Other lists stay in their order, since one line may cancel
+// Adds up a subtotal for each choice, and then builds the total just once. It returns none if a
+// line depends on several choices. Such a list has to stay in its order, since one line may cancel
 // its neighbors, and moving it could make a partial total exponentially larger.
-fn add_in_any_order<T: Term, E: Key + Copy + Owned>(
+fn add_by_choice<T: Term, E: Key + Copy + Owned>(
   space: Space<E>,
   lines: [Varying<T, E>],
-  zero: T,
-) -> Varying<T, E> {
-  proved require space.holds(lines) and zero.whole() == 0
+  to_part: fn(T) -> Part,
+  from_part: fn(Part) -> T,
+) -> Varying<T, E>? {
+  proved require space.holds(lines)
 
-  claim result.adds_up(lines, space)
+  claim if result is some(total) { total.adds_up(lines, space) }
 
-  var choices = List<Size>()
+  (by_choice, failures) = try subtotals_of(space, lines, to_part)
+  remaining = remaining_in_all(space, lines)
+  added = remaining.diagram.add_up(remaining.ruled_out, by_choice)
+  var ends = Ends<T, E>()
+  for tally in added.ends {
+    ends.push(match tally.total {
+      _ if remaining.ruled_out == tally.state => :ruled_out
+      :failed(rank) => :failed(failures[rank])
+      else => :ok(from_part(tally.total))
+    })
+  }
+
+  collapse(space, added.diagram, ends)
+}
+
+// Returns the lines' subtotals, and their failures by rank, if each line depends on one choice.
+fn subtotals_of<T: Term, E: Key + Copy + Owned>(
+  space: Space<E>,
+  lines: [Varying<T, E>],
+  to_part: fn(T) -> Part,
+) -> (Subtotals, List<E>)? {
+  var by_choice = Subtotals(space.choices.by_name.size), failures = List<E>()
   for line in lines {
-    decided = line.diagram.deciding_choice(line.ruled_out) else return add_in_order(space, lines)
-    choices.push(decided.choice else 0)
-  }
-
-  // The total gets its gaps first, in the list's order, so no subtotal can replace a failure, and
-  // no amounts are kept for scenarios that will be ruled out.
-  var total = space.constant(zero)
-  var subtotals = List<Varying<T, E>?>.filled(max(space.choices.by_name.size, 1), none)
-  for at, line in lines {
-    invariant total.has_just_gaps_of(lines[..at], space)
-    invariant are_subtotals_of(subtotals, lines[..at], total)
-
-    spec before = total
-    earlier = subtotals[choices[at]]
-    is_covered = if earlier is some(subtotal) {
-      subtotal.has_gaps_of(line)
+    decided = try line.diagram.deciding_choice(line.ruled_out)
+    parts = line.parts(to_part, edit failures)
+    by_choice.add(decided.choice, decided.ends.map(end => if end is some(own) {
+      parts[own]
     } else {
-      line.has_no_gaps()
-    }
+      :nothing
+    }))
+  }
 
-    if not is_covered { total = total.with_gaps_of(line) }
-    subtotals[choices[at]] = if earlier is some(subtotal) { subtotal.plus(line) } else { line }
-    prove every scenario: List<Int> {
-      if space.is_scenario(scenario) {
-        total.at(scenario).joins_gaps(before.at(scenario), line.at(scenario))
-          and total.whole_at(scenario) == 0
+  (by_choice, failures)
+}
+
+// Returns a part for each end. This line's failures rank after those that are already listed.
+fn Varying.parts<T: Term, E>(self, to_part: fn(T) -> Part, edit failures: List<E>) -> List<Part> {
+  var parts = List<Part>()
+  for status in @outcomes {
+    match status {
+      :ok(amount) => parts.push(to_part(amount))
+      :failed(failure) => {
+        parts.push(:failed(failures.size))
+        failures.push(failure)
       }
-    }
-
-    prove every scenario: List<Int> {
-      if space.is_scenario(scenario) { total.at(scenario).has_gap_of(lines[..at + 1], scenario) }
-    } by {
-      one_more_gap(before.at(scenario), total.at(scenario), lines, at, scenario)
+      :ruled_out => parts.push(:nothing)
     }
   }
 
-  spec gaps = total
-  for done, entry in subtotals {
-    invariant identical(total.space, space)
-    invariant every scenario: List<Int> {
-      if space.is_scenario(scenario) {
-        if gaps.at(scenario) is :ok(_) {
-          total.at(scenario) is :ok(_)
-            and total.whole_at(scenario) == whole_of(subtotals[..done], scenario)
-        } else {
-          identical(total.at(scenario), gaps.at(scenario))
-        }
-      }
-    }
+  parts
+}
 
-    if entry is some(subtotal) { total = total.plus(subtotal) }
+// Returns 0 in the scenarios that remain in every line.
+//
+// Rules are applied in the list's order, so this never meets more than the loop does. Some of them
+// on their own can be exponentially larger. It's only safe to take a rule early, with a like one,
+// if it's the same rule or they're both on just one choice.
+fn remaining_in_all<T: Term, E: Key + Copy + Owned>(
+  space: Space<E>,
+  lines: [Varying<T, E>],
+) -> Varying<Int, E> {
+  var rules = Map<u64, Varying<Int, E>>()
+  for line in lines {
+    if line.ruled_out is none { continue }
+    rule = line.remaining()
+    key = if rule.diagram.only_consulted() is some(choice) { u64(choice) } else { rule.fingerprint }
+    rules[key] = if rules.get(key) is some(like) { like.plus(rule) } else { rule }
   }
 
-  total
+  var remaining = space.constant(0)
+  for _, rule in rules { remaining = remaining.plus(rule) }
+  remaining
+}
+
+// Returns 0 in the scenarios that remain.
+fn Varying.remaining(self) -> Varying<Int, E> {
+  var ends = Ends<Int, E>()
+  for status in @outcomes {
+    ends.push(if status is :ruled_out { :ruled_out } else { :ok(0) })
+  }
+
+  collapse(@space, @diagram, ends)
 }
 
 fn add_in_order<T: Term, E: Key + Copy + Owned>(
@@ -203,38 +229,6 @@ fn Varying.plus<T: Term, E>(self, other: Varying<T, E>) -> Varying<T, E> {
   }
 
   @join(other, (a, b) => a + b)
-}
-
-// Gives this a line's gaps, and leaves its other amounts as they are.
-fn Varying.with_gaps_of<T: Term, E>(self, line: Varying<T, E>) -> Varying<T, E> {
-  claim identical(result.space, @space)
-  claim every scenario: List<Int> {
-    if @is_scenario(scenario) {
-      result.at(scenario).joins_gaps(@at(scenario), line.at(scenario))
-        and if result.at(scenario) is :ok(_) { result.whole_at(scenario) == @whole_at(scenario) }
-    }
-  }
-
-  @join(line, (a, _) => a)
-}
-
-fn Varying.has_no_gaps(self) -> Bool { @outcomes.all(status => status is :ok(_)) }
-
-// Whether adding a line to this would leave its gaps just as they are.
-fn Varying.has_gaps_of(self, line: Varying<T, E>) -> Bool {
-  claim every scenario: List<Int> {
-    if result and @is_scenario(scenario) and line.is_scenario(scenario) {
-      @at(scenario).covers(line.at(scenario))
-    }
-  }
-
-  line.has_no_gaps() or @diagram.pair(line.diagram).ends.all(((own, other)) => {
-    match line.outcomes[other] {
-      :ok(_) => true
-      :failed(_) => @outcomes[own] is not :ok(_)
-      :ruled_out => @outcomes[own] is :ruled_out
-    }
-  })
 }
 
 // This is `combine` for a function that can't fail. Generic code can only call `combine` itself if

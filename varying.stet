@@ -15,10 +15,11 @@ import splitmix
 import time
 import type_parts
 
-import ./diagram { Diagram, all_scenarios, differ_only_at, has_options }
+import ./diagram { Decided, Diagram, all_scenarios, differ_only_at, has_options }
 import ./nesting
 import ./numbering
 import ./packed { Packed }
+import ./subtotals { Part, Subtotals }
 
 // What a value is in one remaining scenario.
 pub type Outcome<T: Owned, E: Owned = NoFailure> = ok(T) | failed(E)

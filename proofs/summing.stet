@@ -13,57 +13,6 @@ spec fn Status.joins_gaps<T, E: Key + Copy + Owned, A: Owned>(
   self is :ok(_)
 }
 
-// Whether adding the other to this would leave its gap as it is, or leave it with none.
-spec fn Status.covers(self, other: Status<T, E>) -> Bool {
-  match other {
-    :ok(_) => true
-    :failed(_) => self is not :ok(_)
-    :ruled_out => self is :ruled_out
-  }
-}
-
-// Whether this has the gaps that some lines' total has, and 0 everywhere else.
-spec fn Varying.has_just_gaps_of<T: Term, E>(
-  self,
-  lines: [Varying<T, E>],
-  space: Space<E>,
-) -> Bool {
-  require space.holds(lines)
-
-  identical(@space, space) and every scenario: List<Int> {
-    if space.is_scenario(scenario) {
-      @at(scenario).has_gap_of(lines, scenario) and @whole_at(scenario) == 0
-    }
-  }
-}
-
-// Whether the subtotals have no gap that `gaps` lacks, and elsewhere add up to what the lines do.
-spec fn are_subtotals_of<T: Term, E: Key + Copy + Owned>(
-  subtotals: [Varying<T, E>?],
-  lines: [Varying<T, E>],
-  gaps: Varying<T, E>,
-) -> Bool {
-  every scenario: List<Int> {
-    if gaps.is_scenario(scenario) {
-      (every entry in subtotals {
-        if entry is some(subtotal) {
-          subtotal.is_scenario(scenario) and gaps.at(scenario).covers(subtotal.at(scenario))
-        }
-      })
-        and if gaps.at(scenario) is :ok(_) {
-          whole_of(subtotals, scenario) == lines.sum(line => line.whole_at(scenario))
-        }
-    }
-  }
-}
-
-spec fn whole_of<T: Term, E: Key + Copy + Owned>(
-  subtotals: [Varying<T, E>?],
-  scenario: [Int],
-) -> Int {
-  subtotals.sum(entry => if entry is some(subtotal) { subtotal.whole_at(scenario) } else { 0 })
-}
-
 // Whether two values have the same gaps and the same whole numbers, whatever their types.
 spec fn Varying.is_like<T: Term, E, U: Term>(self, other: Varying<U, E>) -> Bool {
   identical(@space, other.space) and every scenario: List<Int> {

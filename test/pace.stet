@@ -242,9 +242,11 @@ fn check_drawn_subtotals(edit rng: random.Rng, gaps: Gaps) {
   option_counts[site] = 50 + rng.below(50)
   space = plans(option_counts)
 
+  // With many different failures too, no order of the subtotals would be quick.
+  step = if gaps is :own_failure { 0 } else { 1000 }
   var by_choice = List<List<Line>>()
   for choice, count in option_counts {
-    prices = List.filled_by(count, at => if choice == site { 1000 * at } else { rng.below(2) })
+    prices = List.filled_by(count, at => if choice == site { step * at } else { rng.below(2) })
     by_choice.push(List.filled_by(count / 2, at => {
       own = if at == 0 { prices } else { List.filled(count, at) }
       gaps.line(space, choice, own, 1000 * choice + at, count - 1 - at)
