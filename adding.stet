@@ -10,12 +10,27 @@ pub data Tally { state: Size, total: Part }
 pub data Added { diagram: Diagram, ends: List<Tally> }
 
 // An end's total means nothing if its state is the one that's ruled out.
-pub fn Diagram.add_up(self, ruled_out: Size?, subtotals: Subtotals) -> Added {
+//
+// `kinds` has a number for each rank, and failures with the same number count as the same.
+pub fn Diagram.add_up(self, ruled_out: Size?, subtotals: Subtotals, kinds: [Size]) -> Added {
   ceilings = @ceilings(ruled_out, subtotals)
+  last_choices = subtotals.last_choices(kinds.size)
   var layers = List<Layer>(), tallies: List<Tally> = [Tally { state: 0, total: subtotals.fixed }]
   for choice, layer in @layers {
-    outlook = Outlook { parts: subtotals.by_choice[choice], ceilings: ceilings[choice + 1] }
-    (new_layer, later) = layer.add(outlook, tallies)
+    parts = subtotals.by_choice[choice]
+    first = part_for(parts, 0)
+    if layer.is_skipped() and parts.all(part => part == first) {
+      if first is not :nothing {
+        for edit tally in tallies { tally.total = tally.total.plus(first) }
+      }
+
+      layers.push(skipped_layer(layer.option_count, tallies.size))
+      continue
+    }
+
+    stand_ins = stand_ins_after(choice, last_choices, kinds)
+    (new_layer, later) =
+      layer.add(Outlook { parts, ceilings: ceilings[choice + 1], stand_ins }, tallies)
     layers.push(new_layer)
     tallies = later
   }
@@ -50,20 +65,11 @@ fn Layer.ceilings_before(self, parts: [Part], after: Frozen<List<Int>>) -> Froze
 }
 
 // One choice's subtotal, and what's known of the choices after it.
-data Outlook { parts: List<Part>, ceilings: Frozen<List<Int>> }
+data Outlook { parts: List<Part>, ceilings: Frozen<List<Int>>, stand_ins: List<Size> }
 
 // Given the tallies before this layer, returns one that adds its choice's parts to them, and the
 // tallies after that.
-fn Layer.add(self, outlook: Outlook, take tallies: List<Tally>) -> (Layer, List<Tally>) {
-  first = part_for(outlook.parts, 0)
-  if @is_skipped() and outlook.parts.all(part => part == first) {
-    if first is not :nothing {
-      for edit tally in tallies { tally.total = tally.total.plus(first) }
-    }
-
-    return (skipped_layer(@option_count, tallies.size), tallies)
-  }
-
+fn Layer.add(self, outlook: Outlook, tallies: [Tally]) -> (Layer, List<Tally>) {
   var later = Numbering<Tally>(), rows = List<List<Size>>()
   for tally in tallies { rows.push(@added_row(outlook, tally, edit later)) }
 
@@ -92,5 +98,9 @@ fn Layer.added_row(
 fn Layer.tally_after(self, outlook: Outlook, tally: Tally, option: Size) -> Tally {
   state = @step(tally.state, option)
   total = tally.total.plus(part_for(outlook.parts, option))
-  Tally { state, total: if total.is_hidden_by(outlook.ceilings[state]) { :nothing } else { total } }
+  if total.is_hidden_by(outlook.ceilings[state]) { return Tally { state, total: :nothing } }
+  Tally {
+    state,
+    total: if total is :failed(rank) { :failed(outlook.stand_ins[rank]) } else { total },
+  }
 }

@@ -25,7 +25,7 @@ import splitmix
 
 import ./numbering { Numbering, has_no_repeats, uses_all_below }
 import ./packed { Packed }
-import ./subtotals { Part, Subtotals, finite_rank, part_for }
+import ./subtotals { Part, Subtotals, finite_rank, part_for, stand_ins_after }
 
 pub type Diagram { layers: List<Layer> }
   claim is_chain(@layers)

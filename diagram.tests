@@ -58,14 +58,14 @@ fn subtotals_of(by_choice: [List<Part>]) -> Subtotals {
 
 test "subtotals are added up along each way, and a choice with one part is skipped" {
   subtotals = subtotals_of([[:whole(0), :whole(1)], [:whole(5), :whole(5)], [:whole(0), :whole(1)]])
-  added = Diagram.constant([2, 2, 2]).add_up(none, subtotals)
+  added = Diagram.constant([2, 2, 2]).add_up(none, subtotals, [])
   expect added.ends.map(tally => tally.total) == [:whole(5), :whole(6), :whole(7)]
   expect added.diagram.end_of([0, 1, 1]) == 1 and not added.diagram.consults(1)
 }
 
 test "no partial totals are kept apart where every way on fails or is ruled out" {
   subtotals = subtotals_of([[:whole(0), :whole(1)], [:failed(0), :whole(0)]])
-  added = Diagram.of_choice([2, 2], 1).add_up(1, subtotals)
+  added = Diagram.of_choice([2, 2], 1).add_up(1, subtotals, [0])
   expect added.diagram.layers[0].next_state_count == 1
   expect added.ends == [Tally { state: 0, total: :failed(0) }, Tally { state: 1, total: :nothing }]
 }

@@ -70,3 +70,33 @@ pub fn Subtotals.add(edit self, choice: Size?, parts: [Part]) {
 pub fn part_for(parts: [Part], option: Size) -> Part {
   if parts.is_empty() { :nothing } else { parts[option] }
 }
+
+// Returns the last choice whose subtotal has each rank of failure, or 0 if none does.
+pub fn Subtotals.last_choices(self, rank_count: Size) -> List<Size> {
+  var last_choices = List<Size>.filled(rank_count, 0)
+  for choice, parts in @by_choice {
+    for part in parts {
+      if part is :failed(rank) { last_choices[rank] = choice }
+    }
+  }
+
+  last_choices
+}
+
+// Returns the lowest rank that can stand in for each one, once a choice has been made. It has the
+// same kind of failure, and so has every rank between them that a later choice can still bring.
+// Otherwise each line that fails would need its own state, even if they all fail alike.
+pub fn stand_ins_after(choice: Size, last_choices: [Size], kinds: [Size]) -> List<Size> {
+  var stand_ins = List<Size>()
+  var last_of_kind = List<Size?>.filled(kinds.size, none)
+  var last_to_come = 0
+  for rank, kind in kinds {
+    earlier = replace(edit last_of_kind[kind], rank)
+    stand_ins.push(
+      if earlier is some(like) and like >= last_to_come { stand_ins[like] } else { rank }
+    )
+    if last_choices[rank] > choice { last_to_come = rank }
+  }
+
+  stand_ins
+}

@@ -117,7 +117,8 @@ fn add_by_choice<T: Term, E: Key + Copy + Owned>(
 
   (by_choice, failures) = try subtotals_of(space, lines, to_part)
   remaining = remaining_in_all(space, lines)
-  added = remaining.diagram.add_up(remaining.ruled_out, by_choice)
+  kinds = numbering.number_all(failures).numbers
+  added = remaining.diagram.add_up(remaining.ruled_out, by_choice, kinds)
   var ends = Ends<T, E>()
   for tally in added.ends {
     ends.push(match tally.total {

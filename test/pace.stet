@@ -12,6 +12,7 @@ type Line = Varying<Int, NoQuote>
 fn main() {
   check_narrowed_lines()
   check_own_failures()
+  for gaps in [Gaps.one_failure, :two_failures] { check_shared_failures(gaps) }
   for position in [0, 100, 200] { check_many_options(100, position, 2s) }
   for position in [0, 14] { check_capped_budget(50, position, 54_526, "86005148") }
   var rng = random.new(1)
@@ -231,6 +232,15 @@ fn Gaps.line(self, space: Plans, choice: Int, prices: [Int], number: Int, gap: I
   } else {
     line
   }
+}
+
+// Telling these lines' failures apart by their places in the list would take 10,000 states.
+fn check_shared_failures(gaps: Gaps) {
+  space = plans(List.filled(100, 200))
+  prices = List.filled_by(200, at => at % 2)
+  lines = List.filled_by(10_000, i => gaps.line(space, i / 100, prices, i, i % 100))
+  total = sum_within("10,000 lines with {gaps.name}", 1s, space, lines)
+  expect_right(amounts(total) == List.filled_by(101, n => 100 * n))
 }
 
 // Lines that each depend on one choice, among small choices and a few large ones. The call gets
