@@ -1,6 +1,7 @@
 // Compares the package with a model that works out every scenario on its own.
 
 import big { Nat }
+import random
 import varying { BadName, Description, Identifiable, Outcome, Space, Varying }
 
 // Few choices, options and values, so that they often meet and collapse.
@@ -206,6 +207,26 @@ test "so does a sum of lines that each depend on one choice, even if they're nar
       4 => world.take_step([whole], :narrow_by_mask(0, mask))
       else => whole
     }
+  }))
+}
+
+// Drawn lines seldom have so many failures that they tie, hide each other or come between others.
+test "so does a sum of lines that often fail, in a few ways" (seed: u64, mask: u32) {
+  var rng = random.new(seed)
+  world = World.new([3, 2, 3, 2])
+  odds = 2 + rng.below(6)
+  world.expect_sum(List.filled_by(3 + rng.below(8), _ => {
+    whole = world.take_step<Int>([], :branch(rng.below(4), [0, 1, 2]))
+    by_option = List<Outcome<Int, Problem>>.filled_by(3, _ => {
+      if rng.below(odds) == 0 { :failed(:by_zero(rng.below(3))) } else { :ok(rng.below(3)) }
+    })
+
+    line = Both {
+      value: whole.value.map(option => by_option[option].value()),
+      table: whole.table.map(a => if a is :ok(option) { by_option[option] } else { a }),
+    }
+
+    if rng.below(8) == 0 { world.take_step([line], :narrow_by_mask(0, mask)) } else { line }
   }))
 }
 

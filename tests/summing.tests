@@ -140,6 +140,26 @@ test "a line that rules out most scenarios does so first, wherever it's listed" 
   expect space.sum(lines).groups().size == 3
 }
 
+test "amounts aren't added up where a failure is sure to hide them" {
+  space = numbered_space(31)
+  risky = line_on(space, 30, j => j).map(j => if j < 3 { fail Problem.no_permit } else { j })
+  other = each(
+    line_on(space, 30, j => j).map(j => if j == 3 { fail Problem.no_permit } else { j }),
+    space.constant(0).settle([("30", "1")]),
+  )
+
+  lines = each([risky, other] + powers(space), powers(space) + [risky, other])
+  expect space.sum(lines).groups().map(group => group.outcome) == [:failed(:no_permit)]
+}
+
+test "nor where an infinity is" {
+  space = numbered_space(31)
+  barred = line_on(space, 30, j => if j == 1 { -F64.infinity() } else { F64.infinity() })
+  lines = [barred] + powers(space).map(line => line.map(n => F64(n)))
+  expect space.sum(lines).groups().map(group => group.outcome.value())
+    == [-F64.infinity(), F64.infinity()]
+}
+
 // Checks a total of three choices' lines in every scenario, against adding up what's picked there.
 fn expect_floats_add_in_order(drawn: [(Int, List<F64>)]) {
   space = numbered_space(3)
