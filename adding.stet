@@ -13,24 +13,89 @@ pub data Added { diagram: Diagram, ends: List<Tally> }
 //
 // `kinds` has a number for each rank, and failures with the same number count as the same.
 pub fn Diagram.add_up(self, ruled_out: Size?, subtotals: Subtotals, kinds: [Size]) -> Added {
+  require subtotals.by_choice.size == @layers.size
+  require every choice, parts in subtotals.by_choice {
+    parts.size == 0 or parts.size == @layers[choice].option_count
+  }
+
+  claim result.diagram.has_choices_of(self) and result.diagram.end_count() == result.ends.size
+  claim every scenario: List<Int> {
+    if @is_scenario(scenario) {
+      @is_tallied(
+        ruled_out,
+        subtotals,
+        kinds,
+        scenario,
+        @layers.size,
+        result.ends,
+        result.diagram.end(scenario),
+      )
+    }
+  }
+
   ceilings = @ceilings(ruled_out, subtotals)
   last_choices = subtotals.last_choices(kinds.size)
   var layers = List<Layer>(), tallies: List<Tally> = [Tally { state: 0, total: subtotals.fixed }]
   for choice, layer in @layers {
-    parts = subtotals.by_choice[choice]
-    first = part_for(parts, 0)
-    if layer.is_skipped() and parts.all(part => part == first) {
-      if first is not :nothing {
-        for edit tally in tallies { tally.total = tally.total.plus(first) }
+    invariant layers.size == choice and is_chain(layers)
+    invariant tallies.size == width(layers, choice) and tallies.size > 0
+    invariant every at in 0..choice { layers[at].option_count == @layers[at].option_count }
+    invariant every scenario: List<Int> {
+      if @is_scenario(scenario) {
+        @is_tallied(
+          ruled_out,
+          subtotals,
+          kinds,
+          scenario,
+          choice,
+          tallies,
+          walk(layers, scenario[..choice]),
+        )
       }
-
-      layers.push(skipped_layer(layer.option_count, tallies.size))
-      continue
     }
 
-    stand_ins = stand_ins_after(choice, last_choices, kinds)
-    (new_layer, later) =
-      layer.add(Outlook { parts, ceilings: ceilings[choice + 1], stand_ins }, tallies)
+    parts = subtotals.by_choice[choice]
+    stand_ins: List<Size> = if layer.passes_over(parts) {
+      []
+    } else {
+      stand_ins_after(choice, last_choices, kinds)
+    }
+
+    outlook = Outlook { parts, ceilings: ceilings[choice + 1], stand_ins }
+    spec before = tallies
+    (new_layer, later) = layer.add(outlook, tallies)
+    prove every scenario: List<Int> {
+      if @is_scenario(scenario) {
+        @is_tallied(
+          ruled_out,
+          subtotals,
+          kinds,
+          scenario,
+          choice + 1,
+          later,
+          walk(layers + [new_layer], scenario[..choice + 1]),
+        )
+      }
+    } by {
+      walk_ignores_later_layers(layers, new_layer, scenario[..choice])
+      one_more_part(
+        self,
+        ruled_out,
+        subtotals,
+        kinds,
+        last_choices,
+        scenario,
+        choice,
+        outlook,
+        new_layer,
+        before,
+        later,
+        walk(layers, scenario[..choice]),
+      )
+      prove walk(layers + [new_layer], scenario[..choice + 1])
+        == leads(new_layer, walk(layers, scenario[..choice]), scenario[choice])
+    }
+
     layers.push(new_layer)
     tallies = later
   }
@@ -38,24 +103,67 @@ pub fn Diagram.add_up(self, ruled_out: Size?, subtotals: Subtotals, kinds: [Size
   Added { diagram: Diagram { layers }, ends: tallies }
 }
 
+// Whether one of some tallies is right for a scenario's first few choices.
+pub spec fn Diagram.is_tallied(
+  self,
+  ruled_out: Size?,
+  subtotals: Subtotals,
+  kinds: [Size],
+  scenario: [Int],
+  depth: Int,
+  tallies: [Tally],
+  at: Int,
+) -> Bool {
+  require 0 <= depth <= scenario.size
+
+  0 <= at < tallies.size
+    and tallies[at].state == walk(@layers, scenario[..depth])
+    and (is_state(ruled_out, @end(scenario))
+      or subtotals.is_completed(tallies[at].total, kinds, scenario, depth))
+}
+
 // Returns a ceiling for each state at each depth: every way on from it that remains meets a part
 // whose rank is no higher. It's -1 if no way remains.
 fn Diagram.ceilings(self, ruled_out: Size?, subtotals: Subtotals) -> List<Frozen<List<Int>>> {
+  proved require subtotals.by_choice.size == @layers.size
+
+  claim result.size == @layers.size + 1
+  claim every depth in 0..result.size { @are_ceilings(result[depth], ruled_out, subtotals, depth) }
+
   at_ends = List.filled_by(@end_count(), end => if ruled_out == end { -1 } else { finite_rank })
   var ceilings = List.filled(@layers.size + 1, Frozen.of(at_ends))
   for choice, layer in reverse @layers {
-    ceilings[choice] = layer.ceilings_before(subtotals.by_choice[choice], ceilings[choice + 1])
+    invariant ceilings.size == @layers.size + 1
+    invariant every depth in choice..ceilings.size {
+      @are_ceilings(ceilings[depth], ruled_out, subtotals, depth)
+    }
+
+    before = layer.ceilings_before(subtotals.by_choice[choice], ceilings[choice + 1])
+    proof one_more_ceiling(self, ruled_out, subtotals, choice, before, ceilings[choice + 1])
+    ceilings[choice] = before
   }
 
   ceilings
 }
 
 fn Layer.ceilings_before(self, parts: [Part], after: Frozen<List<Int>>) -> Frozen<List<Int>> {
+  proved require after.size == @next_state_count
+
+  claim result.size == @state_count and bound_rows(self, parts, result, after, @state_count)
+
   if @is_skipped() and parts.all(part => part.rank() == finite_rank) { return after }
 
   var before = List.filled(@state_count, -1)
   for state in 0..@state_count {
+    invariant before.size == @state_count and bound_rows(self, parts, before, after, state)
+
     for option in 0..@option_count {
+      invariant before.size == @state_count and bound_rows(self, parts, before, after, state)
+      invariant every earlier in 0..option {
+        min(part_at(parts, earlier).failure_rank(), after[leads(self, state, earlier)])
+          <= before[state]
+      }
+
       ceiling = min(part_for(parts, option).rank(), after[@step(state, option)])
       before[state] = max(before[state], ceiling)
     }
@@ -67,11 +175,43 @@ fn Layer.ceilings_before(self, parts: [Part], after: Frozen<List<Int>>) -> Froze
 // One choice's subtotal, and what's known of the choices after it.
 data Outlook { parts: List<Part>, ceilings: Frozen<List<Int>>, stand_ins: List<Size> }
 
+// Whether a choice makes no difference, either to what remains or to the total.
+fn Layer.passes_over(self, parts: [Part]) -> Bool {
+  @is_skipped() and parts.all(part => part == parts[0])
+}
+
 // Given the tallies before this layer, returns one that adds its choice's parts to them, and the
 // tallies after that.
-fn Layer.add(self, outlook: Outlook, tallies: [Tally]) -> (Layer, List<Tally>) {
+fn Layer.add(self, outlook: Outlook, take tallies: List<Tally>) -> (Layer, List<Tally>) {
+  proved require tallies.size > 0
+  proved require outlook.parts.size == 0 or outlook.parts.size == @option_count
+
+  claim result.0.option_count == @option_count and result.0.state_count == (old tallies).size
+  claim result.0.next_state_count == result.1.size and result.1.size > 0
+  claim is_adding(self, outlook, result.0, old tallies, result.1)
+
+  if @passes_over(outlook.parts) {
+    if outlook.parts.first() is some(part) {
+      tallies = tallies.map(tally => Tally { state: tally.state, total: tally.total.plus(part) })
+    }
+
+    return (skipped_layer(@option_count, tallies.size), tallies)
+  }
+
   var later = Numbering<Tally>(), rows = List<List<Size>>()
-  for tally in tallies { rows.push(@added_row(outlook, tally, edit later)) }
+  for done, tally in tallies {
+    invariant rows.size == done
+    invariant every at in 0..done {
+      is_added_row(self, outlook, tallies[at], rows[at], later.list())
+        and rows[at].size == @option_count
+    }
+
+    invariant every next in 0..later.list().size {
+      any row in rows { row.has(next) }
+    }
+
+    rows.push(@added_row(outlook, tally, edit later))
+  }
 
   layer = Layer {
     option_count: @option_count,
@@ -89,6 +229,13 @@ fn Layer.added_row(
   tally: Tally,
   edit later: Numbering<Tally>,
 ) -> List<Size> {
+  spec known = (old later).list()
+
+  claim result.size == @option_count and is_added_row(self, outlook, tally, result, later.list())
+  claim known.size <= later.list().size
+    and every at in 0..known.size { later.list()[at] == known[at] }
+  claim every next in known.size..later.list().size { result.has(next) }
+
   var row = List<Size>()
   for option in 0..@option_count { row.push(later.number(@tally_after(outlook, tally, option))) }
 
@@ -96,6 +243,8 @@ fn Layer.added_row(
 }
 
 fn Layer.tally_after(self, outlook: Outlook, tally: Tally, option: Size) -> Tally {
+  claim is_next_tally(self, outlook, tally, option, result)
+
   state = @step(tally.state, option)
   total = tally.total.plus(part_for(outlook.parts, option))
   if total.is_hidden_by(outlook.ceilings[state]) { return Tally { state, total: :nothing } }

@@ -12,6 +12,7 @@
 part adding
 part describing
 part picking
+part proofs/adding
 part proofs/counting
 part proofs/describing
 part proofs/diagram
@@ -25,7 +26,10 @@ import splitmix
 
 import ./numbering { Numbering, has_no_repeats, uses_all_below }
 import ./packed { Packed }
-import ./subtotals { Part, Subtotals, finite_rank, part_for, stand_ins_after }
+import ./subtotals {
+  Part, Subtotals, are_stand_ins, finite_rank, infinite_rank, later_ranks_are_marked, option_in,
+  part_at, part_for, stand_ins_after,
+}
 
 pub type Diagram { layers: List<Layer> }
   claim is_chain(@layers)
@@ -70,6 +74,10 @@ pub spec fn Diagram.end(self, scenario: [Int]) -> Int {
   claim if @is_scenario(scenario) { 0 <= result < @end_count() }
 
   walk(@layers, scenario)
+}
+
+pub spec fn Diagram.remains(self, scenario: [Int], ruled_out: Size?) -> Bool {
+  @is_scenario(scenario) and not is_state(ruled_out, @end(scenario))
 }
 
 // Lists every way to take an option for each of the first few choices.
@@ -243,31 +251,87 @@ pub data Decided { choice: Size?, ends: List<Size?> }
 
 // Looks for a choice whose option is enough to tell a scenario's end, unless that's ruled out.
 pub fn Diagram.deciding_choice(self, ruled_out: Size?) -> Decided? {
+  claim every scenario: List<Int> {
+    if result is some(decided) and @remains(scenario, ruled_out) {
+      0 <= option_in(scenario, decided.choice) < decided.ends.size
+        and is_state(decided.ends[option_in(scenario, decided.choice)], @end(scenario))
+    }
+  }
+
   // The one end that's left to each state after the layer, or none if all its ways are ruled out.
   var ends = List<Size?>.filled_by(@end_count(), end => if ruled_out == end { none } else { end })
   for choice, layer in reverse @layers {
-    if layer.is_skipped() { continue }
-    var by_option = List<Size?>.filled(layer.option_count, none), does_option_decide = true
-    var by_state = List<Size?>.filled(layer.state_count, none), does_state_decide = true
-    for state in 0..layer.state_count {
-      for option, next in layer.table.at(state) {
-        end = ends[next] else continue
-        if replace(edit by_option[option], end) is some(other) and other != end {
-          does_option_decide = false
-        }
+    invariant ends.size == width(@layers, choice)
+    invariant every scenario: List<Int> {
+      if @remains(scenario, ruled_out) {
+        is_state(ends[walk(@layers, scenario[..choice])], @end(scenario))
+      }
+    }
 
-        if replace(edit by_state[state], end) is some(other) and other != end {
-          does_state_decide = false
+    proof each_walk_takes_a_step(self, choice)
+    if layer.is_skipped() { continue }
+    (by_option, by_state) = layer.ends_left(ends)
+    if by_option is some(found) { return Decided { choice, ends: found } }
+    ends = try by_state
+  }
+
+  Decided { choice: none, ends }
+}
+
+// Given the end that's left to each state after this layer, returns the one that's left to each
+// option, and to each state before it. Either is none if that isn't enough to tell the end.
+fn Layer.ends_left(self, ends: [Size?]) -> (List<Size?>?, List<Size?>?) {
+  proved require @rows().size > 0 and ends.size == @next_state_count
+
+  claim if result.0 is some(by_option) { by_option.size == @option_count }
+  claim if result.1 is some(by_state) { by_state.size == @state_count }
+  claim every state in 0..@state_count {
+    every option in 0..@option_count {
+      if ends[leads(self, state, option)] is some(end) {
+        (if result.0 is some(by_option) { is_state(by_option[option], end) })
+          and if result.1 is some(by_state) { is_state(by_state[state], end) }
+      }
+    }
+  }
+
+  var by_option = List<Size?>.filled(@option_count, none), does_option_decide = true
+  var by_state = List<Size?>.filled(@state_count, none), does_state_decide = true
+  for state in 0..@state_count {
+    invariant every earlier in 0..state {
+      every option in 0..@option_count {
+        if ends[leads(self, earlier, option)] is some(end) {
+          (not does_option_decide or is_state(by_option[option], end))
+            and (not does_state_decide or is_state(by_state[earlier], end))
         }
       }
     }
 
-    if does_option_decide { return Decided { choice, ends: by_option } }
-    if not does_state_decide { return none }
-    ends = by_state
+    for done, next in @table.at(state) {
+      invariant every earlier in 0..state + 1 {
+        every option in 0..@option_count {
+          if (earlier < state or option < done)
+              and ends[leads(self, earlier, option)] is some(end) {
+            (not does_option_decide or is_state(by_option[option], end))
+              and (not does_state_decide or is_state(by_state[earlier], end))
+          }
+        }
+      }
+
+      end = ends[next] else continue
+      if replace(edit by_option[done], end) is some(other) and other != end {
+        does_option_decide = false
+      }
+
+      if replace(edit by_state[state], end) is some(other) and other != end {
+        does_state_decide = false
+      }
+    }
   }
 
-  Decided { choice: none, ends }
+  (
+    if does_option_decide { by_option } else { none },
+    if does_state_decide { by_state } else { none },
+  )
 }
 
 // Mixes the whole diagram into a hash.

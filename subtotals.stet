@@ -1,11 +1,30 @@
 // What some lines add up to under each option of each choice. It knows nothing of names, or of
 // which scenarios remain.
 
+part proofs/subtotals
+
 // An amount, or a failure. A float is kept as its bits, so that a part can be a key. Failures are
 // ranked in the order of their lines, and the lowest rank wins.
 pub type Part = nothing | whole(i128) | float(u64) | failed(rank: Size)
 
+// It's 0 for a float, so the claims say nothing of their amounts.
+pub spec fn Part.amount(self) -> Int {
+  if self is :whole(amount) { amount } else { 0 }
+}
+
+// It's `infinite_rank` for any amount.
+pub spec fn Part.failure_rank(self) -> Int {
+  if self is :failed(rank) { rank } else { infinite_rank }
+}
+
+pub spec fn Part.is_sum_of(self, a: Part, b: Part) -> Bool {
+  @failure_rank() == min(a.failure_rank(), b.failure_rank())
+    and (self is :failed(_) or @amount() == a.amount() + b.amount())
+}
+
 pub fn Part.plus(self, other: Part) -> Part {
+  claim result.is_sum_of(self, other)
+
   match (self, other) {
     (:failed(a), :failed(b)) => :failed(min(a, b))
     (:failed(_), _) | (_, :nothing) => self
@@ -28,7 +47,7 @@ pub fn Part.f64(self) -> F64 {
 }
 
 // Amounts rank after every failure. An infinity or a NaN hides a finite amount, as a failure does.
-pub const infinite_rank = Size.max_items() + 1
+pub const infinite_rank = Size.largest() + 1
 pub const finite_rank = infinite_rank + 1
 
 pub fn Part.rank(self) -> Int {
@@ -51,12 +70,94 @@ pub type Subtotals {
   pub readonly by_choice: List<List<Part>>,
 }
 
+// The lowest rank among a scenario's parts, or `infinite_rank` if none has failed.
+pub spec fn Subtotals.rank_in(self, scenario: [Int]) -> Int {
+  min(@fixed.failure_rank(), @rank_from(scenario, 0))
+}
+
+pub spec fn Subtotals.amount_in(self, scenario: [Int]) -> Int {
+  @fixed.amount() + @amount_from(scenario, 0)
+}
+
+// These two are about the parts of one choice and those after it.
+pub spec fn Subtotals.rank_from(self, scenario: [Int], choice: Int) -> Int {
+  decreases @by_choice.size - choice
+
+  claim 0 <= result <= infinite_rank
+
+  if choice < 0 or choice >= @by_choice.size { return infinite_rank }
+  min(@part_in(scenario, choice).failure_rank(), @rank_from(scenario, choice + 1))
+}
+
+pub spec fn Subtotals.amount_from(self, scenario: [Int], choice: Int) -> Int {
+  decreases @by_choice.size - choice
+
+  if choice < 0 or choice >= @by_choice.size { return 0 }
+  @part_in(scenario, choice).amount() + @amount_from(scenario, choice + 1)
+}
+
+pub spec fn Subtotals.part_in(self, scenario: [Int], choice: Int) -> Part {
+  require 0 <= choice < @by_choice.size
+
+  if choice < scenario.size { part_at(@by_choice[choice], scenario[choice]) } else { :nothing }
+}
+
+pub spec fn part_at(parts: [Part], option: Int) -> Part {
+  if 0 <= option < parts.size { parts[option] } else { :nothing }
+}
+
+// Whether a total, with the parts from one choice on, has a scenario's amount or its kind of
+// failure.
+pub spec fn Subtotals.is_completed(
+  self,
+  total: Part,
+  kinds: [Size],
+  scenario: [Int],
+  choice: Int,
+) -> Bool {
+  rank = min(total.failure_rank(), @rank_from(scenario, choice))
+  wanted = @rank_in(scenario)
+  if wanted == infinite_rank {
+    rank == infinite_rank
+      and total.amount() + @amount_from(scenario, choice) == @amount_in(scenario)
+  } else {
+    rank < infinite_rank and kinds.get(rank) == kinds.get(wanted)
+  }
+}
+
+// A scenario's option for a choice, or 0 if there's no choice.
+pub spec fn option_in(scenario: [Int], choice: Size?) -> Int {
+  if choice is some(at) { scenario.get(at) else -1 } else { 0 }
+}
+
 pub fn Subtotals.new(choice_count: Size) -> Subtotals {
+  claim result.by_choice.size == choice_count
+  claim every scenario: List<Int> {
+    result.rank_in(scenario) == infinite_rank and result.amount_in(scenario) == 0
+  } by {
+    no_parts_give_nothing(result, scenario, 0)
+  }
+
   Subtotals { fixed: :nothing, by_choice: List.filled(choice_count, List<Part>()) }
 }
 
 // Adds a line, which has a part for each of a choice's options, or just one if it has no choice.
 pub fn Subtotals.add(edit self, choice: Size?, parts: [Part]) {
+  spec before = old self
+
+  claim @by_choice.size == before.by_choice.size
+  claim every scenario: List<Int> {
+    if 0 <= option_in(scenario, choice) < parts.size {
+      @adds(before, parts[option_in(scenario, choice)], scenario)
+    }
+  } by {
+    if choice is some(at) {
+      one_part_changes(before, self, at, parts[scenario[at]], scenario, 0)
+    } else {
+      one_part_changes(before, self, -1, :nothing, scenario, 0)
+    }
+  }
+
   if choice is some(at) {
     earlier = @by_choice[at]
     @by_choice[at] =
@@ -66,16 +167,44 @@ pub fn Subtotals.add(edit self, choice: Size?, parts: [Part]) {
   }
 }
 
+pub spec fn Subtotals.adds(self, before: Subtotals, part: Part, scenario: [Int]) -> Bool {
+  @rank_in(scenario) == min(before.rank_in(scenario), part.failure_rank())
+    and if @rank_in(scenario) == infinite_rank {
+      @amount_in(scenario) == before.amount_in(scenario) + part.amount()
+    }
+}
+
 // Returns an option's part, among one choice's.
 pub fn part_for(parts: [Part], option: Size) -> Part {
+  claim result == part_at(parts, option)
+
   if parts.is_empty() { :nothing } else { parts[option] }
+}
+
+pub spec fn Subtotals.are_last_choices(self, last_choices: [Size], choice_count: Int) -> Bool {
+  choice_count <= @by_choice.size and every choice in 0..choice_count {
+    every option in 0..@by_choice[choice].size {
+      if @by_choice[choice][option] is :failed(rank) {
+        rank < last_choices.size and last_choices[rank] >= choice
+      }
+    }
+  }
 }
 
 // Returns the last choice whose subtotal has each rank of failure, or 0 if none does.
 pub fn Subtotals.last_choices(self, rank_count: Size) -> List<Size> {
+  claim result.size == rank_count and @are_last_choices(result, @by_choice.size)
+
   var last_choices = List<Size>.filled(rank_count, 0)
   for choice, parts in @by_choice {
-    for part in parts {
+    invariant last_choices.size == rank_count and @are_last_choices(last_choices, choice)
+
+    for done, part in parts {
+      invariant last_choices.size == rank_count and @are_last_choices(last_choices, choice)
+      invariant every option in 0..done {
+        if parts[option] is :failed(rank) { rank < rank_count and last_choices[rank] >= choice }
+      }
+
       if part is :failed(rank) { last_choices[rank] = choice }
     }
   }
@@ -83,14 +212,39 @@ pub fn Subtotals.last_choices(self, rank_count: Size) -> List<Size> {
   last_choices
 }
 
+pub spec fn are_stand_ins(
+  stand_ins: [Size],
+  choice: Int,
+  last_choices: [Size],
+  kinds: [Size],
+) -> Bool {
+  stand_ins.size <= kinds.size
+    and stand_ins.size <= last_choices.size
+    and every rank in 0..stand_ins.size {
+      stand_ins[rank] <= rank
+        and kinds[stand_ins[rank]] == kinds[rank]
+        and every other in stand_ins[rank]..rank {
+          last_choices[other] <= choice or kinds[other] == kinds[rank]
+        }
+    }
+}
+
 // Returns the lowest rank that can stand in for each one, once a choice has been made. It has the
 // same kind of failure, and so has every rank between them that a later choice can still bring.
 // Otherwise each line that fails would need its own state, even if they all fail alike.
 pub fn stand_ins_after(choice: Size, last_choices: [Size], kinds: [Size]) -> List<Size> {
+  claim are_stand_ins(result, choice, last_choices, kinds)
+
   var stand_ins = List<Size>()
   var last_of_kind = List<Size?>.filled(kinds.size, none)
   var last_to_come = 0
   for rank, kind in kinds {
+    invariant stand_ins.size == rank and are_stand_ins(stand_ins, choice, last_choices, kinds)
+    invariant every other in 0..rank { other <= last_to_come or last_choices[other] <= choice }
+    invariant every own, last in last_of_kind {
+      if last is some(like) { like < rank and kinds[like] == own }
+    }
+
     earlier = replace(edit last_of_kind[kind], rank)
     stand_ins.push(
       if earlier is some(like) and like >= last_to_come { stand_ins[like] } else { rank }

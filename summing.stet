@@ -115,12 +115,22 @@ fn add_by_choice<T: Term, E: Key + Copy + Owned>(
 
   claim if result is some(total) { total.adds_up(lines, space) }
 
+  proof one_identity_is_one_number<T>()
   (by_choice, failures) = try subtotals_of(space, lines, to_part)
   remaining = remaining_in_all(space, lines)
   kinds = numbering.number_all(failures).numbers
   added = remaining.diagram.add_up(remaining.ruled_out, by_choice, kinds)
   var ends = Ends<T, E>()
-  for tally in added.ends {
+  for done, tally in added.ends {
+    invariant ends.size() == done
+    invariant every end in 0..done {
+      if remaining.ruled_out == added.ends[end].state {
+        ends.at(end) is :ruled_out
+      } else {
+        ends.at(end).is_part(added.ends[end].total, failures)
+      }
+    }
+
     ends.push(match tally.total {
       _ if remaining.ruled_out == tally.state => :ruled_out
       :failed(rank) => :failed(failures[rank])
@@ -128,7 +138,28 @@ fn add_by_choice<T: Term, E: Key + Copy + Owned>(
     })
   }
 
-  collapse(space, added.diagram, ends)
+  total = collapse(space, added.diagram, ends)
+  prove every scenario: List<Int> {
+    if space.is_scenario(scenario) { total.at(scenario).is_total_of(lines, scenario) }
+  } by {
+    end = added.diagram.end(scenario)
+    prove scenario[..scenario.size] == scenario
+    prove remaining.diagram.is_scenario(scenario)
+      and added.ends[end].state == remaining.diagram.end(scenario)
+    if remaining.at(scenario) is not :ruled_out {
+      completed_parts_add_up(
+        total.at(scenario),
+        added.ends[end].total,
+        by_choice,
+        failures,
+        kinds,
+        lines,
+        scenario,
+      )
+    }
+  }
+
+  total
 }
 
 // Returns the lines' subtotals, and their failures by rank, if each line depends on one choice.
@@ -137,15 +168,42 @@ fn subtotals_of<T: Term, E: Key + Copy + Owned>(
   lines: [Varying<T, E>],
   to_part: fn(T) -> Part,
 ) -> (Subtotals, List<E>)? {
+  proved require space.holds(lines)
+
+  claim if result is some(found) { found.0.by_choice.size == space.choice_count() }
+  claim every scenario: List<Int> {
+    if result is some(found) and space.is_scenario(scenario) {
+      are_subtotals_of(found.0, found.1, lines, scenario)
+    }
+  }
+
   var by_choice = Subtotals(space.choices.by_name.size), failures = List<E>()
-  for line in lines {
+  for done, line in lines {
+    invariant by_choice.by_choice.size == space.choice_count()
+    invariant every scenario: List<Int> {
+      if space.is_scenario(scenario) {
+        are_subtotals_of(by_choice, failures, lines[..done], scenario)
+      }
+    }
+
+    spec before = by_choice
+    spec known = failures
     decided = try line.diagram.deciding_choice(line.ruled_out)
-    parts = line.parts(to_part, edit failures)
-    by_choice.add(decided.choice, decided.ends.map(end => if end is some(own) {
-      parts[own]
-    } else {
-      :nothing
-    }))
+    by_end = line.parts(to_part, edit failures)
+    parts = decided.ends.map(end => if end is some(own) { by_end[own] } else { Part.nothing })
+    by_choice.add(decided.choice, parts)
+    prove every scenario: List<Int> {
+      if space.is_scenario(scenario) {
+        are_subtotals_of(by_choice, failures, lines[..done + 1], scenario)
+      }
+    } by {
+      if line.at(scenario) is not :ruled_out {
+        prove line.diagram.remains(scenario, line.ruled_out)
+        part = by_end[line.diagram.end(scenario)]
+        prove parts[subtotals.option_in(scenario, decided.choice)] == part
+        one_more_line(before, known, by_choice, failures, part, lines, done, scenario)
+      }
+    }
   }
 
   (by_choice, failures)
@@ -153,8 +211,24 @@ fn subtotals_of<T: Term, E: Key + Copy + Owned>(
 
 // Returns a part for each end. This line's failures rank after those that are already listed.
 fn Varying.parts<T: Term, E>(self, to_part: fn(T) -> Part, edit failures: List<E>) -> List<Part> {
+  spec known = old failures
+
+  claim result.size == @outcomes.size and known.size <= failures.size
+  claim every rank in 0..known.size { failures[rank] == known[rank] }
+  claim every end, part in result {
+    @outcomes[end] is :ruled_out
+      or (@outcomes[end].is_part(part, failures) and part.failure_rank() >= known.size)
+  }
+
   var parts = List<Part>()
-  for status in @outcomes {
+  for done, status in @outcomes {
+    invariant parts.size == done and known.size <= failures.size
+    invariant every rank in 0..known.size { failures[rank] == known[rank] }
+    invariant every end, part in parts {
+      @outcomes[end] is :ruled_out
+        or (@outcomes[end].is_part(part, failures) and part.failure_rank() >= known.size)
+    }
+
     match status {
       :ok(amount) => parts.push(to_part(amount))
       :failed(failure) => {
@@ -177,23 +251,58 @@ fn remaining_in_all<T: Term, E: Key + Copy + Owned>(
   space: Space<E>,
   lines: [Varying<T, E>],
 ) -> Varying<Int, E> {
-  var rules = Map<u64, Varying<Int, E>>()
-  for line in lines {
+  proved require space.holds(lines)
+
+  claim identical(result.space, space)
+  claim every scenario: List<Int> {
+    if space.is_scenario(scenario) {
+      result.remains(scenario) == every line in lines { line.remains(scenario) }
+    }
+  }
+
+  var rules = List<Varying<Int, E>>(), keys = numbering.Numbering<u64>()
+  for done, line in lines {
+    invariant every scenario: List<Int> {
+      if space.is_scenario(scenario) {
+        (every rule in rules { rule.remains(scenario) })
+          == every earlier in 0..done { lines[earlier].remains(scenario) }
+      }
+    }
+
     if line.ruled_out is none { continue }
     rule = line.remaining()
     key = if rule.diagram.only_consulted() is some(choice) { u64(choice) } else { rule.fingerprint }
-    rules[key] = if rules.get(key) is some(like) { like.plus(rule) } else { rule }
+    at = keys.number(key)
+    if at < rules.size { rules[at] = rules[at].plus(rule) } else { rules.push(rule) }
   }
 
   var remaining = space.constant(0)
-  for _, rule in rules { remaining = remaining.plus(rule) }
+  for done, rule in rules {
+    invariant identical(remaining.space, space)
+    invariant every scenario: List<Int> {
+      if space.is_scenario(scenario) {
+        remaining.remains(scenario) == every earlier in 0..done { rules[earlier].remains(scenario) }
+      }
+    }
+
+    remaining = remaining.plus(rule)
+  }
+
   remaining
 }
 
 // Returns 0 in the scenarios that remain.
 fn Varying.remaining(self) -> Varying<Int, E> {
+  claim identical(result.space, @space)
+  claim every scenario: List<Int> { result.remains(scenario) == @remains(scenario) }
+
   var ends = Ends<Int, E>()
-  for status in @outcomes {
+  for done, status in @outcomes {
+    invariant ends.size() == done
+    invariant every end in 0..done {
+      (ends.at(end) is :ruled_out) == (@outcomes[end] is :ruled_out)
+    }
+
     ends.push(if status is :ruled_out { :ruled_out } else { :ok(0) })
   }
 

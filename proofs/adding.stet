@@ -1,0 +1,157 @@
+// Why dropping a hidden total, or lowering a failure's rank, changes no scenario's result.
+
+part of diagram
+
+spec fn Diagram.are_ceilings(
+  self,
+  ceilings: [Int],
+  ruled_out: Size?,
+  subtotals: Subtotals,
+  depth: Int,
+) -> Bool {
+  0 <= depth <= @layers.size
+    and ceilings.size == width(@layers, depth)
+    and every scenario: List<Int> {
+      if @remains(scenario, ruled_out) {
+        subtotals.rank_from(scenario, depth) <= ceilings[walk(@layers, scenario[..depth])]
+      }
+    }
+}
+
+// Whether the first few states' ceilings hold for each of their options.
+spec fn bound_rows(layer: Layer, parts: [Part], before: [Int], after: [Int], count: Int) -> Bool {
+  count <= before.size and every state in 0..count {
+    every option in 0..layer.option_count {
+      0 <= leads(layer, state, option) < after.size
+        and min(part_at(parts, option).failure_rank(), after[leads(layer, state, option)])
+          <= before[state]
+    }
+  }
+}
+
+proof fn one_more_ceiling(
+  diagram: Diagram,
+  ruled_out: Size?,
+  subtotals: Subtotals,
+  choice: Size,
+  before: [Int],
+  after: [Int],
+) {
+  require choice < diagram.layers.size, subtotals.by_choice.size == diagram.layers.size
+  require before.size == diagram.layers[choice].state_count
+  require diagram.are_ceilings(after, ruled_out, subtotals, choice + 1)
+  require bound_rows(
+    diagram.layers[choice],
+    subtotals.by_choice[choice],
+    before,
+    after,
+    before.size,
+  )
+
+  claim diagram.are_ceilings(before, ruled_out, subtotals, choice)
+
+  each_walk_takes_a_step(diagram, choice)
+}
+
+// The next total is the sum, or nothing if a failure is sure to beat that, or a failure's stand-in.
+spec fn is_next_tally(
+  layer: Layer,
+  outlook: Outlook,
+  tally: Tally,
+  option: Int,
+  next: Tally,
+) -> Bool {
+  part = part_at(outlook.parts, option)
+  rank = min(tally.total.failure_rank(), part.failure_rank())
+  next.state == leads(layer, tally.state, option)
+    and (next.total.is_sum_of(tally.total, part)
+      or (next.total is :nothing
+        and next.state < outlook.ceilings.size
+        and outlook.ceilings[next.state] < rank)
+      or (next.total is :failed(own)
+        and rank < infinite_rank
+        and rank < outlook.stand_ins.size
+        and own == outlook.stand_ins[rank]))
+}
+
+spec fn is_added_row(
+  layer: Layer,
+  outlook: Outlook,
+  tally: Tally,
+  row: [Size],
+  after: [Tally],
+) -> Bool {
+  every option in 0..row.size {
+    row[option] < after.size and is_next_tally(layer, outlook, tally, option, after[row[option]])
+  }
+}
+
+spec fn is_adding(
+  layer: Layer,
+  outlook: Outlook,
+  added: Layer,
+  before: [Tally],
+  after: [Tally],
+) -> Bool {
+  every state in 0..before.size {
+    every option in 0..layer.option_count {
+      0 <= leads(added, state, option) < after.size
+        and is_next_tally(layer, outlook, before[state], option, after[leads(added, state, option)])
+    }
+  }
+}
+
+proof fn walk_ignores_later_layers(layers: [Layer], later: Layer, path: [Int]) {
+  require path.size <= layers.size
+  decreases path.size
+
+  claim walk(layers + [later], path) == walk(layers, path)
+
+  if path.size > 0 {
+    walk_ignores_later_layers(layers, later, path[..path.size - 1])
+  }
+}
+
+proof fn one_more_part(
+  diagram: Diagram,
+  ruled_out: Size?,
+  subtotals: Subtotals,
+  kinds: [Size],
+  last_choices: [Size],
+  scenario: [Int],
+  choice: Size,
+  outlook: Outlook,
+  added: Layer,
+  before: [Tally],
+  after: [Tally],
+  at: Int,
+) {
+  require diagram.is_scenario(scenario), choice < diagram.layers.size
+  require subtotals.by_choice.size == diagram.layers.size,
+    outlook.parts == subtotals.by_choice[choice]
+  require diagram.are_ceilings(outlook.ceilings, ruled_out, subtotals, choice + 1)
+  require subtotals.are_last_choices(last_choices, subtotals.by_choice.size)
+  require are_stand_ins(outlook.stand_ins, choice, last_choices, kinds)
+  require is_adding(diagram.layers[choice], outlook, added, before, after)
+  require diagram.is_tallied(ruled_out, subtotals, kinds, scenario, choice, before, at)
+
+  claim diagram.is_tallied(
+    ruled_out,
+    subtotals,
+    kinds,
+    scenario,
+    choice + 1,
+    after,
+    leads(added, at, scenario[choice]),
+  )
+
+  each_walk_takes_a_step(diagram, choice)
+  later_ranks_are_marked(subtotals, last_choices, scenario, choice + 1)
+  next = after[leads(added, at, scenario[choice])]
+  prove is_next_tally(diagram.layers[choice], outlook, before[at], scenario[choice], next)
+  prove next.state == walk(diagram.layers, scenario[..choice + 1])
+  if diagram.remains(scenario, ruled_out) {
+    prove subtotals.rank_from(scenario, choice + 1) <= outlook.ceilings[next.state]
+    prove subtotals.is_completed(next.total, kinds, scenario, choice + 1)
+  }
+}
