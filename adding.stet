@@ -92,8 +92,6 @@ pub fn Diagram.add_up(self, ruled_out: Size?, subtotals: Subtotals, kinds: [Size
         later,
         walk(layers, scenario[..choice]),
       )
-      prove walk(layers + [new_layer], scenario[..choice + 1])
-        == leads(new_layer, walk(layers, scenario[..choice]), scenario[choice])
     }
 
     layers.push(new_layer)
@@ -133,7 +131,6 @@ fn Diagram.ceilings(self, ruled_out: Size?, subtotals: Subtotals) -> List<Frozen
   at_ends = List.filled_by(@end_count(), end => if ruled_out == end { -1 } else { finite_rank })
   var ceilings = List.filled(@layers.size + 1, Frozen.of(at_ends))
   for choice, layer in reverse @layers {
-    invariant ceilings.size == @layers.size + 1
     invariant every depth in choice..ceilings.size {
       @are_ceilings(ceilings[depth], ruled_out, subtotals, depth)
     }
@@ -155,10 +152,7 @@ fn Layer.ceilings_before(self, parts: [Part], after: Frozen<List<Int>>) -> Froze
 
   var before = List.filled(@state_count, -1)
   for state in 0..@state_count {
-    invariant before.size == @state_count and bound_rows(self, parts, before, after, state)
-
     for option in 0..@option_count {
-      invariant before.size == @state_count and bound_rows(self, parts, before, after, state)
       invariant every earlier in 0..option {
         min(part_at(parts, earlier).failure_rank(), after[leads(self, state, earlier)])
           <= before[state]

@@ -186,7 +186,6 @@ fn Layer.forks(self, starts: [Start], dead: Size?, limit: Int) -> List<(Size, Si
   for at, start in starts {
     invariant @are_forks(starts, dead, forks) and forks.size >= at
     invariant every fork in forks { fork.0 < at }
-    invariant every earlier in 0..at { @has_forks_of(starts, earlier, dead, forks) }
 
     ways = ways_on[start.state]
     spec before = forks

@@ -268,7 +268,6 @@ pub fn Diagram.deciding_choice(self, ruled_out: Size?) -> Decided? {
       }
     }
 
-    proof each_walk_takes_a_step(self, choice)
     if layer.is_skipped() { continue }
     (by_option, by_state) = layer.ends_left(ends)
     if by_option is some(found) { return Decided { choice, ends: found } }
@@ -297,15 +296,6 @@ fn Layer.ends_left(self, ends: [Size?]) -> (List<Size?>?, List<Size?>?) {
   var by_option = List<Size?>.filled(@option_count, none), does_option_decide = true
   var by_state = List<Size?>.filled(@state_count, none), does_state_decide = true
   for state in 0..@state_count {
-    invariant every earlier in 0..state {
-      every option in 0..@option_count {
-        if ends[leads(self, earlier, option)] is some(end) {
-          (not does_option_decide or is_state(by_option[option], end))
-            and (not does_state_decide or is_state(by_state[earlier], end))
-        }
-      }
-    }
-
     for done, next in @table.at(state) {
       invariant every earlier in 0..state + 1 {
         every option in 0..@option_count {

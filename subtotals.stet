@@ -134,8 +134,6 @@ pub fn Subtotals.new(choice_count: Size) -> Subtotals {
   claim result.by_choice.size == choice_count
   claim every scenario: List<Int> {
     result.rank_in(scenario) == infinite_rank and result.amount_in(scenario) == 0
-  } by {
-    no_parts_give_nothing(result, scenario, 0)
   }
 
   Subtotals { fixed: :nothing, by_choice: List.filled(choice_count, List<Part>()) }
@@ -153,8 +151,6 @@ pub fn Subtotals.add(edit self, choice: Size?, parts: [Part]) {
   } by {
     if choice is some(at) {
       one_part_changes(before, self, at, parts[scenario[at]], scenario, 0)
-    } else {
-      one_part_changes(before, self, -1, :nothing, scenario, 0)
     }
   }
 
@@ -197,14 +193,7 @@ pub fn Subtotals.last_choices(self, rank_count: Size) -> List<Size> {
 
   var last_choices = List<Size>.filled(rank_count, 0)
   for choice, parts in @by_choice {
-    invariant last_choices.size == rank_count and @are_last_choices(last_choices, choice)
-
-    for done, part in parts {
-      invariant last_choices.size == rank_count and @are_last_choices(last_choices, choice)
-      invariant every option in 0..done {
-        if parts[option] is :failed(rank) { rank < rank_count and last_choices[rank] >= choice }
-      }
-
+    for part in parts {
       if part is :failed(rank) { last_choices[rank] = choice }
     }
   }
@@ -239,7 +228,6 @@ pub fn stand_ins_after(choice: Size, last_choices: [Size], kinds: [Size]) -> Lis
   var last_of_kind = List<Size?>.filled(kinds.size, none)
   var last_to_come = 0
   for rank, kind in kinds {
-    invariant stand_ins.size == rank and are_stand_ins(stand_ins, choice, last_choices, kinds)
     invariant every other in 0..rank { other <= last_to_come or last_choices[other] <= choice }
     invariant every own, last in last_of_kind {
       if last is some(like) { like < rank and kinds[like] == own }

@@ -223,11 +223,6 @@ fn Varying.parts<T: Term, E>(self, to_part: fn(T) -> Part, edit failures: List<E
   var parts = List<Part>()
   for done, status in @outcomes {
     invariant parts.size == done and known.size <= failures.size
-    invariant every rank in 0..known.size { failures[rank] == known[rank] }
-    invariant every end, part in parts {
-      @outcomes[end] is :ruled_out
-        or (@outcomes[end].is_part(part, failures) and part.failure_rank() >= known.size)
-    }
 
     match status {
       :ok(amount) => parts.push(to_part(amount))

@@ -49,8 +49,6 @@ proof fn one_more_ceiling(
   )
 
   claim diagram.are_ceilings(before, ruled_out, subtotals, choice)
-
-  each_walk_takes_a_step(diagram, choice)
 }
 
 // The next total is the sum, or nothing if a failure is sure to beat that, or a failure's stand-in.
@@ -145,13 +143,11 @@ proof fn one_more_part(
     leads(added, at, scenario[choice]),
   )
 
-  each_walk_takes_a_step(diagram, choice)
   later_ranks_are_marked(subtotals, last_choices, scenario, choice + 1)
   next = after[leads(added, at, scenario[choice])]
   prove is_next_tally(diagram.layers[choice], outlook, before[at], scenario[choice], next)
-  prove next.state == walk(diagram.layers, scenario[..choice + 1])
   if diagram.remains(scenario, ruled_out) {
+    // So a total that the ceiling hides is beaten by one of this scenario's later parts.
     prove subtotals.rank_from(scenario, choice + 1) <= outlook.ceilings[next.state]
-    prove subtotals.is_completed(next.total, kinds, scenario, choice + 1)
   }
 }

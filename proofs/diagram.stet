@@ -36,20 +36,6 @@ spec fn walk(layers: [Layer], path: [Int]) -> Int {
   leads(layers[last], walk(layers, path[..last]), path[last])
 }
 
-proof fn each_walk_takes_a_step(diagram: Diagram, choice: Size) {
-  require choice < diagram.layers.size
-
-  spec layers = diagram.layers
-
-  claim every scenario: List<Int> {
-    if diagram.is_scenario(scenario) {
-      0 <= walk(layers, scenario[..choice]) < layers[choice].state_count
-        and walk(layers, scenario[..choice + 1])
-          == leads(layers[choice], walk(layers, scenario[..choice]), scenario[choice])
-    }
-  }
-}
-
 spec fn is_minimal_layer(layer: Layer) -> Bool {
   has_no_repeats(layer.rows())
     and (layer.rows().size == 0 or any row in layer.rows() {

@@ -158,11 +158,7 @@ proof fn parted_scenarios_share_a_row(
 
   claim any_row_clashes(diagram.layers, dead, choice)
 
-  layers = diagram.layers
   parted_states_clash(diagram, dead, first, second, choice, choice + 1)
-  prove first[..choice] == second[..choice] and is_path(layers, first[..choice])
-  state = walk(layers, first[..choice])
-  prove walk(layers, first[..choice + 1]) == leads(layers[choice], state, first[choice])
 }
 
 proof fn clashing_row_parts_scenarios(diagram: Diagram, dead: [Size?], choice: Int, state: Int) {

@@ -2,16 +2,6 @@
 
 part of subtotals
 
-proof fn no_parts_give_nothing(subtotals: Subtotals, scenario: [Int], first: Int) {
-  require first >= 0, every parts in subtotals.by_choice { parts.size == 0 }
-  decreases subtotals.by_choice.size - first
-
-  claim subtotals.rank_from(scenario, first) == infinite_rank
-  claim subtotals.amount_from(scenario, first) == 0
-
-  if first < subtotals.by_choice.size { no_parts_give_nothing(subtotals, scenario, first + 1) }
-}
-
 // A part is added for one choice, or for none if that's -1.
 proof fn one_part_changes(
   before: Subtotals,
