@@ -11,6 +11,8 @@ type Line = Varying<Int, NoQuote>
 
 fn main() {
   check_narrowed_lines()
+  check_hidden_amounts()
+  check_ruled_out_failures()
   check_own_failures()
   for gaps in [Gaps.one_failure, :two_failures] { check_shared_failures(gaps) }
   for position in [0, 100, 200] { check_many_options(100, position, 2s) }
@@ -207,6 +209,31 @@ fn check_drawn_rules(edit rng: random.Rng) {
   }
 
   expect_pace_of_loop("{lines.size} narrowed lines", space, lines)
+}
+
+// Returns lines whose rules take 19,683 states, between the first nine choices and nine later ones.
+fn far_rules(space: Plans, later: Int) -> List<Line> {
+  List.filled_by(9, i => space.constant(1).narrow(differ(space, i, later + i)))
+}
+
+// The first line always fails, so the total doesn't depend on the 20 wide choices.
+fn check_hidden_amounts() {
+  space = plans(List.filled(9, 3) + List.filled(20, 200) + List.filled(9, 3))
+  unquoted = quote_on(space, 0, 3, 0, _ => none)
+  hidden = List.filled_by(20, i => line_on(space, 9 + i, 200, at => at % 2))
+  expect_pace_of_loop("20 lines after a failure", space, [unquoted] + hidden + far_rules(space, 29))
+}
+
+// The first choice's failures are all alike, and those listed between them are ruled out.
+fn check_ruled_out_failures() {
+  space = plans([1000] + List.filled(100, 200) + [1000])
+  quotes = List.filled_by(1998, i => {
+    quote_on(space, i % 2 * 101, 1000, i % 2, at => if at == i / 2 { none } else { 0 })
+  })
+
+  extras = List.filled_by(100, i => line_on(space, 1 + i, 200, at => at % 2))
+  lines = [settled(space.constant(0), [(101, 999)])] + quotes + extras
+  expect_pace_of_loop("999 failures that are ruled out", space, lines)
 }
 
 // What a line has in place of an amount, under one of its options.
