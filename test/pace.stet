@@ -27,6 +27,10 @@ fn main() {
     check_drawn_cap(edit rng, position, [40 + rng.below(40)])
     check_drawn_cap(edit rng, position, [20 + rng.below(20), 2 + rng.below(2)])
   }
+
+  for hiding in Hiding.all {
+    for _ in 0..3 { check_drawn_hiding(edit rng, hiding) }
+  }
 }
 
 // Does some work within limits, and returns its answer and the time that it took.
@@ -234,6 +238,39 @@ fn check_ruled_out_failures() {
   extras = List.filled_by(100, i => line_on(space, 1 + i, 200, at => at % 2))
   lines = [settled(space.constant(0), [(101, 999)])] + quotes + extras
   expect_pace_of_loop("999 failures that are ruled out", space, lines)
+}
+
+// Why some lines make no difference to the total.
+type Hiding = refunds | earlier_failure | later_failure | like_failure | settled_failure
+
+// Lines on wide choices are hidden, and then the total is made large by rules or by amounts.
+fn check_drawn_hiding(edit rng: random.Rng, hiding: Hiding) {
+  option_counts = List.filled_by(10 + rng.below(10), _ => 100 + rng.below(200))
+  later = 9 + option_counts.size
+  space = plans(List.filled(9, 3) + option_counts + List.filled(10, 3))
+  has_gaps = hiding is :earlier_failure | :like_failure
+  hidden = List.filled_by(option_counts.size, i => {
+    prices = List.filled_by(option_counts[i], _ => rng.below(4))
+    quote_on(space, 9 + i, prices.size, 0, at => {
+      if has_gaps and prices[at] == 0 { none } else { prices[at] }
+    })
+  })
+
+  risky = quote_on(space, later + 9, 3, 0, at => if at == 0 { none } else { 0 })
+  lines = match hiding {
+    :refunds => hidden + hidden.map(line => line.map(amount => 5 - amount))
+    :earlier_failure => [quote_on(space, 0, 3, 1, _ => none)] + hidden
+    :later_failure | :like_failure => hidden + [quote_on(space, 0, 3, 0, _ => none)]
+    :settled_failure => hidden + [risky, settled(space.constant(0), [(later + 9, 0)])]
+  }
+
+  large = if rng.below(3) == 0 {
+    List.filled_by(9, i => line_on(space, i, 3, at => at * 3.pow(i)))
+  } else {
+    far_rules(space, later)
+  }
+
+  expect_pace_of_loop("{hidden.size} lines hidden by {hiding.name}", space, lines + large)
 }
 
 // What a line has in place of an amount, under one of its options.
