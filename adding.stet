@@ -170,9 +170,7 @@ fn Layer.ceilings_before(self, parts: [Part], after: Frozen<List<Int>>) -> Froze
 data Outlook { parts: List<Part>, ceilings: Frozen<List<Int>>, stand_ins: List<Size> }
 
 // Whether a choice makes no difference, either to what remains or to the total.
-fn Layer.passes_over(self, parts: [Part]) -> Bool {
-  @is_skipped() and parts.all(part => part == parts[0])
-}
+fn Layer.passes_over(self, parts: [Part]) -> Bool { @is_skipped() and parts.is_empty() }
 
 // Given the tallies before this layer, returns one that adds its choice's parts to them, and the
 // tallies after that.
@@ -184,13 +182,7 @@ fn Layer.add(self, outlook: Outlook, take tallies: List<Tally>) -> (Layer, List<
   claim result.0.next_state_count == result.1.size and result.1.size > 0
   claim is_adding(self, outlook, result.0, old tallies, result.1)
 
-  if @passes_over(outlook.parts) {
-    if outlook.parts.first() is some(part) {
-      tallies = tallies.map(tally => Tally { state: tally.state, total: tally.total.plus(part) })
-    }
-
-    return (skipped_layer(@option_count, tallies.size), tallies)
-  }
+  if @passes_over(outlook.parts) { return (skipped_layer(@option_count, tallies.size), tallies) }
 
   var later = Numbering<Tally>(), rows = List<List<Size>>()
   for done, tally in tallies {

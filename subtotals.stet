@@ -64,9 +64,9 @@ pub fn Part.is_hidden_by(self, rank: Int) -> Bool {
 }
 
 pub type Subtotals {
-  // The total of the lines that depend on no choice.
+  // The total of the lines that depend on no choice, alone or together.
   pub readonly fixed: Part,
-  // For each choice, a part for each option, or no parts if it has no lines.
+  // For each choice, a part for each option, or no parts if they'd all be the same.
   pub readonly by_choice: List<List<Part>>,
 }
 
@@ -148,18 +148,33 @@ pub fn Subtotals.add(edit self, choice: Size?, parts: [Part]) {
     if 0 <= option_in(scenario, choice) < parts.size {
       @adds(before, parts[option_in(scenario, choice)], scenario)
     }
-  } by {
-    if choice is some(at) {
-      one_part_changes(before, self, at, parts[scenario[at]], scenario, 0)
-    }
   }
 
-  if choice is some(at) {
-    earlier = @by_choice[at]
-    @by_choice[at] =
-      List.filled_by(parts.size, option => part_for(earlier, option).plus(parts[option]))
-  } else {
+  at = choice else {
     @fixed = @fixed.plus(parts[0])
+    return
+  }
+
+  sums = List.filled_by(parts.size, option => part_for(@by_choice[at], option).plus(parts[option]))
+  @by_choice[at] = sums
+  spec added = self
+  prove every scenario: List<Int> {
+    if 0 <= option_in(scenario, choice) < parts.size {
+      @adds(before, parts[scenario[at]], scenario)
+    }
+  } by {
+    one_part_changes(before, self, at, parts[scenario[at]], scenario, 0)
+  }
+
+  // If the choice's lines cancel out, the total needn't look at it.
+  if sums.first() is some(first) and sums.all(part => part == first) {
+    @by_choice[at] = []
+    @fixed = @fixed.plus(first)
+    prove every scenario: List<Int> {
+      if 0 <= option_in(scenario, choice) < parts.size { @adds(added, :nothing, scenario) }
+    } by {
+      one_part_changes(self, added, at, first, scenario, 0)
+    }
   }
 }
 

@@ -22,6 +22,13 @@ test "each line goes to its own choice's subtotal" {
   expect subtotals.by_choice == [[:whole(7), :whole(8), :nothing], [], [:whole(11), :failed(0)]]
 }
 
+test "a choice whose lines cancel out has no subtotal" {
+  var subtotals = Subtotals(1)
+  subtotals.add(0, [:whole(100), :whole(80)])
+  subtotals.add(0, [:whole(5), :whole(25)])
+  expect subtotals.fixed == :whole(105) and subtotals.by_choice[0].is_empty()
+}
+
 test "a failure stands in for a later one of its kind, unless another can come between them" {
   var subtotals = Subtotals(2)
   subtotals.add(0, [:failed(0), :failed(2), :failed(4), :failed(5)])
