@@ -55,7 +55,7 @@ pub fn Diagram.add_up(self, ruled_out: Size?, subtotals: Subtotals, kinds: [Size
     }
 
     parts = subtotals.by_choice[choice]
-    stand_ins: List<Size> = if layer.passes_over(parts) {
+    stand_ins: List<Size> = if layer.is_skipped() and parts.is_empty() {
       []
     } else {
       stand_ins_after(choice, last_choices, kinds)
@@ -124,6 +124,9 @@ pub spec fn Diagram.is_tallied(
 // whose rank is no higher. It's -1 if no way remains.
 fn Diagram.ceilings(self, ruled_out: Size?, subtotals: Subtotals) -> List<Frozen<List<Int>>> {
   proved require subtotals.by_choice.size == @layers.size
+  proved require every choice, parts in subtotals.by_choice {
+    parts.size == 0 or parts.size == @layers[choice].option_count
+  }
 
   claim result.size == @layers.size + 1
   claim every depth in 0..result.size { @are_ceilings(result[depth], ruled_out, subtotals, depth) }
@@ -145,10 +148,15 @@ fn Diagram.ceilings(self, ruled_out: Size?, subtotals: Subtotals) -> List<Frozen
 
 fn Layer.ceilings_before(self, parts: [Part], after: Frozen<List<Int>>) -> Frozen<List<Int>> {
   proved require after.size == @next_state_count
+  proved require parts.size == 0 or parts.size == @option_count
 
   claim result.size == @state_count and bound_rows(self, parts, result, after, @state_count)
 
-  if @is_skipped() and parts.all(part => part.rank() == finite_rank) { return after }
+  if @is_skipped() {
+    highest = parts.map(part => part.rank()).max() else finite_rank
+    if highest == finite_rank or after.all(ceiling => ceiling <= highest) { return after }
+    return Frozen.of(after.map(ceiling => min(ceiling, highest)))
+  }
 
   var before = List.filled(@state_count, -1)
   for state in 0..@state_count {
@@ -169,8 +177,39 @@ fn Layer.ceilings_before(self, parts: [Part], after: Frozen<List<Int>>) -> Froze
 // One choice's subtotal, and what's known of the choices after it.
 data Outlook { parts: List<Part>, ceilings: Frozen<List<Int>>, stand_ins: List<Size> }
 
-// Whether a choice makes no difference, either to what remains or to the total.
-fn Layer.passes_over(self, parts: [Part]) -> Bool { @is_skipped() and parts.is_empty() }
+// Whether this choice makes no difference, either to what remains or to a total that can show.
+fn Layer.passes_over(self, outlook: Outlook, tallies: [Tally]) -> Bool {
+  claim if result {
+    @is_skipped() and every tally in tallies {
+      outlook.is_unmoved(tally.total, outlook.ceilings[tally.state])
+    }
+  }
+
+  if not @is_skipped() { return false }
+
+  // Many tallies can share a total and a ceiling, and the options are only tried once for those.
+  var tried = Set<(Part, Int)>()
+  for tally in tallies {
+    ceiling = outlook.ceilings[tally.state]
+    if tried.has((tally.total, ceiling)) { continue }
+    if not outlook.is_unmoved(tally.total, ceiling) { return false }
+    tried.add((tally.total, ceiling))
+  }
+
+  true
+}
+
+// Whether every option takes a total to the same one.
+fn Outlook.is_unmoved(self, total: Part, ceiling: Int) -> Bool {
+  first = @reduced(total.plus(part_for(@parts, 0)), ceiling)
+  @parts.all(part => @reduced(total.plus(part), ceiling) == first)
+}
+
+// Returns as much of a total as can still show in the result.
+fn Outlook.reduced(self, total: Part, ceiling: Int) -> Part {
+  if total.is_hidden_by(ceiling) { return :nothing }
+  if total is :failed(rank) { :failed(@stand_ins[rank]) } else { total }
+}
 
 // Given the tallies before this layer, returns one that adds its choice's parts to them, and the
 // tallies after that.
@@ -182,7 +221,11 @@ fn Layer.add(self, outlook: Outlook, take tallies: List<Tally>) -> (Layer, List<
   claim result.0.next_state_count == result.1.size and result.1.size > 0
   claim is_adding(self, outlook, result.0, old tallies, result.1)
 
-  if @passes_over(outlook.parts) { return (skipped_layer(@option_count, tallies.size), tallies) }
+  skipped = skipped_layer(@option_count, tallies.size)
+  if @is_skipped() and outlook.parts.is_empty() { return (skipped, tallies) }
+  if @passes_over(outlook, tallies) {
+    return (skipped, tallies.map(tally => @tally_after(outlook, tally, 0)))
+  }
 
   var later = Numbering<Tally>(), rows = List<List<Size>>()
   for done, tally in tallies {
@@ -233,9 +276,5 @@ fn Layer.tally_after(self, outlook: Outlook, tally: Tally, option: Size) -> Tall
 
   state = @step(tally.state, option)
   total = tally.total.plus(part_for(outlook.parts, option))
-  if total.is_hidden_by(outlook.ceilings[state]) { return Tally { state, total: :nothing } }
-  Tally {
-    state,
-    total: if total is :failed(rank) { :failed(outlook.stand_ins[rank]) } else { total },
-  }
+  Tally { state, total: outlook.reduced(total, outlook.ceilings[state]) }
 }

@@ -69,3 +69,10 @@ test "no partial totals are kept apart where every way on fails or is ruled out"
   expect added.diagram.layers[0].next_state_count == 1
   expect added.ends == [Tally { state: 0, total: :failed(0) }, Tally { state: 1, total: :nothing }]
 }
+
+test "a choice is skipped if its parts are hidden in every state, and not just in some" {
+  subtotals = subtotals_of([[:failed(0), :whole(0)], [:whole(1), :whole(2)]])
+  first = Diagram.of_choice([2, 2], 0)
+  expect not first.add_up(1, subtotals, [0]).diagram.consults(1)
+  expect first.add_up(none, subtotals, [0]).diagram.consults(1)
+}
