@@ -34,7 +34,7 @@ pub fn Diagram.add_up(self, ruled_out: Size?, subtotals: Subtotals, kinds: [Size
   }
 
   ceilings = @ceilings(ruled_out, subtotals)
-  last_choices = subtotals.last_choices(kinds.size)
+  last_choices = @last_choices(subtotals, ceilings, kinds.size)
   var layers = List<Layer>(), tallies: List<Tally> = [Tally { state: 0, total: subtotals.fixed }]
   for choice, layer in @layers {
     invariant layers.size == choice and is_chain(layers)
@@ -172,6 +172,72 @@ fn Layer.ceilings_before(self, parts: [Part], after: Frozen<List<Int>>) -> Froze
   }
 
   Frozen.of(before)
+}
+
+// Returns the last choice that brings each rank of failure to a remaining scenario, or else 0.
+fn Diagram.last_choices(
+  self,
+  subtotals: Subtotals,
+  ceilings: [Frozen<List<Int>>],
+  rank_count: Size,
+) -> List<Size> {
+  proved require subtotals.by_choice.size == @layers.size and ceilings.size == @layers.size + 1
+
+  claim every scenario: List<Int> {
+    if @stays_live(scenario, ceilings) {
+      subtotals.are_last_choices(result, scenario, @layers.size)
+    }
+  }
+
+  var last_choices = List<Size>.filled(rank_count, 0)
+  for choice, layer in @layers {
+    invariant every scenario: List<Int> {
+      if @stays_live(scenario, ceilings) {
+        subtotals.are_last_choices(last_choices, scenario, choice)
+      }
+    }
+
+    invariant every last in last_choices { last <= choice }
+
+    spec before = last_choices
+    ranks = layer.live_ranks(subtotals.by_choice[choice], ceilings[choice + 1])
+    for done, rank in ranks {
+      invariant last_choices.size == before.size
+      invariant every at, last in last_choices { before[at] <= last <= choice }
+      invariant every at in 0..done {
+        ranks[at] < before.size and last_choices[ranks[at]] == choice
+      }
+
+      last_choices[rank] = choice
+    }
+  }
+
+  last_choices
+}
+
+// Returns the ranks of a choice's failures, apart from those under options that are ruled out.
+fn Layer.live_ranks(self, parts: [Part], ceilings: [Int]) -> List<Size> {
+  claim @has_live_ranks(result, parts, ceilings, parts.size)
+
+  var ranks = List<Size>()
+  for option, part in parts {
+    invariant @has_live_ranks(ranks, parts, ceilings, option)
+
+    if part is :failed(rank) and @is_live(option, ceilings) { ranks.push(rank) }
+  }
+
+  ranks
+}
+
+// Whether some remaining scenario takes an option.
+fn Layer.is_live(self, option: Size, ceilings: [Int]) -> Bool {
+  claim result or every state in 0..@state_count { not @lives_on(state, option, ceilings) }
+
+  for state in 0..@state_count {
+    if ceilings[@step(state, option)] >= 0 { return true }
+  }
+
+  false
 }
 
 // One choice's subtotal, and what's known of the choices after it.

@@ -76,3 +76,11 @@ test "a choice is skipped if its parts are hidden in every state, and not just i
   expect not first.add_up(1, subtotals, [0]).diagram.consults(1)
   expect first.add_up(none, subtotals, [0]).diagram.consults(1)
 }
+
+test "a failure is still to come until its last choice, unless it's ruled out" {
+  subtotals =
+    subtotals_of([[:failed(0), :failed(2), :failed(4), :failed(5)], [:failed(1), :failed(3)]])
+  second = Diagram.of_choice([4, 2], 1)
+  expect second.last_choices(subtotals, second.ceilings(none, subtotals), 6) == [0, 1, 0, 1, 0, 0]
+  expect second.last_choices(subtotals, second.ceilings(1, subtotals), 6) == [0, 1, 0, 0, 0, 0]
+}

@@ -192,28 +192,18 @@ pub fn part_for(parts: [Part], option: Size) -> Part {
   if parts.is_empty() { :nothing } else { parts[option] }
 }
 
-pub spec fn Subtotals.are_last_choices(self, last_choices: [Size], choice_count: Int) -> Bool {
+// Whether the failures that a scenario meets in its first few choices are marked as that late.
+pub spec fn Subtotals.are_last_choices(
+  self,
+  last_choices: [Size],
+  scenario: [Int],
+  choice_count: Int,
+) -> Bool {
   choice_count <= @by_choice.size and every choice in 0..choice_count {
-    every option in 0..@by_choice[choice].size {
-      if @by_choice[choice][option] is :failed(rank) {
-        rank < last_choices.size and last_choices[rank] >= choice
-      }
+    if @part_in(scenario, choice) is :failed(rank) {
+      rank < last_choices.size and last_choices[rank] >= choice
     }
   }
-}
-
-// Returns the last choice whose subtotal has each rank of failure, or 0 if none does.
-pub fn Subtotals.last_choices(self, rank_count: Size) -> List<Size> {
-  claim result.size == rank_count and @are_last_choices(result, @by_choice.size)
-
-  var last_choices = List<Size>.filled(rank_count, 0)
-  for choice, parts in @by_choice {
-    for part in parts {
-      if part is :failed(rank) { last_choices[rank] = choice }
-    }
-  }
-
-  last_choices
 }
 
 pub spec fn are_stand_ins(

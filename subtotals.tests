@@ -30,11 +30,8 @@ test "a choice whose lines cancel out has no subtotal" {
 }
 
 test "a failure stands in for a later one of its kind, unless another can come between them" {
-  var subtotals = Subtotals(2)
-  subtotals.add(0, [:failed(0), :failed(2), :failed(4), :failed(5)])
-  subtotals.add(1, [:failed(1), :failed(3)])
   kinds: List<Size> = [0, 0, 0, 1, 0, 1]
-  last_choices = subtotals.last_choices(kinds.size)
+  last_choices: List<Size> = [0, 1, 0, 1, 0, 0]
   expect stand_ins_after(0, last_choices, kinds) == [0, 0, 0, 3, 4, 3]
   expect stand_ins_after(1, last_choices, kinds) == [0, 0, 0, 3, 0, 3]
 }

@@ -51,6 +51,36 @@ proof fn one_more_ceiling(
   claim diagram.are_ceilings(before, ruled_out, subtotals, choice)
 }
 
+spec fn Layer.lives_on(self, state: Int, option: Int, ceilings: [Int]) -> Bool {
+  0 <= state < @state_count
+    and 0 <= option < @option_count
+    and ceilings.get(leads(self, state, option)) is some(ceiling)
+    and ceiling >= 0
+}
+
+// Whether a scenario never comes to a state whose ceiling says that no way remains.
+spec fn Diagram.stays_live(self, scenario: [Int], ceilings: [Frozen<List<Int>>]) -> Bool {
+  @is_scenario(scenario) and ceilings.size == @layers.size + 1 and every choice, layer in @layers {
+    layer.lives_on(walk(@layers, scenario[..choice]), scenario[choice], ceilings[choice + 1])
+  }
+}
+
+spec fn Layer.has_live_ranks(
+  self,
+  ranks: [Size],
+  parts: [Part],
+  ceilings: [Int],
+  count: Int,
+) -> Bool {
+  every option in 0..count {
+    every state in 0..@state_count {
+      if part_at(parts, option) is :failed(rank) and @lives_on(state, option, ceilings) {
+        ranks.has(rank)
+      }
+    }
+  }
+}
+
 // The next total is the sum, or nothing if a failure is sure to beat that, or a failure's stand-in.
 spec fn is_next_tally(
   layer: Layer,
@@ -128,7 +158,7 @@ proof fn one_more_part(
   require subtotals.by_choice.size == diagram.layers.size,
     outlook.parts == subtotals.by_choice[choice]
   require diagram.are_ceilings(outlook.ceilings, ruled_out, subtotals, choice + 1)
-  require subtotals.are_last_choices(last_choices, subtotals.by_choice.size)
+  require subtotals.are_last_choices(last_choices, scenario, subtotals.by_choice.size)
   require are_stand_ins(outlook.stand_ins, choice, last_choices, kinds)
   require is_adding(diagram.layers[choice], outlook, added, before, after)
   require diagram.is_tallied(ruled_out, subtotals, kinds, scenario, choice, before, at)

@@ -40,7 +40,7 @@ pub proof fn later_ranks_are_marked(
   scenario: [Int],
   first: Int,
 ) {
-  require first >= 0, subtotals.are_last_choices(last_choices, subtotals.by_choice.size)
+  require first >= 0, subtotals.are_last_choices(last_choices, scenario, subtotals.by_choice.size)
   decreases subtotals.by_choice.size - first
 
   spec rank = subtotals.rank_from(scenario, first)
