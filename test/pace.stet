@@ -31,6 +31,8 @@ fn main() {
   for hiding in Hiding.all {
     for _ in 0..3 { check_drawn_hiding(edit rng, hiding) }
   }
+
+  for _ in 0..6 { check_drawn_implied_rules(edit rng) }
 }
 
 // Does some work within limits, and returns its answer and the time that it took.
@@ -271,6 +273,32 @@ fn check_drawn_hiding(edit rng: random.Rng, hiding: Hiding) {
   }
 
   expect_pace_of_loop("{hidden.size} lines hidden by {hiding.name}", space, lines + large)
+}
+
+// Hundreds of lines have looser rules than two earlier lines on their choice. They rule out nothing
+// more, so the call gets three times as long as it takes without them.
+fn check_drawn_implied_rules(edit rng: random.Rng) {
+  space = plans(List.filled(18, 3) + List.filled(3, 20))
+  codes = List.filled_by(2, i => {
+    space.sum([line_on(space, 18 + i, 20, at => 20 * at), line_on(space, 19 + i, 20, at => at)])
+  })
+
+  cost = line_on(space, 18 + rng.below(3), 20, at => at % 2)
+  var strict = far_rules(space, 9)
+  for code in codes {
+    strict.insert(rng.below(10), cost.narrow(code.map(own => own < 90)))
+  }
+
+  loose = List.filled_by(400, _ => {
+    limit = 90 + rng.below(300)
+    cost.narrow(codes[rng.below(2)].map(own => own < limit))
+  })
+
+  title = "400 rules that add nothing"
+  memory = 256 << 20
+  (fewer, time) = timed("{title}, left out", tasks.Limits { memory }, () => space.sum(strict))
+  (total, _) = timed(title, allowing(time * 3, memory), () => space.sum(strict + loose))
+  expect_right(amounts(total) == [9, 411] and total.scenario_count() == fewer.scenario_count())
 }
 
 // What a line has in place of an amount, under one of its options.
