@@ -240,6 +240,12 @@ pub fn Diagram.end_of(self, scenario: [Size]) -> Size {
 // In a minimal diagram, this is true only if the choice alone can change a scenario's end.
 pub fn Diagram.consults(self, choice: Size) -> Bool { not @layers[choice].is_skipped() }
 
+// Returns the number of entries in all of the tables.
+pub fn Diagram.size(self) -> Int { @layers.sum(layer => layer.table.items.size) }
+
+// Returns the most states that there are at any depth.
+pub fn Diagram.widest(self) -> Size { @layers.map(layer => layer.next_state_count).max() else 1 }
+
 pub fn Diagram.only_consulted(self) -> Size? {
   if @layers.count(layer => not layer.is_skipped()) != 1 { return none }
   @layers.find_where(layer => not layer.is_skipped())

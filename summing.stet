@@ -255,7 +255,7 @@ fn remaining_in_all<T: Term, E: Key + Copy + Owned>(
     }
   }
 
-  var rules = List<Varying<Int, E>>(), keys = numbering.Numbering<u64>()
+  var rules = List<Varying<Int, E>>(), choices = List<Size?>(), keys = numbering.Numbering<u64>()
   for done, line in lines {
     invariant every scenario: List<Int> {
       if space.is_scenario(scenario) {
@@ -268,10 +268,36 @@ fn remaining_in_all<T: Term, E: Key + Copy + Owned>(
     rule = line.remaining()
     key = if rule.diagram.only_consulted() is some(choice) { u64(choice) } else { rule.fingerprint }
     at = keys.number(key)
-    if at < rules.size { rules[at] = rules[at].plus(rule) } else { rules.push(rule) }
+    if at < rules.size {
+      rules[at] = rules[at].plus(rule)
+    } else {
+      rules.push(rule)
+      choices.push(line.diagram.deciding_choice(line.ruled_out)?.choice)
+    }
   }
 
-  var remaining = space.constant(0)
+  apply_in_order(space, rules, choices)
+}
+
+// Some rules are remembered for each choice, but only while their diagram is this small.
+const max_remembered_size = 10_000
+
+// `choices` has the choice of each rule's line. Lines on one choice often have like rules, and one
+// that adds nothing to those before it is skipped, since what remains may be far larger.
+fn apply_in_order<E: Key + Copy + Owned>(
+  space: Space<E>,
+  rules: [Varying<Int, E>],
+  choices: [Size?],
+) -> Varying<Int, E> {
+  claim identical(result.space, space)
+  claim every scenario: List<Int> {
+    if space.is_scenario(scenario) {
+      result.remains(scenario) == every rule in rules { rule.remains(scenario) }
+    }
+  }
+
+  everything = space.constant(0)
+  var remaining = everything, remembered = Map<Size?, Varying<Int, E>>()
   for done, rule in rules {
     invariant identical(remaining.space, space)
     invariant every scenario: List<Int> {
@@ -280,10 +306,34 @@ fn remaining_in_all<T: Term, E: Key + Copy + Owned>(
       }
     }
 
+    invariant every choice: Size? {
+      if remembered.get(choice) is some(looser) { remaining.is_within(looser) }
+    }
+
+    known = remembered.get(choices[done]) else everything
+    is_cheap = i128(known.diagram.widest()) * rule.diagram.widest() < remaining.diagram.widest()
+    if is_cheap and known.implies(rule) { continue }
+
     remaining = remaining.plus(rule)
+    both = if is_cheap { known.plus(rule) } else { remaining }
+    if both.diagram.size() <= max_remembered_size { remembered[choices[done]] = both }
   }
 
   remaining
+}
+
+// Whether every scenario that remains here also remains in the other.
+spec fn Varying.is_within(self, other: Varying<T, E>) -> Bool {
+  every scenario: List<Int> {
+    if @remains(scenario) { other.remains(scenario) }
+  }
+}
+
+fn Varying.implies(self, other: Varying<T, E>) -> Bool {
+  claim if result { @is_within(other) }
+
+  ends = @diagram.pair(other.diagram).ends
+  ends.all(((own, theirs)) => @ruled_out == own or other.ruled_out != theirs)
 }
 
 // Returns 0 in the scenarios that remain.
