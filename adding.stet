@@ -35,6 +35,9 @@ pub fn Diagram.add_up(self, ruled_out: Size?, subtotals: Subtotals, kinds: [Size
 
   ceilings = @ceilings(ruled_out, subtotals)
   last_choices = @last_choices(subtotals, ceilings, kinds.size)
+
+  // Every remaining scenario meets a part whose rank is no higher than this.
+  sure_rank = min(subtotals.fixed.rank(), ceilings[0][0])
   var layers = List<Layer>(), tallies: List<Tally> = [Tally { state: 0, total: subtotals.fixed }]
   for choice, layer in @layers {
     invariant layers.size == choice and is_chain(layers)
@@ -54,7 +57,8 @@ pub fn Diagram.add_up(self, ruled_out: Size?, subtotals: Subtotals, kinds: [Size
       }
     }
 
-    parts = subtotals.by_choice[choice]
+    own = subtotals.by_choice[choice]
+    parts: List<Part> = if own.all(part => part.is_hidden_by(sure_rank)) { [] } else { own }
     stand_ins: List<Size> = if layer.is_skipped() and parts.is_empty() {
       []
     } else {
@@ -84,6 +88,7 @@ pub fn Diagram.add_up(self, ruled_out: Size?, subtotals: Subtotals, kinds: [Size
         subtotals,
         kinds,
         last_choices,
+        sure_rank,
         scenario,
         choice,
         outlook,

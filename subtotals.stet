@@ -121,7 +121,7 @@ pub spec fn Subtotals.is_completed(
     rank == infinite_rank
       and total.amount() + @amount_from(scenario, choice) == @amount_in(scenario)
   } else {
-    rank < infinite_rank and kinds.get(rank) == kinds.get(wanted)
+    rank <= wanted and kinds.get(rank) == kinds.get(wanted)
   }
 }
 

@@ -146,6 +146,7 @@ proof fn one_more_part(
   subtotals: Subtotals,
   kinds: [Size],
   last_choices: [Size],
+  sure_rank: Int,
   scenario: [Int],
   choice: Size,
   outlook: Outlook,
@@ -155,8 +156,10 @@ proof fn one_more_part(
   at: Int,
 ) {
   require diagram.is_scenario(scenario), choice < diagram.layers.size
-  require subtotals.by_choice.size == diagram.layers.size,
-    outlook.parts == subtotals.by_choice[choice]
+  require subtotals.by_choice.size == diagram.layers.size
+  require outlook.parts == subtotals.by_choice[choice]
+    or (outlook.parts.size == 0 and subtotals.part_in(scenario, choice).is_hidden_by(sure_rank))
+  require if diagram.remains(scenario, ruled_out) { subtotals.rank_in(scenario) <= sure_rank }
   require diagram.are_ceilings(outlook.ceilings, ruled_out, subtotals, choice + 1)
   require subtotals.are_last_choices(last_choices, scenario, subtotals.by_choice.size)
   require are_stand_ins(outlook.stand_ins, choice, last_choices, kinds)

@@ -11,7 +11,8 @@ type Line = Varying<Int, NoQuote>
 
 fn main() {
   check_narrowed_lines()
-  check_hidden_amounts()
+  check_hidden_amounts(20, 200)
+  check_hidden_amounts(1000, 2)
   check_ruled_out_failures()
   check_own_failures()
   for gaps in [Gaps.one_failure, :two_failures] { check_shared_failures(gaps) }
@@ -217,17 +218,19 @@ fn check_drawn_rules(edit rng: random.Rng) {
   expect_pace_of_loop("{lines.size} narrowed lines", space, lines)
 }
 
-// Returns lines whose rules take 19,683 states, between the first nine choices and nine later ones.
-fn far_rules(space: Plans, later: Int) -> List<Line> {
-  List.filled_by(9, i => space.constant(1).narrow(differ(space, i, later + i)))
+// Returns lines with rules between the first few choices and later ones. Each triples the states.
+fn far_rules(space: Plans, count: Size, later: Int) -> List<Line> {
+  List.filled_by(count, i => space.constant(1).narrow(differ(space, i, later + i)))
 }
 
-// The first line always fails, so the total doesn't depend on the 20 wide choices.
-fn check_hidden_amounts() {
-  space = plans(List.filled(9, 3) + List.filled(20, 200) + List.filled(9, 3))
+// The first line always fails, so the total doesn't depend on the choices in the middle.
+fn check_hidden_amounts(choice_count: Size, option_count: Size) {
+  space =
+    plans(List.filled(11, 3) + List.filled(choice_count, Int(option_count)) + List.filled(11, 3))
   unquoted = quote_on(space, 0, 3, 0, _ => none)
-  hidden = List.filled_by(20, i => line_on(space, 9 + i, 200, at => at % 2))
-  expect_pace_of_loop("20 lines after a failure", space, [unquoted] + hidden + far_rules(space, 29))
+  hidden = List.filled_by(choice_count, i => line_on(space, 11 + i, option_count, at => at % 2))
+  lines = [unquoted] + hidden + far_rules(space, 11, 11 + choice_count)
+  expect_pace_of_loop("{choice_count} lines after a failure", space, lines)
 }
 
 // The first choice's failures are all alike, and those listed between them are ruled out.
@@ -269,7 +272,7 @@ fn check_drawn_hiding(edit rng: random.Rng, hiding: Hiding) {
   large = if rng.below(3) == 0 {
     List.filled_by(9, i => line_on(space, i, 3, at => at * 3.pow(i)))
   } else {
-    far_rules(space, later)
+    far_rules(space, 9, later)
   }
 
   expect_pace_of_loop("{hidden.size} lines hidden by {hiding.name}", space, lines + large)
@@ -284,7 +287,7 @@ fn check_drawn_implied_rules(edit rng: random.Rng) {
   })
 
   cost = line_on(space, 18 + rng.below(3), 20, at => at % 2)
-  var strict = far_rules(space, 9)
+  var strict = far_rules(space, 9, 9)
   for code in codes {
     strict.insert(rng.below(10), cost.narrow(code.map(own => own < 90)))
   }
