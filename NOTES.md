@@ -28,8 +28,10 @@ None.
 - A sum of floats never rounds differently from the loop, even if that makes it slow.
 - A sum of Ints only panics on overflow if a remaining scenario's whole total doesn't fit.
 - A sum panics if a line is from a different space, even if it's the only line.
-- Lines that each depend on one choice add up about as fast as their subtotals, in any order, except
-  for floats that may round. Other lists are about as fast as the loop.
+- A sum is never much slower than the loop over its list, and never takes much more memory.
+- Lines that each depend on one choice, with or without failures, add up about as fast as their
+  subtotals, in any order. That leaves out floats that may round, and lines that are narrowed by
+  other choices than their own.
 - Under a spending cap that one choice only counts toward, listing the relevant choices or naming a
   pick's missing one takes at most about twice as long as building the budget, and as much memory.
 - Groups come in the order of their first remaining scenarios, with the last choice changing

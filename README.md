@@ -171,16 +171,22 @@ fn main() {
   split one amount into several groups:** 0.1 + 0.2 + 0.3 is 0.6000000000000001, and 0.3 + 0.2 + 0.1
   is 0.6. Keep money in whole cents.
 
-If each line depends on one choice, even after narrowing, the call is about as fast as a subtotal
-for each choice, whatever their order. A hundred lines over 14 choices of 3 take about 1 s, where
-the loop takes over 30 s. Two kinds of list are added in order, at the loop's speed:
+The call is about as quick as that loop, or quicker, and takes about as much memory, or less. If each
+line depends on one choice, with or without failures, it's about as fast as a subtotal for each
+choice, whatever their order. A hundred lines over 14 choices of 3 take about 0.5 s, where the loop
+takes over 30 s. Three kinds of list may only get the loop's speed:
+- **Lines that are narrowed by other choices than their own.** Their rules are applied in the list's
+  order, so list first the line that rules out the most. Say that 15 lines each rule out a site
+  having the same option as its carrier, and another settles every site. With that one first, they
+  take a few milliseconds. With it last, they take about 40 s and 4 GB, and the loop is no better.
 - **Floats whose sums may round,** such as 19.99, since subtotals would round differently. Whole
   floats, halves and quarters are quick, unless they're huge.
 - **A list with a line that depends on several choices.** If there are just a few of those, sum the
   other lines first, and then sum that total with them.
 
-Ints so large that the lines' greatest amounts, or their least, would overflow together are added in
-128 bits. That typically takes a fifth longer, and up to 3 times as long for a few large lines.
+In that last kind, Ints so large that the lines' greatest amounts, or their least, would overflow
+together are added in 128 bits. That typically takes a fifth longer, and up to 3 times as long for a
+few large lines.
 
 ## Types
 Numbers, text, collections, times, Urls, JSON trees, tuples, optionals, variants and `data` records
@@ -289,8 +295,10 @@ yours, put a claim on your own function, in the words of terms.stet.
 - That a `sum` of floats is what adding them in order gives, and that one of Ints never overflows on
   the way to a total that fits.
 - Time and memory. A script limits the time for large values, and a test limits the memory for
-  shared ones. Comparing a large space or value with itself is only quick because Stet's `==` skips
-  flat lists that share their memory, which its documents don't promise.
+  shared ones. Another script holds sums to the pace of the loop and of subtotals, and questions
+  about a capped budget to that of building it. Comparing a large space or value with itself is only
+  quick because Stet's `==` skips flat lists that share their memory, which its documents don't
+  promise.
 
 Generated calculations are compared with a model that works out each scenario on its own, in
 generated spaces and on Ints, floats and Maps. That covers settling and narrowing, whole and partial

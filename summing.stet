@@ -55,7 +55,8 @@ pub F64 is Amount {
 // ruled out of the total. Otherwise, where lines have failed, it has the first one's failure.
 //
 // Floats give just what adding them in the list's order does. So lines that each depend on one
-// choice are quick to add up in any order, unless they're floats whose sums may round.
+// choice are quick to add up in any order, unless they're floats whose sums may round. If lines are
+// narrowed by other choices than their own, list first the one that rules out the most.
 //
 // It panics if a line is from a different space, or if a remaining scenario's total doesn't fit an
 // Int.
