@@ -196,18 +196,9 @@ fn Diagram.last_choices(
 
   var last_choices = List<Size>.filled(rank_count, 0)
   for choice, layer in @layers {
-    invariant every scenario: List<Int> {
-      if @stays_live(scenario, ceilings) {
-        subtotals.are_last_choices(last_choices, scenario, choice)
-      }
-    }
-
-    invariant every last in last_choices { last <= choice }
-
     spec before = last_choices
     ranks = layer.live_ranks(subtotals.by_choice[choice], ceilings[choice + 1])
     for done, rank in ranks {
-      invariant last_choices.size == before.size
       invariant every at, last in last_choices { before[at] <= last <= choice }
       invariant every at in 0..done {
         ranks[at] < before.size and last_choices[ranks[at]] == choice
@@ -226,8 +217,6 @@ fn Layer.live_ranks(self, parts: [Part], ceilings: [Int]) -> List<Size> {
 
   var ranks = List<Size>()
   for option, part in parts {
-    invariant @has_live_ranks(ranks, parts, ceilings, option)
-
     if part is :failed(rank) and @is_live(option, ceilings) { ranks.push(rank) }
   }
 

@@ -15,7 +15,7 @@ import splitmix
 import time
 import type_parts
 
-import ./diagram { Decided, Diagram, all_scenarios, differ_only_at, has_options }
+import ./diagram { Diagram, all_scenarios, differ_only_at, has_options }
 import ./nesting
 import ./numbering
 import ./packed { Packed }
