@@ -1,4 +1,4 @@
-import varying { Space }
+import varying { BadName, Space }
 
 fn plans() -> Space {
   Space.new([("office", ["stay", "move"]), ("supplier", ["acme", "bolt", "core"])])
@@ -49,7 +49,25 @@ test "a scenario needs each relevant choice once, and no unknown name" {
   expect rent.pick([("office", "stay"), ("supplier", "x")]) fails :unknown_option("supplier", "x")
 }
 
+test "two spellings of one letter are different names" {
+  composed = "caf\u{e9}"
+  decomposed = "cafe\u{301}"
+  price =
+    Space.new([("venue", [composed, decomposed])]).branch("venue", [(composed, 1), (decomposed, 2)])
+  expect price.pick([("venue", composed)]) == 1 and price.pick([("venue", decomposed)]) == 2
+  expect price.pick([("venue", "cafe")]) fails :unknown_option("venue", "cafe")
+}
+
 test "a bad name says what's wrong" {
-  expect "{varying.BadName.unknown_option("office", "go")}"
-    == "the choice 'office' has no option 'go'"
+  expect "{BadName.unknown_choice("office")}" == "there's no choice named 'office'"
+  expect "{BadName.repeated_choice("office")}" == "the choice 'office' is given twice"
+  expect "{BadName.missing_choice("office")}"
+    == "the value depends on 'office', which the scenario leaves out"
+  expect "{BadName.no_options("office")}" == "the choice 'office' has no options"
+  expect "{BadName.unknown_option("office", "go")}" == "the choice 'office' has no option 'go'"
+  expect "{BadName.repeated_option("office", "move")}"
+    == "the option 'move' of 'office' is given twice"
+  expect "{BadName.missing_option("office", "move")}"
+    == "there's no value for the option 'move' of 'office'"
+  expect "{BadName.ruled_out}" == "every scenario with those options is ruled out"
 }

@@ -1,7 +1,7 @@
 import big { Nat }
 import sim
 import tasks
-import varying { BadName, Space }
+import varying { BadName, Group, Space }
 
 import ./budget { Problem, by_place, can_deliver, plans, summary, total }
 
@@ -65,6 +65,21 @@ test "the one scenario of a space with no choices can be ruled out" {
   nothing = space.constant(1).narrow(space.constant(false))
   expect nothing.scenario_count().is_zero() and nothing.groups().is_empty()
   expect nothing.pick([]) fails BadName.ruled_out
+}
+
+test "narrowing first keeps a function from a value that it would panic on" {
+  sim.allow_panics(1)
+  space = Space.new([
+    ("office", ["stay", "move"]),
+    ("hiring", ["none", "one"]),
+    ("logo", ["red", "blue"]),
+  ])
+  staff = space.branch("hiring", [("none", 0), ("one", 4)])
+  expect tasks.isolated(() => staff.map(people => 1000 / people)) fails tasks.StopReport { .. }
+
+  share = staff.narrow(staff.map(people => people != 0)).map(people => 1000 / people)
+  expect share.groups() == [Group { outcome: :ok(250), count: Nat.from_u64(4) }]
+  expect share.relevant_choices().is_empty()
 }
 
 test "a condition from a different space panics" {
