@@ -1,11 +1,10 @@
-import varying { BadName, Space }
+import varying { BadName, NoFailure, Space }
 
-fn plans() -> Space {
-  Space.new([("office", ["stay", "move"]), ("supplier", ["acme", "bolt", "core"])])
-}
+import ./spaces { office_and_supplier }
 
 test "a branch gives each option its value, in whatever order they're written" {
-  price = plans().branch("supplier", [("core", 30), ("acme", 10), ("bolt", 20)])
+  price =
+    office_and_supplier<NoFailure>().branch("supplier", [("core", 30), ("acme", 10), ("bolt", 20)])
   expect price.pick([("office", "stay"), ("supplier", "acme")]) == 10
   expect price.pick([("supplier", "bolt"), ("office", "move")]) == 20
   expect price.pick([("supplier", "core")]) == 30
@@ -13,7 +12,7 @@ test "a branch gives each option its value, in whatever order they're written" {
 }
 
 test "a choice whose branches are all equal isn't relevant" {
-  city = plans().branch("office", [("stay", "Leeds"), ("move", "Leeds")])
+  city = office_and_supplier<NoFailure>().branch("office", [("stay", "Leeds"), ("move", "Leeds")])
   expect city.relevant_choices().is_empty() and city.pick([]) == "Leeds"
 }
 
@@ -23,7 +22,7 @@ test "a choice with one option isn't relevant" {
 }
 
 test "a constant needs no choices" {
-  expect plans().constant(7).pick([]) == 7
+  expect office_and_supplier<NoFailure>().constant(7).pick([]) == 7
   expect Space.new([]).constant(7).pick([]) == 7
 }
 
@@ -34,7 +33,7 @@ test "a space needs different names, and an option for each choice" {
 }
 
 test "a branch needs each option once" {
-  space = plans()
+  space = office_and_supplier<NoFailure>()
   expect space.branch("ofice", [("stay", 1)]) fails :unknown_choice("ofice")
   expect space.branch("office", [("stay", 1)]) fails :missing_option("office", "move")
   expect space.branch("office", [("stay", 1), ("go", 2)]) fails :unknown_option("office", "go")
@@ -42,7 +41,7 @@ test "a branch needs each option once" {
 }
 
 test "a scenario needs each relevant choice once, and no unknown name" {
-  rent = plans().branch("office", [("stay", 1), ("move", 2)])
+  rent = office_and_supplier<NoFailure>().branch("office", [("stay", 1), ("move", 2)])
   expect rent.pick([("supplier", "acme")]) fails :missing_choice("office")
   expect rent.pick([("office", "stay"), ("office", "move")]) fails :repeated_choice("office")
   expect rent.pick([("office", "stay"), ("cat", "tom")]) fails :unknown_choice("cat")

@@ -1,4 +1,5 @@
-// The example budget, as demo/main.stet works it out.
+// A budget that many tests share. It has the demo's choices and totals, but it's built another way,
+// by a loop of `combine` calls, with neither `nest` nor `sum`.
 
 import varying { Outcome, Space, Varying }
 

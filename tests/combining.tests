@@ -2,15 +2,14 @@ import sim
 import tasks
 import varying { Space }
 
+import ./spaces { office_and_supplier }
+
 type Problem = no_rent | no_fares
 
-fn plans() -> Space<Problem> {
-  Space<Problem>.new([("office", ["stay", "move"]), ("supplier", ["acme", "bolt", "core"])])
-}
-
 test "branches on the same choice stay aligned" {
-  rent = plans().branch("office", [("stay", 100), ("move", 60)])
-  fares = plans().branch("office", [("move", 50), ("stay", 5)])
+  space = office_and_supplier<Problem>()
+  rent = space.branch("office", [("stay", 100), ("move", 60)])
+  fares = space.branch("office", [("move", 50), ("stay", 5)])
   var seen = List<(Int, Int)>()
   total = rent.combine(fares, (a, b) => {
     seen.push((a, b))
@@ -22,8 +21,9 @@ test "branches on the same choice stay aligned" {
 }
 
 test "branches on different choices meet in every way" {
-  place = plans().branch("office", [("stay", "Leeds"), ("move", "York")])
-  price = plans().branch("supplier", [("acme", 10), ("bolt", 20), ("core", 10)])
+  space = office_and_supplier<Problem>()
+  place = space.branch("office", [("stay", "Leeds"), ("move", "York")])
+  price = space.branch("supplier", [("acme", 10), ("bolt", 20), ("core", 10)])
   quote = price.combine(place, (amount, city) => "{amount} to {city}")
   expect quote.pick([("office", "move"), ("supplier", "bolt")]) == "20 to York"
   expect quote.pick([("office", "stay"), ("supplier", "core")]) == "10 to Leeds"
@@ -31,15 +31,17 @@ test "branches on different choices meet in every way" {
 }
 
 test "a choice that cancels out is no longer relevant" {
-  rent = plans().branch("office", [("stay", 100), ("move", 60)])
-  price = plans().branch("supplier", [("acme", 10), ("bolt", 20), ("core", 30)])
+  space = office_and_supplier<Problem>()
+  rent = space.branch("office", [("stay", 100), ("move", 60)])
+  price = space.branch("supplier", [("acme", 10), ("bolt", 20), ("core", 30)])
   total = rent.combine(price, (a, b) => a + b)
   expect total.combine(rent, (a, b) => a - b).relevant_choices() == ["supplier"]
 }
 
 test "where both sides failed, the first one's failure is kept" {
-  office = plans().branch("office", [("stay", true), ("move", false)])
-  supplier = plans().branch("supplier", [("acme", true), ("bolt", false), ("core", true)])
+  space = office_and_supplier<Problem>()
+  office = space.branch("office", [("stay", true), ("move", false)])
+  supplier = space.branch("supplier", [("acme", true), ("bolt", false), ("core", true)])
   rent = office.map(is_known => if is_known { 100 } else { fail Problem.no_rent })
   fares = supplier.map(is_known => if is_known { 5 } else { fail Problem.no_fares })
   total = rent.combine(fares, (a, b) => a + b)

@@ -1,18 +1,17 @@
 import big { Nat }
-import varying { Group, Space }
+import varying { Group, NoFailure, Space }
 
-fn plans() -> Space {
-  Space.new([("office", ["stay", "move"]), ("supplier", ["acme", "bolt", "core"])])
-}
+import ./spaces { office_and_supplier }
 
 test "counts cover the choices that aren't relevant too" {
-  price = plans().branch("supplier", [("bolt", 10), ("acme", 20), ("core", 20)])
+  space = office_and_supplier<NoFailure>()
+  price = space.branch("supplier", [("bolt", 10), ("acme", 20), ("core", 20)])
   expect price.groups() == [
     Group { outcome: :ok(20), count: Nat.from_u64(4) },
     Group { outcome: :ok(10), count: Nat.from_u64(2) },
   ]
 
-  expect plans().scenario_count() == Nat.from_u64(6)
+  expect space.scenario_count() == Nat.from_u64(6)
 }
 
 test "a space with no choices has one scenario" {

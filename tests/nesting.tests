@@ -5,31 +5,33 @@ import varying { Space, Varying }
 
 data NoQuote {}
 
-fn plans() -> Space<NoQuote> {
+fn office_and_city() -> Space<NoQuote> {
   Space<NoQuote>.new([("office", ["stay", "move"]), ("city", ["York", "Hull"])])
 }
 
 test "a choice can matter under just one option of another" {
-  moved = plans().branch("city", [("York", 80), ("Hull", 60)])
-  rent = plans().nest("office", [("stay", plans().constant(100)), ("move", moved)])
+  moved = office_and_city().branch("city", [("York", 80), ("Hull", 60)])
+  rent =
+    office_and_city().nest("office", [("stay", office_and_city().constant(100)), ("move", moved)])
   expect rent.pick([("office", "stay"), ("city", "Hull")]) == 100
   expect rent.pick([("office", "move"), ("city", "Hull")]) == 60
   expect rent.relevant_choices() == ["office", "city"]
 }
 
 test "a branch's failure doesn't show where the branch isn't taken" {
-  moved = plans().branch("office", [("stay", 0), ("move", 60)]).map(rent => {
+  moved = office_and_city().branch("office", [("stay", 0), ("move", 60)]).map(rent => {
     if rent == 0 { fail NoQuote {} }
     rent
   })
 
-  rent = plans().nest("office", [("stay", plans().constant(60)), ("move", moved)])
+  rent =
+    office_and_city().nest("office", [("stay", office_and_city().constant(60)), ("move", moved)])
   expect rent.relevant_choices().is_empty() and rent.pick([]) == 60
 }
 
 test "a map inside a flat_map sees mixes that no scenario has, but its failures there are dropped" {
-  floors = plans().branch("office", [("stay", [100].list()), ("move", [60, 70].list())])
-  ours = plans().branch("office", [("stay", 0), ("move", 1)])
+  floors = office_and_city().branch("office", [("stay", [100].list()), ("move", [60, 70].list())])
+  ours = office_and_city().branch("office", [("stay", 0), ("move", 1)])
   var seen = List<(Int, Int)>()
   rent = floors.flat_map(rents => ours.map(floor => {
     seen.push((rents.size, floor))
@@ -41,8 +43,8 @@ test "a map inside a flat_map sees mixes that no scenario has, but its failures 
 }
 
 test "nest needs each option once" {
-  one = plans().constant(1)
-  expect plans().nest("office", [("stay", one)]) fails :missing_option("office", "move")
+  one = office_and_city().constant(1)
+  expect office_and_city().nest("office", [("stay", one)]) fails :missing_option("office", "move")
 }
 
 test "a choice of forty suppliers, each with its own open price, stays small" {
