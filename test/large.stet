@@ -1,20 +1,20 @@
 // Times each operation on large values, and checks its answer.
 
 import tasks
-import varying { Space, Varying }
+import varying { NoFailure, Space, Varying }
 
-fn space_of(choice_count: Size, option_count: Size) -> Space {
-  options = List.filled_by(option_count, option => "o{option}")
-  Space.new(List.filled_by(choice_count, choice => ("c{choice}", options)))
+import ./helpers/numbered { all_take, hundred_lines, line_on, numbered_space }
+
+fn space_of(choice_count: Size, option_count: Int) -> Space {
+  numbered_space<NoFailure>(List.filled(choice_count, option_count))
 }
 
 // Folds the position of each choice's option into a number.
 fn fold(choice_count: Size, option_count: Size, f: fn(Int, Int) -> Int) -> Varying<Int> {
   space = space_of(choice_count, option_count)
-  branches = List.filled_by(option_count, option => ("o{option}", option))
   var total = space.constant(0)
   for choice in 0..choice_count {
-    total = total.combine(space.branch("c{choice}", branches), f)
+    total = total.combine(line_on(space, choice, option_count, option => option), f)
   }
 
   total
@@ -35,7 +35,7 @@ fn measure(
 fn measure_answer(
   title: Str,
   expected: Int,
-  work: concurrent fn() -> Int fails varying.BadName | varying.NoFailure,
+  work: concurrent fn() -> Int fails varying.BadName | NoFailure,
   cpu: Duration = usual_cpu,
 ) {
   limits = tasks.Limits { cpu: :total(cpu) }
@@ -83,10 +83,10 @@ fn measure_space_checks() {
     space.nest("c0", List.filled_by(size, option => ("o{option}", space.constant(option))))
   })
 
-  position = space.branch("c0", List.filled_by(size, option => ("o{option}", option)))
+  position = line_on(space, 0, size, option => option)
   measure("flat_map to as many constants", size, () => position.flat_map(n => space.constant(n)))
   measure("flat_map that fails in all but one", 2, () => {
-    position.flat_map(n => if n == 0 { space.constant(n) } else { fail varying.NoFailure {} })
+    position.flat_map(n => if n == 0 { space.constant(n) } else { fail NoFailure {} })
   })
 
   measure("as many combines of constants", 1, () => {
@@ -187,7 +187,7 @@ fn measure_ties() {
 fn measure_picks() {
   number = fold(13, 3, (a, b) => a * 3 + b)
   measure_answer("100,000 whole picks of 1,594,323 outcomes", 100_000, () => {
-    scenario = List.filled_by(13, choice => ("c{choice}", Text("o0")))
+    scenario = all_take(0, 13)
     var total = 0
     for _ in 0..100_000 { total += number.pick(scenario) + 1 }
     total
@@ -208,24 +208,17 @@ fn measure_picks() {
   })
 }
 
-// The lines take the 14 choices by turns, so adding them in order takes over half a minute.
-fn department_lines(space: Space) -> List<Varying<Int>> {
-  List.filled_by(100, line => space.branch("c{line % 14}", List.filled_by(3, at => {
-    ("o{at}", 7919 * (line + 1).pow(2) * (at + 1).pow(3) % 20011)
-  })))
-}
-
 fn measure_sums() {
   space = space_of(14, 3)
-  lines = department_lines(space)
+  lines = hundred_lines(space)
   measure("100 lines over 14 choices, in 5 s", 292_930, () => space.sum(lines), cpu: 5s)
   measure_answer("the same, as floats in quarters", 292_930, () => {
     space.sum(lines.map(line => line.map(n => F64(n) / 4.0))).groups().size
   }, cpu: 10s)
 
   measure("the same, narrowed by two other choices", 278_663, () => {
-    first = space.branch("c0", [("o0", 0), ("o1", 1), ("o2", 2)])
-    last = space.branch("c13", [("o0", 0), ("o1", 1), ("o2", 2)])
+    first = line_on(space, 0, 3, option => option)
+    last = line_on(space, 13, 3, option => option)
     differ = first.combine(last, (a, b) => a != b)
     space.sum(lines.map(line => line.narrow(differ)))
   }, cpu: 10s)
@@ -235,9 +228,9 @@ fn measure_sums() {
   }, cpu: 10s)
 
   measure_answer("40,000 lines over 200 coins, each with its own failure", 201, () => {
-    coins = Space<NoQuote>.new(List.filled_by(200, coin => ("c{coin}", ["o0", "o1"])))
+    coins = numbered_space<NoQuote>(List.filled(200, 2))
     quotes = List.filled_by(40_000, line => {
-      coins.branch("c{line % 200}", [("o0", false), ("o1", true)])
+      line_on(coins, line % 200, 2, option => option == 1)
         .map(is_quoted => if is_quoted { line } else { fail NoQuote { line } })
     })
 

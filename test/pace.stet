@@ -4,9 +4,12 @@ import random
 import tasks
 import varying { BadName, Space, Varying }
 
+import ./helpers/numbered {
+  all_take, choice_name, department_cost, hundred_lines, line_on, named, numbered_space,
+}
+
 data NoQuote { line: Int }
 
-type Plans = Space<NoQuote>
 type Line = Varying<Int, NoQuote>
 
 fn main() {
@@ -58,25 +61,6 @@ fn allowing(time: Duration, memory: Int) -> tasks.Limits {
   tasks.Limits { cpu: :total(time + 200ms), memory }
 }
 
-// Choices and options are named by their positions.
-fn plans(option_counts: [Int]) -> Plans {
-  Plans.new(List.filled_by(option_counts.size, choice => {
-    ("{choice}", List.filled_by(option_counts[choice], option => "{option}"))
-  })) catch bad {
-    panic("{bad}")
-  }
-}
-
-fn line_on(space: Plans, choice: Int, option_count: Size, cost: fn(Int) -> Int) -> Line {
-  space.branch("{choice}", List.filled_by(option_count, at => ("{at}", cost(at)))) catch bad {
-    panic("{bad}")
-  }
-}
-
-fn department_cost(line: Int, option: Int) -> Int {
-  7919 * (line + 1).pow(2) * (option + 1).pow(3) % 20011
-}
-
 fn expect_right(is_right: Bool) {
   if not is_right { panic("an answer is wrong") }
 }
@@ -92,13 +76,8 @@ fn amounts(total: Line) -> List<Int> {
   total.groups().filter_map(group => if group.outcome is :ok(amount) { amount } else { none })
 }
 
-fn sum_within(title: Str, time: Duration, space: Plans, lines: [Line]) -> Line {
+fn sum_within(title: Str, time: Duration, space: Space<NoQuote>, lines: [Line]) -> Line {
   timed(title, allowing(time, 2 << 30), () => space.sum(lines)).0
-}
-
-// Returns the names of some choices' options, which are given as positions.
-fn named(options: [(Int, Int)]) -> List<(Text, Text)> {
-  options.map(((choice, option)) => ("{choice}", "{option}"))
 }
 
 fn settled(line: Line, options: [(Int, Int)]) -> Line {
@@ -106,14 +85,14 @@ fn settled(line: Line, options: [(Int, Int)]) -> Line {
 }
 
 // The rule that two choices of three options take different ones.
-fn differ(space: Plans, first: Int, second: Int) -> Varying<Bool, NoQuote> {
+fn differ(space: Space<NoQuote>, first: Int, second: Int) -> Varying<Bool, NoQuote> {
   line_on(space, first, 3, at => at).combine(line_on(space, second, 3, at => at), (a, b) => a != b)
 }
 
 // The 15 rules together are huge, unless the sites have been settled first.
 fn check_narrowed_lines() {
   sites = List.filled_by(15, site => (site, 0))
-  hiring = plans(List.filled(30, 3) + [2])
+  hiring = numbered_space<NoQuote>(List.filled(30, 3) + [2])
   wages = List.filled_by(15, i => {
     line_on(hiring, 30, 2, at => 10 + at).narrow(differ(hiring, i, 15 + i))
   })
@@ -121,9 +100,9 @@ fn check_narrowed_lines() {
   fixed = settled(hiring.constant(100), sites)
   by_hiring = sum_within("16 narrowed lines on one choice", 500ms, hiring, [fixed] + wages)
   expect_right(summary(by_hiring) == ["250 in 32768", "265 in 32768"])
-  expect_right(by_hiring.relevant_choices() == ["30"])
+  expect_right(by_hiring.relevant_choices() == [choice_name(30)])
 
-  carriers = plans(List.filled(30, 3))
+  carriers = numbered_space<NoQuote>(List.filled(30, 3))
   fares = List.filled_by(15, i => {
     line_on(carriers, 15 + i, 3, at => 10 + at).narrow(differ(carriers, i, 15 + i))
   })
@@ -133,8 +112,8 @@ fn check_narrowed_lines() {
   expect_right(amounts(by_carrier) == List.filled_by(16, n => 265 + n))
   expect_right("{by_carrier.scenario_count()}" == "32768")
 
-  space = plans(List.filled(14, 3))
-  var lines = List.filled_by(100, i => line_on(space, i % 14, 3, j => department_cost(i, j)))
+  space = numbered_space<NoQuote>(List.filled(14, 3))
+  var lines = hundred_lines(space)
   lines[3] = settled(lines[3], [(5, 1)])
   total = sum_within("100 lines, of which one is settled", 4s, space, lines)
   expect_right(total.groups().size == 250_450 and "{total.scenario_count()}" == "1594323")
@@ -142,7 +121,7 @@ fn check_narrowed_lines() {
 
 // Under an option where the cost is none, the line has no quote.
 fn quote_on(
-  space: Plans,
+  space: Space<NoQuote>,
   choice: Int,
   option_count: Size,
   line: Int,
@@ -152,16 +131,14 @@ fn quote_on(
 }
 
 fn check_own_failures() {
-  space = plans(List.filled(20, 200))
+  space = numbered_space<NoQuote>(List.filled(20, 200))
   lines = List.filled_by(2000, i => {
     quote_on(space, i / 100, 200, i, k => if k == i % 100 { none } else { k % 2 })
   })
 
   total = sum_within("2,000 lines with their own failures", 3s, space, lines)
   expect_right(total.groups().size == 2021 and amounts(total) == List.filled_by(21, n => 100 * n))
-  expect_right(
-    (total.pick(named(List.filled_by(20, choice => (choice, 101)))) catch _ { 0 }) == 2000
-  )
+  expect_right((total.pick(all_take(101, 20)) catch _ { 0 }) == 2000)
 
   var options = List.filled_by(20, choice => (choice, 100))
   options[1].1 = 7
@@ -171,7 +148,9 @@ fn check_own_failures() {
 
 // The site is declared at a position among 200 other choices, and its line is listed at either end.
 pub fn check_many_options(site_count: Size, position: Int, time: Duration) {
-  space = plans(List.filled(position, 2) + [site_count] + List.filled(200 - position, 2))
+  space = numbered_space<NoQuote>(
+    List.filled(position, 2) + [site_count] + List.filled(200 - position, 2)
+  )
   extras =
     List.filled_by(200, i => line_on(space, if i < position { i } else { i + 1 }, 2, at => at))
   rent = line_on(space, position, site_count, k => 1000 * k)
@@ -189,7 +168,7 @@ fn add_one_by_one(lines: [Line]) -> Line {
 }
 
 // The call gets three times the loop's time, and the same memory.
-fn expect_pace_of_loop(title: Str, space: Plans, lines: [Line]) {
+fn expect_pace_of_loop(title: Str, space: Space<NoQuote>, lines: [Line]) {
   memory = 256 << 20
   (expected, time) =
     timed("{title}, by the loop", tasks.Limits { memory }, () => add_one_by_one(lines))
@@ -199,7 +178,7 @@ fn expect_pace_of_loop(title: Str, space: Plans, lines: [Line]) {
 
 // Lines on any choices, narrowed by rules that are only small once the sites are settled.
 fn check_drawn_rules(edit rng: random.Rng) {
-  space = plans(List.filled(34, 3))
+  space = numbered_space<NoQuote>(List.filled(34, 3))
   choices = List.filled_by(1 + rng.below(6), _ => rng.below(34))
   var lines = List.filled_by(20 + rng.below(40), at => {
     prices = List.filled_by(3, _ => rng.below(5))
@@ -219,14 +198,15 @@ fn check_drawn_rules(edit rng: random.Rng) {
 }
 
 // Returns lines with rules between the first few choices and later ones. Each triples the states.
-fn far_rules(space: Plans, count: Size, later: Int) -> List<Line> {
+fn far_rules(space: Space<NoQuote>, count: Size, later: Int) -> List<Line> {
   List.filled_by(count, i => space.constant(1).narrow(differ(space, i, later + i)))
 }
 
 // The first line always fails, so the total doesn't depend on the choices in the middle.
 fn check_hidden_amounts(choice_count: Size, option_count: Size) {
-  space =
-    plans(List.filled(11, 3) + List.filled(choice_count, Int(option_count)) + List.filled(11, 3))
+  space = numbered_space<NoQuote>(
+    List.filled(11, 3) + List.filled(choice_count, Int(option_count)) + List.filled(11, 3)
+  )
   unquoted = quote_on(space, 0, 3, 0, _ => none)
   hidden = List.filled_by(choice_count, i => line_on(space, 11 + i, option_count, at => at % 2))
   lines = [unquoted] + hidden + far_rules(space, 11, 11 + choice_count)
@@ -235,7 +215,7 @@ fn check_hidden_amounts(choice_count: Size, option_count: Size) {
 
 // The first choice's failures are all alike, and those listed between them are ruled out.
 fn check_ruled_out_failures() {
-  space = plans([1000] + List.filled(100, 200) + [1000])
+  space = numbered_space<NoQuote>([1000] + List.filled(100, 200) + [1000])
   quotes = List.filled_by(1998, i => {
     quote_on(space, i % 2 * 101, 1000, i % 2, at => if at == i / 2 { none } else { 0 })
   })
@@ -252,7 +232,7 @@ type Hiding = refunds | earlier_failure | later_failure | like_failure | settled
 fn check_drawn_hiding(edit rng: random.Rng, hiding: Hiding) {
   option_counts = List.filled_by(10 + rng.below(10), _ => 100 + rng.below(200))
   later = 9 + option_counts.size
-  space = plans(List.filled(9, 3) + option_counts + List.filled(10, 3))
+  space = numbered_space<NoQuote>(List.filled(9, 3) + option_counts + List.filled(10, 3))
   has_gaps = hiding is :earlier_failure | :like_failure
   hidden = List.filled_by(option_counts.size, i => {
     prices = List.filled_by(option_counts[i], _ => rng.below(4))
@@ -281,7 +261,7 @@ fn check_drawn_hiding(edit rng: random.Rng, hiding: Hiding) {
 // Hundreds of lines have looser rules than two earlier lines on their choice. They rule out nothing
 // more, so the call gets three times as long as it takes without them.
 fn check_drawn_implied_rules(edit rng: random.Rng) {
-  space = plans(List.filled(18, 3) + List.filled(3, 20))
+  space = numbered_space<NoQuote>(List.filled(18, 3) + List.filled(3, 20))
   codes = List.filled_by(2, i => {
     space.sum([line_on(space, 18 + i, 20, at => 20 * at), line_on(space, 19 + i, 20, at => at)])
   })
@@ -307,7 +287,14 @@ fn check_drawn_implied_rules(edit rng: random.Rng) {
 // What a line has in place of an amount, under one of its options.
 type Gaps = nothing | own_failure | one_failure | two_failures | ruled_out
 
-fn Gaps.line(self, space: Plans, choice: Int, prices: [Int], number: Int, gap: Int) -> Line {
+fn Gaps.line(
+  self,
+  space: Space<NoQuote>,
+  choice: Int,
+  prices: [Int],
+  number: Int,
+  gap: Int,
+) -> Line {
   failure = match self {
     :one_failure => 0
     :two_failures => number % 2
@@ -331,7 +318,7 @@ fn Gaps.line(self, space: Plans, choice: Int, prices: [Int], number: Int, gap: I
 
 // Telling these lines' failures apart by their places in the list would take 10,000 states.
 fn check_shared_failures(gaps: Gaps) {
-  space = plans(List.filled(100, 200))
+  space = numbered_space<NoQuote>(List.filled(100, 200))
   prices = List.filled_by(200, at => at % 2)
   lines = List.filled_by(10_000, i => gaps.line(space, i / 100, prices, i, i % 100))
   total = sum_within("10,000 lines with {gaps.name}", 1s, space, lines)
@@ -345,7 +332,7 @@ fn check_drawn_subtotals(edit rng: random.Rng, gaps: Gaps) {
   for _ in 0..8 { option_counts[rng.below(60)] = 100 + rng.below(100) }
   site = rng.below(60)
   option_counts[site] = 50 + rng.below(50)
-  space = plans(option_counts)
+  space = numbered_space<NoQuote>(option_counts)
 
   // With many different failures too, no order of the subtotals would be quick.
   step = if gaps is :own_failure { 0 } else { 1000 }
@@ -391,7 +378,7 @@ fn expect_quick_questions(
   limits = allowing(time * times, memory)
   (listed, _) = timed("{title}, relevant choices", limits, () => budget.relevant_choices())
   (missing, _) = timed("{title}, a pick", limits, () => missing_choice(budget))
-  expect_right(listed == relevant.map(choice => "{choice}") and missing == "{relevant[0]}")
+  expect_right(listed == relevant.map(choice_name) and missing == choice_name(relevant[0]))
   budget
 }
 
@@ -405,7 +392,8 @@ fn missing_choice(budget: Line) -> Text? {
 
 // The site is declared at a position among 14 other choices, and only counts toward the cap.
 pub fn check_capped_budget(site_count: Size, position: Int, group_count: Int, remaining: Str) {
-  space = plans(List.filled(position, 3) + [site_count] + List.filled(14 - position, 3))
+  space =
+    numbered_space<NoQuote>(List.filled(position, 3) + [site_count] + List.filled(14 - position, 3))
   relevant = List.filled_by(14, i => if i < position { i } else { i + 1 })
   costs = space.sum(List.filled_by(14, i => {
     line_on(space, relevant[i], 3, j => department_cost(i, j))
@@ -423,7 +411,7 @@ pub fn check_capped_budget(site_count: Size, position: Int, group_count: Int, re
 // Some choices, declared at a position among twenty others, only count toward the cap.
 fn check_drawn_cap(edit rng: random.Rng, position: Int, site_counts: [Int]) {
   option_counts = List.filled(position, 3) + site_counts + List.filled(20 - position, 3)
-  space = plans(option_counts)
+  space = numbered_space<NoQuote>(option_counts)
   var costs = List<Line>(), rents = List<Line>(), relevant = List<Int>()
   for choice, count in option_counts {
     is_site = position <= choice < position + site_counts.size

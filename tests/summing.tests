@@ -3,6 +3,7 @@ import sim
 import tasks
 import varying { Space, Varying }
 
+import ../test/helpers/numbered { all_take, hundred_lines, line_on, named, numbered_space }
 import ./budget { Problem, can_deliver, plans, summary }
 
 fn rent() -> Varying<Int, Problem> { plans().branch("office", [("stay", 100), ("move", 80)]) }
@@ -74,35 +75,20 @@ test "a line can be from a space that was declared in the same way" {
   expect summary(plans().sum([plans().constant(1), plans().constant(2)])) == "3 in 32"
 }
 
-fn numbered_space(choice_count: Size) -> Space<Problem> {
-  Space<Problem>.new(List.filled_by(choice_count, choice => ("{choice}", ["1", "2", "3"])))
-}
-
-fn line_on<T: varying.Identifiable + Copy + Owned>(
-  space: Space<Problem>,
-  choice: Int,
-  cost: fn(Int) -> T,
-) -> Varying<T, Problem> {
-  space.branch("{choice}", List.filled_by(3, at => ("{at + 1}", cost(at + 1))))
-}
-
-fn all_take(option: Str, choice_count: Size) -> List<(Text, Text)> {
-  List.filled_by(choice_count, choice => ("{choice}", Text(option)))
+fn three_way_space(choice_count: Size) -> Space<Problem> {
+  numbered_space<Problem>(List.filled(choice_count, 3))
 }
 
 // test/large.stet limits the time that this takes.
 test "a hundred lines over fourteen choices add up" {
   set_time_limit(120s)
-  space = numbered_space(14)
-  total = space.sum(List.filled_by(100, i => {
-    line_on(space, i % 14, j => 7919 * (i + 1).pow(2) * j.pow(3) % 20011)
-  }))
-
+  space = three_way_space(14)
+  total = space.sum(hundred_lines(space))
   groups = total.groups().map(group => (group.outcome.value(), group.count))
   expect groups.size == 292_930
   expect groups.min_by(group => group.0) == (813565, Nat.from_u64(1))
   expect groups.max_by(group => group.0) == (1246845, Nat.from_u64(1))
-  expect total.pick(all_take("1", 14)) == 981333 and total.pick(all_take("3", 14)) == 1102032
+  expect total.pick(all_take(0, 14)) == 981333 and total.pick(all_take(2, 14)) == 1102032
 }
 
 test "the first line's failure wins over that of an earlier choice, or an earlier subtotal" {
@@ -115,17 +101,17 @@ test "the first line's failure wins over that of an earlier choice, or an earlie
 
 // In each of these, a careless order would meet 3 to the power of 30 partial totals.
 fn powers(space: Space<Problem>) -> List<Varying<Int, Problem>> {
-  List.filled_by(30, choice => line_on(space, choice, j => j * 3.pow(choice)))
+  List.filled_by(30, choice => line_on(space, choice, 3, at => (at + 1) * 3.pow(choice)))
 }
 
 test "lines that are refunded later are never added to each other" {
-  space = numbered_space(30)
+  space = three_way_space(30)
   lines = powers(space) + powers(space).map(line => line.map(amount => -amount))
   expect space.sum(lines).pick([]) == 0
 }
 
 test "a line on two choices stays beside those that it cancels" {
-  space = numbered_space(30)
+  space = three_way_space(30)
   lines = powers(space).chunks(2).list().flat_map(pair => {
     [pair[0], pair[1], pair[0].combine(pair[1], (a, b) => -a - b)].list()
   })
@@ -134,18 +120,19 @@ test "a line on two choices stays beside those that it cancels" {
 }
 
 test "a line that rules out most scenarios does so first, wherever it's listed" {
-  space = numbered_space(31)
-  settled = line_on(space, 30, j => j).settle(all_take("1", 30))
+  space = three_way_space(31)
+  settled = line_on(space, 30, 3, at => at + 1).settle(all_take(0, 30))
   lines = each([settled] + powers(space), powers(space) + [settled])
   expect space.sum(lines).groups().size == 3
 }
 
 test "amounts aren't added up where a failure is sure to hide them" {
-  space = numbered_space(31)
-  risky = line_on(space, 30, j => j).map(j => if j < 3 { fail Problem.no_permit } else { j })
+  space = three_way_space(31)
+  risky =
+    line_on(space, 30, 3, at => at + 1).map(j => if j < 3 { fail Problem.no_permit } else { j })
   other = each(
-    line_on(space, 30, j => j).map(j => if j == 3 { fail Problem.no_permit } else { j }),
-    space.constant(0).settle([("30", "1")]),
+    line_on(space, 30, 3, at => at + 1).map(j => if j == 3 { fail Problem.no_permit } else { j }),
+    space.constant(0).settle(named([(30, 0)])),
   )
 
   lines = each([risky, other] + powers(space), powers(space) + [risky, other])
@@ -153,8 +140,8 @@ test "amounts aren't added up where a failure is sure to hide them" {
 }
 
 test "nor where an infinity is" {
-  space = numbered_space(31)
-  barred = line_on(space, 30, j => if j == 1 { -F64.infinity() } else { F64.infinity() })
+  space = three_way_space(31)
+  barred = line_on(space, 30, 3, at => if at == 0 { -F64.infinity() } else { F64.infinity() })
   lines = [barred] + powers(space).map(line => line.map(n => F64(n)))
   expect space.sum(lines).groups().map(group => group.outcome.value())
     == [-F64.infinity(), F64.infinity()]
@@ -162,11 +149,11 @@ test "nor where an infinity is" {
 
 // Checks a total of three choices' lines in every scenario, against adding up what's picked there.
 fn expect_floats_add_in_order(drawn: [(Int, List<F64>)]) {
-  space = numbered_space(3)
-  lines = drawn.map(((choice, amounts)) => line_on(space, choice, j => amounts[j - 1]))
+  space = three_way_space(3)
+  lines = drawn.map(((choice, amounts)) => line_on(space, choice, 3, at => amounts[at]))
   total = space.sum(lines)
   for code in 0..27 {
-    scenario = List.filled_by(3, choice => ("{choice}", "{code / 3.pow(choice) % 3 + 1}"))
+    scenario = named(List.filled_by(3, choice => (choice, code / 3.pow(choice) % 3)))
     var expected = lines[0].pick(scenario)
     for line in lines[1..] { expected += line.pick(scenario) }
     expect total.pick(scenario).bits() == expected.bits()
@@ -216,10 +203,10 @@ test "any floats give what adding them in order does" (lines: FloatLines) {
 }
 
 test "floats that never round get subtotals, even with an infinity among them" {
-  space = numbered_space(30)
+  space = three_way_space(30)
   lines = powers(space).map(line => line.map(n => F64(n) / 4.0))
   refunds = lines.map(line => line.map(amount => -amount))
-  barred = line_on(space, 0, j => if j == 1 { F64.infinity() } else { 0.5 })
+  barred = line_on(space, 0, 3, at => if at == 0 { F64.infinity() } else { 0.5 })
   expect space.sum(lines + refunds + [barred]).groups().map(group => group.outcome.value())
     == [F64.infinity(), 0.5]
 }
@@ -249,8 +236,8 @@ test "nor does a total near the least Int, or the greatest" {
 }
 
 test "rounding can split one amount into several groups" {
-  space = numbered_space(3)
-  lines = List.filled_by(3, choice => line_on(space, choice, j => F64(j) / 10.0))
+  space = three_way_space(3)
+  lines = List.filled_by(3, choice => line_on(space, choice, 3, at => F64(at + 1) / 10.0))
   totals = space.sum(lines).groups().map(group => group.outcome.value())
   expect totals.has(0.6) and totals.has(0.6000000000000001)
 }
