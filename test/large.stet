@@ -1,9 +1,9 @@
-// Times each operation on large values, and checks its answer.
+// Times each operation on large values, and checks its answer. Sums are timed by pace.stet.
 
-import tasks
 import varying { NoFailure, Space, Varying }
 
-import ./helpers/numbered { all_take, hundred_lines, line_on, numbered_space }
+import ./helpers/numbered { all_take, line_on, numbered_space }
+import ./helpers/timing { measure, measure_answer }
 
 fn space_of(choice_count: Size, option_count: Int) -> Space {
   numbered_space<NoFailure>(List.filled(choice_count, option_count))
@@ -18,34 +18,6 @@ fn fold(choice_count: Size, option_count: Size, f: fn(Int, Int) -> Int) -> Varyi
   }
 
   total
-}
-
-// Each takes a few seconds at most. Work that grew with the square of its size would take minutes.
-const usual_cpu = 60s
-
-fn measure(
-  title: Str,
-  group_count: Int,
-  make: concurrent fn() -> Varying<Int> fails varying.BadName,
-  cpu: Duration = usual_cpu,
-) {
-  measure_answer(title, group_count, () => make().groups().size, cpu)
-}
-
-fn measure_answer(
-  title: Str,
-  expected: Int,
-  work: concurrent fn() -> Int fails varying.BadName | NoFailure,
-  cpu: Duration = usual_cpu,
-) {
-  limits = tasks.Limits { cpu: :total(cpu) }
-  start = Clock.monotonic()
-  found = tasks.isolated(limits, f: () => work()) catch tasks.StopReport(report) {
-    panic("{title}: {report}")
-  }
-
-  if found != expected { panic("{title}: {found}, and not {expected}") }
-  Console.print("{(Clock.monotonic() - start).ms()} ms: {title}")
 }
 
 fn main() {
@@ -72,7 +44,6 @@ fn main() {
   measure_narrowing()
   measure_ties()
   measure_picks()
-  measure_sums()
 }
 
 // Each operation that checks its values' spaces, with many small values from one large space.
@@ -207,35 +178,3 @@ fn measure_picks() {
     heads.combine(fold(200, 2, (_, b) => b), (n, last) => n * last).pick([("c199", "o0")])
   })
 }
-
-fn measure_sums() {
-  space = space_of(14, 3)
-  lines = hundred_lines(space)
-  measure("100 lines over 14 choices, in 5 s", 292_930, () => space.sum(lines), cpu: 5s)
-  measure_answer("the same, as floats in quarters", 292_930, () => {
-    space.sum(lines.map(line => line.map(n => F64(n) / 4.0))).groups().size
-  }, cpu: 10s)
-
-  measure("the same, narrowed by two other choices", 278_663, () => {
-    first = line_on(space, 0, 3, option => option)
-    last = line_on(space, 13, 3, option => option)
-    differ = first.combine(last, (a, b) => a != b)
-    space.sum(lines.map(line => line.narrow(differ)))
-  }, cpu: 10s)
-
-  measure("the same, with lines that could overflow", 292_930, () => {
-    space.sum(lines + [space.constant(Int.max_value()), space.constant(Int.min_value())])
-  }, cpu: 10s)
-
-  measure_answer("40,000 lines over 200 coins, each with its own failure", 201, () => {
-    coins = numbered_space<NoQuote>(List.filled(200, 2))
-    quotes = List.filled_by(40_000, line => {
-      line_on(coins, line % 200, 2, option => option == 1)
-        .map(is_quoted => if is_quoted { line } else { fail NoQuote { line } })
-    })
-
-    coins.sum(quotes).groups().size
-  }, cpu: 20s)
-}
-
-data NoQuote { line: Int }

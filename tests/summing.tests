@@ -79,7 +79,7 @@ fn three_way_space(choice_count: Size) -> Space<Problem> {
   numbered_space<Problem>(List.filled(choice_count, 3))
 }
 
-// test/large.stet limits the time that this takes.
+// test/pace.stet limits the time that this takes.
 test "a hundred lines over fourteen choices add up" {
   set_time_limit(120s)
   space = three_way_space(14)
