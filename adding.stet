@@ -121,7 +121,7 @@ pub spec fn Diagram.is_tallied(
 
   0 <= at < tallies.size
     and tallies[at].state == walk(@layers, scenario[..depth])
-    and (is_state(ruled_out, @end(scenario))
+    and (is_exactly(ruled_out, @end(scenario))
       or subtotals.is_completed(tallies[at].total, kinds, scenario, depth))
 }
 

@@ -17,7 +17,7 @@ pub spec fn Trail.option_for(self, choice: Int) -> Size? {
 // Whether a scenario has each option that's named.
 pub spec fn Trail.covers(self, scenario: [Int]) -> Bool {
   every choice in 0..scenario.size {
-    @option_for(choice) is none or is_state(@option_for(choice), scenario[choice])
+    @option_for(choice) is none or is_exactly(@option_for(choice), scenario[choice])
   }
 }
 
@@ -83,7 +83,7 @@ fn Diagram.live_trails(self, dead_end: Size?, limit: Int) -> List<Trail> {
 
   claim every scenario: List<Int> {
     if @is_scenario(scenario) {
-      is_described(result, scenario, not is_state(dead_end, @end(scenario)), limit)
+      is_described(result, scenario, not is_exactly(dead_end, @end(scenario)), limit)
     }
   }
 

@@ -10,6 +10,7 @@
 // sort the scenarios in the same way are `==`.
 
 part adding
+part dead_states
 part describing
 part picking
 part proofs/adding
@@ -76,8 +77,14 @@ pub spec fn Diagram.end(self, scenario: [Int]) -> Int {
   walk(@layers, scenario)
 }
 
+// Whether an optional state, option or end is this number. A claim can't use `==` for that, since
+// its own numbers have no limit, and it would have to prove that each fits a Size.
+pub spec fn is_exactly(optional: Size?, number: Int) -> Bool {
+  optional is some(own) and own == number
+}
+
 pub spec fn Diagram.remains(self, scenario: [Int], ruled_out: Size?) -> Bool {
-  @is_scenario(scenario) and not is_state(ruled_out, @end(scenario))
+  @is_scenario(scenario) and not is_exactly(ruled_out, @end(scenario))
 }
 
 // Lists every way to take an option for each of the first few choices.
@@ -260,7 +267,7 @@ pub fn Diagram.deciding_choice(self, ruled_out: Size?) -> Decided? {
   claim every scenario: List<Int> {
     if result is some(decided) and @remains(scenario, ruled_out) {
       0 <= option_in(scenario, decided.choice) < decided.ends.size
-        and is_state(decided.ends[option_in(scenario, decided.choice)], @end(scenario))
+        and is_exactly(decided.ends[option_in(scenario, decided.choice)], @end(scenario))
     }
   }
 
@@ -270,7 +277,7 @@ pub fn Diagram.deciding_choice(self, ruled_out: Size?) -> Decided? {
     invariant ends.size == width(@layers, choice)
     invariant every scenario: List<Int> {
       if @remains(scenario, ruled_out) {
-        is_state(ends[walk(@layers, scenario[..choice])], @end(scenario))
+        is_exactly(ends[walk(@layers, scenario[..choice])], @end(scenario))
       }
     }
 
@@ -293,8 +300,8 @@ fn Layer.ends_left(self, ends: [Size?]) -> (List<Size?>?, List<Size?>?) {
   claim every state in 0..@state_count {
     every option in 0..@option_count {
       if ends[leads(self, state, option)] is some(end) {
-        (if result.0 is some(by_option) { is_state(by_option[option], end) })
-          and if result.1 is some(by_state) { is_state(by_state[state], end) }
+        (if result.0 is some(by_option) { is_exactly(by_option[option], end) })
+          and if result.1 is some(by_state) { is_exactly(by_state[state], end) }
       }
     }
   }
@@ -307,8 +314,8 @@ fn Layer.ends_left(self, ends: [Size?]) -> (List<Size?>?, List<Size?>?) {
         every option in 0..@option_count {
           if (earlier < state or option < done)
               and ends[leads(self, earlier, option)] is some(end) {
-            (not does_option_decide or is_state(by_option[option], end))
-              and (not does_state_decide or is_state(by_state[earlier], end))
+            (not does_option_decide or is_exactly(by_option[option], end))
+              and (not does_state_decide or is_exactly(by_state[earlier], end))
           }
         }
       }

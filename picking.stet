@@ -9,7 +9,7 @@ pub type Picked = end(Size) | undecided(Size) | ruled_out
 pub spec fn Diagram.is_candidate(self, scenario: [Int], given: [Size?], ruled_out: Size?) -> Bool {
   @is_scenario(scenario)
     and has_options(scenario, given)
-    and not is_state(ruled_out, @end(scenario))
+    and not is_exactly(ruled_out, @end(scenario))
 }
 
 pub spec fn Diagram.has_candidate(self, given: [Size?], ruled_out: Size?, end: Int) -> Bool {
@@ -89,7 +89,7 @@ fn Diagram.pick_among_all(self, given: [Size?], ruled_out: Size?) -> Picked {
   prove every scenario: List<Int> {
     if @is_candidate(scenario, given, ruled_out) {
       0 <= restricted.diagram.end(scenario) < ends.size
-        and is_state(ends[restricted.diagram.end(scenario)], @end(scenario))
+        and is_exactly(ends[restricted.diagram.end(scenario)], @end(scenario))
     }
   }
 

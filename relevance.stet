@@ -24,11 +24,9 @@ pub spec fn Diagram.are_parted_by(
     and @is_scenario(second)
     and differ_only_at(first, second, choice)
     and @end(first) != @end(second)
-    and not is_state(ruled_out, @end(first))
-    and not is_state(ruled_out, @end(second))
+    and not is_exactly(ruled_out, @end(first))
+    and not is_exactly(ruled_out, @end(second))
 }
-
-pub spec fn is_state(state: Size?, number: Int) -> Bool { state is some(own) and own == number }
 
 // Returns whether each choice matters.
 internal fn Diagram.relevance(self, ruled_out: Size?) -> List<Bool> {
@@ -57,49 +55,6 @@ internal fn Diagram.relevance(self, ruled_out: Size?) -> List<Bool> {
   relevance
 }
 
-// Returns the state at each depth, if there is one, from which every way leads to a dead end. A
-// minimal diagram can't have two.
-fn Diagram.dead_states(self, dead_end: Size?) -> List<Size?> {
-  proved require @is_minimal()
-
-  claim are_dead(@layers, result) and result[@layers.size] == dead_end
-
-  var dead = List<Size?>.filled(@layers.size + 1, dead_end)
-  for choice, layer in reverse @layers { dead[choice] = layer.dead_state(dead[choice + 1]) }
-
-  dead
-}
-
-fn Layer.dead_state(self, dead_after: Size?) -> Size? {
-  proved require is_minimal_layer(self)
-
-  claim marks_dead(self, result, dead_after)
-
-  prove every state in 0..@state_count { leads(self, state, 0) >= 0 }
-  dead = try dead_after
-  if @is_skipped() { return dead }
-  for state in 0..@table.size() {
-    invariant every earlier in 0..state {
-      any option in 0..@option_count { leads(self, earlier, option) != dead }
-    }
-
-    if @table.at(state).all(next => next == dead) {
-      prove every other in 0..@state_count {
-        if other != state {
-          any option in 0..@option_count { leads(self, other, option) != dead }
-        }
-      } by {
-        option = separating_option(self, other, state)
-        prove leads(self, other, option) != dead
-      }
-
-      return state
-    }
-  }
-
-  none
-}
-
 // Some states that aren't dead, in rising order, after the first few layers.
 data Bundle { depth: Size, states: List<Size> }
 
@@ -113,8 +68,8 @@ fn Diagram.bundle(self, depth: Size, take states: List<Size>, dead: [Size?]) -> 
   states.retain(state => dead[depth] != state)
   states.sort()
   states.dedup()
-  prove every state in states { all.has(state) and not is_state(dead[depth], state) }
-  prove every state in all { is_state(dead[depth], state) or states.has(state) }
+  prove every state in states { all.has(state) and not is_exactly(dead[depth], state) }
+  prove every state in all { is_exactly(dead[depth], state) or states.has(state) }
   Bundle { depth, states }
 }
 
@@ -249,7 +204,7 @@ fn Diagram.open_after(
 ) -> List<Bundle> {
   proved require are_dead(@layers, dead) and choice < @layers.size
   proved require all_agree(@layers, dead, agreeing)
-  proved require every state in states { not is_state(dead[choice], state) }
+  proved require every state in states { not is_exactly(dead[choice], state) }
 
   claim every next in result { next.is_live(dead) and next.states.size >= 2 }
   claim any_clash(@layers, dead, choice, states)

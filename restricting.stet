@@ -5,7 +5,7 @@ part of diagram
 // Whether a path has the option that's given for each of its choices, if one is.
 pub spec fn has_options(path: [Int], given: [Size?]) -> Bool {
   path.size <= given.size
-    and every at in 0..path.size { given[at] is none or is_state(given[at], path[at]) }
+    and every at in 0..path.size { given[at] is none or is_exactly(given[at], path[at]) }
 }
 
 // Each end stands for one of another diagram's, or is none for the scenarios that were set apart.
@@ -26,7 +26,7 @@ pub fn Diagram.restrict(self, given: [Size?]) -> Restricted {
   spec var history: List<List<Size?>> = [states]
   for choice, layer in @layers {
     invariant layers.size == choice and history.size == choice + 1
-    invariant history[0].size == 1 and is_state(history[0][0], 0) and history[choice] == states
+    invariant history[0].size == 1 and is_exactly(history[0][0], 0) and history[choice] == states
     invariant is_chain(layers) and states.size == width(layers, choice) and states.size > 0
     invariant every at in 0..choice { layers[at].option_count == @layers[at].option_count }
 
@@ -62,7 +62,7 @@ pub spec fn Diagram.restricts_to(
 ) -> Bool {
   0 <= end < ends.size
     and if has_options(scenario, given) {
-      is_state(ends[end], @end(scenario))
+      is_exactly(ends[end], @end(scenario))
     } else {
       ends[end] is none
     }

@@ -11,7 +11,7 @@ spec fn Layer.is_way_on(self, state: Int, dead: Size?, way: Size?) -> Bool {
     some(option) => {
       not @is_uniform(state)
         and option < @option_count
-        and not is_state(dead, leads(self, state, option))
+        and not is_exactly(dead, leads(self, state, option))
     }
     none => @is_uniform(state)
   }
@@ -42,7 +42,7 @@ spec fn Layer.has_forks_of(
 // Whether a start is at a state that isn't dead, and only names choices that come before it.
 spec fn Start.is_live(self, depth: Int, state_count: Int, dead: Size?) -> Bool {
   @state < state_count
-    and not is_state(dead, @state)
+    and not is_exactly(dead, @state)
     and every choice: Size { choice < depth or @trail.option_for(choice) is none }
 }
 
@@ -62,7 +62,7 @@ spec fn is_sorted_into(
       }
     })
     and (starts.size > limit
-      or is_state(dead, state)
+      or is_exactly(dead, state)
       or any start in starts { start.trail.covers(scenario) })
 }
 
@@ -85,7 +85,7 @@ proof fn extension_covers(
   require choice < scenario.size
 
   claim next.trail.covers(scenario)
-    == (start.trail.covers(scenario) and (way is none or is_state(way, scenario[choice])))
+    == (start.trail.covers(scenario) and (way is none or is_exactly(way, scenario[choice])))
 }
 
 proof fn extending_keeps_sorted(
@@ -123,13 +123,13 @@ proof fn extending_keeps_sorted(
   prove every at, fork in forks {
     later[at].trail.covers(scenario)
       == (starts[fork.0].trail.covers(scenario)
-        and (fork.1 is none or is_state(fork.1, scenario[choice])))
+        and (fork.1 is none or is_exactly(fork.1, scenario[choice])))
   } by {
     // Without this, the prover takes half a minute.
     extension_covers(layer, choice, starts[fork.0], fork.1, later[at], scenario)
   }
 
-  if later.size <= limit and not is_state(dead, next) {
+  if later.size <= limit and not is_exactly(dead, next) {
     at = starts.find_where(start => start.trail.covers(scenario)) else 0
     way: Size? = if layer.is_uniform(state) { none } else { Size(scenario[choice]) }
 

@@ -2,25 +2,12 @@
 
 part of diagram
 
-// A state is dead exactly when all of its options lead to a dead one.
-spec fn marks_dead(layer: Layer, before: Size?, after: Size?) -> Bool {
-  (layer.rows().size > 0 or before == after) and every state in 0..layer.state_count {
-    is_state(before, state)
-      == every option in 0..layer.option_count { is_state(after, leads(layer, state, option)) }
-  }
-}
-
-spec fn are_dead(layers: [Layer], dead: [Size?]) -> Bool {
-  dead.size == layers.size + 1
-    and every at in 0..layers.size { marks_dead(layers[at], dead[at], dead[at + 1]) }
-}
-
 // Whether some way on from two states keeps them apart to the end, and never kills either.
 spec fn clash(layers: [Layer], dead: [Size?], depth: Int, a: Int, b: Int) -> Bool {
   decreases layers.size - depth
 
   if depth < 0 or depth > layers.size or depth >= dead.size { return false }
-  if a == b or is_state(dead[depth], a) or is_state(dead[depth], b) { return false }
+  if a == b or is_exactly(dead[depth], a) or is_exactly(dead[depth], b) { return false }
   depth == layers.size or any option in 0..layers[depth].option_count {
     clash(layers, dead, depth + 1, leads(layers[depth], a, option), leads(layers[depth], b, option))
   }
@@ -39,7 +26,7 @@ spec fn Bundle.clashes(self, layers: [Layer], dead: [Size?]) -> Bool {
 spec fn Bundle.is_live(self, dead: [Size?]) -> Bool {
   @depth < dead.size
     and has_no_repeats(@states)
-    and every state in @states { not is_state(dead[@depth], state) }
+    and every state in @states { not is_exactly(dead[@depth], state) }
 }
 
 spec fn all_agree(layers: [Layer], dead: [Size?], bundles: Set<Bundle>) -> Bool {
@@ -71,7 +58,7 @@ spec fn clash_by(layers: [Layer], dead: [Size?], choice: Int, states: [Size], op
 
 proof fn some_option_clashes(layers: [Layer], dead: [Size?], choice: Int, states: [Size]) {
   require 0 <= choice < layers.size, dead.size == layers.size + 1
-  require every state in states { not is_state(dead[choice], state) }
+  require every state in states { not is_exactly(dead[choice], state) }
 
   claim any_clash(layers, dead, choice, states) == any option in 0..layers[choice].option_count {
     clash_by(layers, dead, choice, states, option)

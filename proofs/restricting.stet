@@ -10,8 +10,8 @@ spec fn is_restricted_step(
   option: Int,
   next: Size?,
 ) -> Bool {
-  if state is some(own) and (given is none or is_state(given, option)) {
-    is_state(next, leads(layer, own, option))
+  if state is some(own) and (given is none or is_exactly(given, option)) {
+    is_exactly(next, leads(layer, own, option))
   } else {
     next is none
   }
@@ -59,7 +59,7 @@ proof fn restriction_follows(
   path: [Int],
 ) {
   require given.size == layers.size, restricted.size == layers.size, history.size == layers.size + 1
-  require history[0].size == 1, is_state(history[0][0], 0), is_path(layers, path)
+  require history[0].size == 1, is_exactly(history[0][0], 0), is_path(layers, path)
   require every at in 0..layers.size {
     is_restriction(layers[at], given[at], restricted[at], history[at], history[at + 1])
   }
@@ -68,7 +68,7 @@ proof fn restriction_follows(
 
   claim 0 <= walk(restricted, path) < history[path.size].size
   claim if has_options(path, given) {
-    is_state(history[path.size][walk(restricted, path)], walk(layers, path))
+    is_exactly(history[path.size][walk(restricted, path)], walk(layers, path))
   } else {
     history[path.size][walk(restricted, path)] is none
   }
