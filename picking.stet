@@ -114,11 +114,7 @@ fn Diagram.pick_among_all(self, given: [Size?], ruled_out: Size?) -> Picked {
 fn Diagram.choice_to_ask_for(self, ruled_out: Size?) -> Size {
   proved require @is_minimal()
 
-  dead = @dead_states(ruled_out)
-  var agreeing = Set<Bundle>()
-  for choice in 0..@layers.size {
-    if @has_clashing_row(choice, dead, edit agreeing) { return choice }
-  }
+  if @relevance(ruled_out, stops_at_first: true).find(true) is some(choice) { return choice }
 
   // Ends are numbered in the order of their first scenarios. Two of those are followed back until
   // they meet.

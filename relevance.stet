@@ -28,11 +28,12 @@ pub spec fn Diagram.are_parted_by(
     and not is_exactly(ruled_out, @end(second))
 }
 
-// Returns whether each choice matters.
-internal fn Diagram.relevance(self, ruled_out: Size?) -> List<Bool> {
+// Returns whether each choice matters. With `stops_at_first`, it needn't go on past one that does,
+// since showing that a choice doesn't matter takes a whole search.
+internal fn Diagram.relevance(self, ruled_out: Size?, stops_at_first: Bool = false) -> List<Bool> {
   proved require @is_minimal()
 
-  claim result.size == @choice_count()
+  claim result.size == @choice_count() or (stops_at_first and result.has(true))
   claim every choice, matters in result { matters == @turns_on(choice, ruled_out) }
 
   if ruled_out is none {
@@ -50,6 +51,7 @@ internal fn Diagram.relevance(self, ruled_out: Size?) -> List<Bool> {
 
     proof matters_if_a_row_clashes(self, dead, choice)
     relevance.push(@has_clashing_row(choice, dead, edit agreeing))
+    if stops_at_first and relevance[choice] { break }
   }
 
   relevance

@@ -92,15 +92,7 @@ spec fn lists_options(positions: Map<Text, Size>, options: [Text]) -> Bool {
 pub fn Space.scenario_count(self) -> Nat {
   claim result.value() == @scenarios().size
 
-  var count = Nat.from_u64(1)
-  for choice, option_count in @option_counts() {
-    invariant count.value() == all_scenarios(@all_option_counts(), choice).size
-
-    proof diagram.one_more_choice(@all_option_counts(), choice)
-    count = count.mul(Nat.from_u64(u64(option_count)))
-  }
-
-  count
+  @count_with(List<Size?>.filled(@choices.by_name.size, none))
 }
 
 // Values can only be combined if their spaces have the same choices and options, in the same order.

@@ -277,13 +277,20 @@ pub spec fn Varying.adds_up<T: Term, E>(self, lines: [Varying<T, E>], space: Spa
   require space.holds(lines)
 
   space.has_names_of(@space) and every scenario: List<Int> {
-    if space.is_scenario(scenario) {
-      @at(scenario).has_gap_of(lines, scenario)
-        and if @at(scenario) is :ok(_) {
-          @whole_at(scenario) == lines.sum(line => line.whole_at(scenario))
-        }
-    }
+    if space.is_scenario(scenario) { @at(scenario).is_total_of(lines, scenario) }
   }
+}
+
+// Whether this is the total of some lines in one scenario.
+pub spec fn Status.is_total_of<T: Term, E: Key + Copy + Owned>(
+  self,
+  lines: [Varying<T, E>],
+  scenario: [Int],
+) -> Bool {
+  require every line in lines { line.is_scenario(scenario) }
+
+  @has_gap_of(lines, scenario)
+    and if self is :ok(total) { total.whole() == lines.sum(line => line.whole_at(scenario)) }
 }
 
 // Whether a scenario is ruled out just if it's ruled out of some line, and otherwise has the

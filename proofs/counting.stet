@@ -237,24 +237,6 @@ proof fn extended_once(start: [Int], option_limit: Int, path: [Int]) {
   if option_limit > 0 { extended_once(start, option_limit - 1, path) }
 }
 
-pub proof fn one_more_choice(option_counts: [Int], depth: Int) {
-  require 0 <= depth < option_counts.size, option_counts[depth] >= 0
-
-  claim all_scenarios(option_counts, depth + 1).size
-    == all_scenarios(option_counts, depth).size * option_counts[depth]
-
-  extensions_multiply(all_scenarios(option_counts, depth), option_counts[depth])
-}
-
-proof fn extensions_multiply(starts: [List<Int>], option_count: Int) {
-  require option_count >= 0
-  decreases starts.size
-
-  claim starts.flat_map(start => extensions(start, option_count)).size == starts.size * option_count
-
-  if starts.size > 0 { extensions_multiply(starts[..starts.size - 1], option_count) }
-}
-
 // The number of ways to take an option for each of the first few choices, where some are given.
 pub spec fn fitting(option_counts: [Int], given: [Size?], depth: Int) -> Int {
   require 0 <= depth <= option_counts.size

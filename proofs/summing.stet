@@ -37,17 +37,6 @@ spec fn Status.is_part<T: Term, E: Key + Copy + Owned>(self, part: Part, failure
   self is :ok(amount) and amount.whole() == part.amount()
 }
 
-spec fn Status.is_total_of<T: Term, E: Key + Copy + Owned>(
-  self,
-  lines: [Varying<T, E>],
-  scenario: [Int],
-) -> Bool {
-  require every line in lines { line.is_scenario(scenario) }
-
-  @has_gap_of(lines, scenario)
-    and if self is :ok(total) { total.whole() == lines.sum(line => line.whole_at(scenario)) }
-}
-
 // Whether subtotals have some lines' total or their first failure, if a scenario remains in them
 // all.
 spec fn are_subtotals_of<T: Term, E: Key + Copy + Owned>(
