@@ -73,9 +73,8 @@ pub fn Diagram.describe(self, end: Size, limit: Int) -> List<Trail> {
   }
 
   // Once the other ends are merged, a choice can only change whether a scenario reaches this one.
-  numbered = numbering.number_all(List.filled_by(@end_count(), other => other == end))
-  merged = @merge_ends(numbered.numbers, numbered.keys.size)
-  merged.live_trails(numbered.keys.find(false), limit)
+  merged = @label(List.filled_by(@end_count(), other => other == end))
+  merged.diagram.live_trails(merged.labels.find(false), limit)
 }
 
 fn Diagram.live_trails(self, dead_end: Size?, limit: Int) -> List<Trail> {

@@ -12,6 +12,7 @@
 part adding
 part dead_states
 part describing
+part labeling
 part picking
 part proofs/adding
 part proofs/counting

@@ -20,6 +20,12 @@ test "merging all the ends leaves a constant" {
   expect Diagram.of_choice([2, 3, 2], 1).merge_ends([0, 0, 0], 1) == Diagram.constant([2, 3, 2])
 }
 
+test "ends with equal labels are merged" {
+  labeled = Diagram.of_choice([2, 3], 1).label(['b', 'a', 'b'])
+  expect labeled.labels == ['b', 'a']
+  expect labeled.diagram == Diagram.of_choice([2, 3], 1).merge_ends([0, 1, 0], 2)
+}
+
 test "a diagram paired with itself has only matching ends" {
   diagram = Diagram.of_choice([2, 3], 1)
   expect diagram.pair(diagram).ends == [(0, 0), (1, 1), (2, 2)]

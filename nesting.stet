@@ -1,6 +1,6 @@
 // Hangs a diagram from each end of another.
 
-import ./diagram { Diagram, Paired }
+import ./diagram { Diagram, Labeled, Paired }
 import ./numbering
 
 // Each end of the result stands for an end of `outer`, and the end that the same scenario reaches
@@ -20,7 +20,7 @@ internal fn nest(outer: Diagram, inners: [Frozen<Diagram>], fingerprints: [u64])
 
   // Many ends usually have the same diagram, which then only has to be followed once.
   shapes = numbering.number_large(inners, fingerprints)
-  wanted = label(outer, shapes.numbers.map(number => some(number)))
+  wanted = outer.label(shapes.numbers.map(number => some(number)))
   inner_ends = follow(wanted, shapes.keys, 0, shapes.keys.size)
 
   paired = outer.pair(inner_ends.diagram)
@@ -32,37 +32,14 @@ internal fn nest(outer: Diagram, inners: [Frozen<Diagram>], fingerprints: [u64])
 }
 
 // A diagram with a number at each end, or none for scenarios that are of no interest.
-type Labeled { diagram: Diagram, labels: List<Size?> }
-  claim @labels.size == @diagram.end_count()
-
-spec fn Labeled.at(self, scenario: [Int]) -> Size? {
-  require @diagram.is_scenario(scenario)
-
-  @labels[@diagram.end(scenario)]
-}
-
-// Merges the ends that have the same label.
-fn label(diagram: Diagram, labels: [Size?]) -> Labeled {
-  proved require labels.size == diagram.end_count()
-
-  claim result.diagram.has_choices_of(diagram)
-  claim every scenario: List<Int> {
-    if diagram.is_scenario(scenario) { result.at(scenario) == labels[diagram.end(scenario)] }
-  }
-
-  numbered = numbering.number_all(labels)
-  Labeled {
-    diagram: diagram.merge_ends(numbered.numbers, numbered.keys.size),
-    labels: numbered.keys,
-  }
-}
+type Marked = Labeled<Size?>
 
 // `wanted` labels some scenarios with a shape in `first..limit`. Returns a diagram that labels each
 // of those with its end in that shape.
 //
 // Pairing all the shapes would multiply their sizes. Here each is first cut down to the scenarios
 // that want it, and they're joined by halves so that no shape is copied many times.
-fn follow(wanted: Labeled, shapes: [Frozen<Diagram>], first: Size, limit: Size) -> Labeled {
+fn follow(wanted: Marked, shapes: [Frozen<Diagram>], first: Size, limit: Size) -> Marked {
   require first < limit
   proved require limit <= shapes.size
   decreases limit - first
@@ -81,32 +58,30 @@ fn follow(wanted: Labeled, shapes: [Frozen<Diagram>], first: Size, limit: Size) 
 
   if limit - first == 1 {
     paired = wanted.diagram.pair(shapes[first])
-    return label(paired.diagram, paired.ends.map(((at, end)) => wanted.labels[at].map(_ => end)))
+    return paired.diagram.label(paired.ends.map(((at, end)) => wanted.labels[at].map(_ => end)))
   }
 
   middle = (first + limit) / 2
-  low = follow(wanted.only(first, middle), shapes, first, middle)
-  high = follow(wanted.only(middle, limit), shapes, middle, limit)
+  low = follow(only(wanted, first, middle), shapes, first, middle)
+  high = follow(only(wanted, middle, limit), shapes, middle, limit)
   paired = low.diagram.pair(high.diagram)
-  label(paired.diagram, paired.ends.map(((a, b)) => low.labels[a] else high.labels[b]))
+  paired.diagram.label(paired.ends.map(((a, b)) => low.labels[a] else high.labels[b]))
 }
 
-fn Labeled.only(self, first: Size, limit: Size) -> Labeled {
-  claim result.diagram.has_choices_of(@diagram)
+fn only(wanted: Marked, first: Size, limit: Size) -> Marked {
+  claim result.diagram.has_choices_of(wanted.diagram)
   claim every scenario: List<Int> {
-    if @diagram.is_scenario(scenario) {
+    if wanted.diagram.is_scenario(scenario) {
       result.at(scenario)
-        == if @at(scenario) is some(shape) and first <= shape < limit {
-          @at(scenario)
+        == if wanted.at(scenario) is some(shape) and first <= shape < limit {
+          wanted.at(scenario)
         } else {
           none
         }
     }
   }
 
-  label(@diagram, @labels.map(shape => if shape is some(n) and first <= n < limit {
-    shape
-  } else {
-    none
+  wanted.diagram.label(wanted.labels.map(shape => {
+    if shape is some(n) and first <= n < limit { shape } else { none }
   }))
 }

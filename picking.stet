@@ -104,9 +104,8 @@ fn Diagram.pick_among_all(self, given: [Size?], ruled_out: Size?) -> Picked {
   end = ends.first_where(end => end is not none) else return :ruled_out
   if end is some(only) and ends.all(other => other is none or other == end) { return :end(only) }
 
-  numbered = numbering.number_all(ends)
-  merged = restricted.diagram.merge_ends(numbered.numbers, numbered.keys.size)
-  :undecided(merged.choice_to_ask_for(numbered.keys.find(none)))
+  merged = restricted.diagram.label(ends)
+  :undecided(merged.diagram.choice_to_ask_for(merged.labels.find(none)))
 }
 
 // Returns the first choice that matters. If none does, it returns the first in which the first
