@@ -287,48 +287,7 @@ fn Layer.add(self, outlook: Outlook, take tallies: List<Tally>) -> (Layer, List<
     return (skipped, tallies.map(tally => @tally_after(outlook, tally, 0)))
   }
 
-  var later = Numbering<Tally>(), rows = List<List<Size>>()
-  for done, tally in tallies {
-    invariant rows.size == done
-    invariant every at in 0..done {
-      is_added_row(self, outlook, tallies[at], rows[at], later.list())
-        and rows[at].size == @option_count
-    }
-
-    invariant every next in 0..later.list().size {
-      any row in rows { row.has(next) }
-    }
-
-    rows.push(@added_row(outlook, tally, edit later))
-  }
-
-  layer = Layer {
-    option_count: @option_count,
-    state_count: tallies.size,
-    table: Packed.of(rows),
-    next_state_count: later.size(),
-  }
-
-  (layer, later.into_list())
-}
-
-fn Layer.added_row(
-  self,
-  outlook: Outlook,
-  tally: Tally,
-  edit later: Numbering<Tally>,
-) -> List<Size> {
-  spec known = (old later).list()
-
-  claim result.size == @option_count and is_added_row(self, outlook, tally, result, later.list())
-  claim known.size <= later.list().size
-    and every at in 0..known.size { later.list()[at] == known[at] }
-  claim every next in known.size..later.list().size { result.has(next) }
-
-  var row = List<Size>()
-  for option in 0..@option_count { row.push(later.number(@tally_after(outlook, tally, option))) }
-
-  row
+  build_layer(@option_count, tallies, (tally, option) => @tally_after(outlook, tally, option))
 }
 
 fn Layer.tally_after(self, outlook: Outlook, tally: Tally, option: Size) -> Tally {

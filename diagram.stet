@@ -198,6 +198,65 @@ fn skipped_layer(option_count: Size, state_count: Size) -> Layer {
   Layer { option_count, state_count, table: Packed(), next_state_count: state_count }
 }
 
+// Builds a layer from states that stand for values, such as pairs of other diagrams' states. `step`
+// says which value an option leads to. Returns the layer, and the values of the states after it.
+fn build_layer<S: Key + Copy + Owned>(
+  option_count: Size,
+  states: [S],
+  step: fn(S, Size) -> S,
+) -> (Layer, List<S>) {
+  proved require option_count > 0 and states.size > 0
+
+  claim result.0.option_count == option_count and result.0.state_count == states.size
+  claim result.0.next_state_count == result.1.size and result.1.size > 0
+  claim has_no_repeats(result.1)
+  claim follows(result.0, states, result.1, (state, option, next) => {
+    is_result_of(step, state, option, next)
+  })
+
+  var later = Numbering<S>(), rows = List<List<Size>>()
+  for done, state in states {
+    invariant rows.size == done
+    invariant every at in 0..done {
+      is_row_of(states[at], step, rows[at], later.list()) and rows[at].size == option_count
+    }
+
+    invariant every next in 0..later.list().size {
+      any row in rows { row.has(next) }
+    }
+
+    rows.push(build_row(option_count, state, step, edit later))
+  }
+
+  layer = Layer {
+    option_count,
+    state_count: states.size,
+    table: Packed.of(rows),
+    next_state_count: later.size(),
+  }
+
+  (layer, later.into_list())
+}
+
+fn build_row<S: Key + Copy + Owned>(
+  option_count: Size,
+  state: S,
+  step: fn(S, Size) -> S,
+  edit later: Numbering<S>,
+) -> List<Size> {
+  spec known = (old later).list()
+
+  claim result.size == option_count and is_row_of(state, step, result, later.list())
+  claim known.size <= later.list().size
+    and every at in 0..known.size { later.list()[at] == known[at] }
+  claim every next in known.size..later.list().size { result.has(next) }
+
+  var row = List<Size>()
+  for option in 0..option_count { row.push(later.number(step(state, option))) }
+
+  row
+}
+
 // Returns the diagram in which every scenario has end 0.
 pub fn Diagram.constant(option_counts: [Size]) -> Diagram {
   claim result.has_option_counts(option_counts) and result.end_count() == 1
@@ -592,48 +651,7 @@ fn Layer.pair(self, other: Layer, take pairs: List<(Size, Size)>) -> (Layer, Lis
     return (skipped_layer(@option_count, pairs.size), pairs)
   }
 
-  var later = Numbering<(Size, Size)>(), rows = List<List<Size>>()
-  for state, pair in pairs {
-    invariant rows.size == state
-    invariant every at in 0..state {
-      is_paired_row(self, other, pairs[at], rows[at], later.list())
-        and rows[at].size == @option_count
-    }
-
-    invariant every next in 0..later.list().size {
-      any row in rows { row.has(next) }
-    }
-
-    rows.push(@paired_row(other, pair, edit later))
-  }
-
-  layer = Layer {
-    option_count: @option_count,
-    state_count: pairs.size,
-    table: Packed.of(rows),
-    next_state_count: later.size(),
-  }
-
-  (layer, later.into_list())
-}
-
-fn Layer.paired_row(
-  self,
-  other: Layer,
-  pair: (Size, Size),
-  edit later: Numbering<(Size, Size)>,
-) -> List<Size> {
-  spec known = (old later).list()
-
-  claim result.size == @option_count and is_paired_row(self, other, pair, result, later.list())
-  claim known.size <= later.list().size
-    and every at in 0..known.size { later.list()[at] == known[at] }
-  claim every next in known.size..later.list().size { result.has(next) }
-
-  var row = List<Size>()
-  for option in 0..@option_count {
-    row.push(later.number((@step(pair.0, option), other.step(pair.1, option))))
-  }
-
-  row
+  build_layer(@option_count, pairs, (pair, option) => {
+    (@step(pair.0, option), other.step(pair.1, option))
+  })
 }

@@ -79,51 +79,8 @@ fn Layer.restrict(self, given: Size?, take states: List<Size?>) -> (Layer, List<
 
   if @is_skipped() and given is none { return (skipped_layer(@option_count, states.size), states) }
 
-  var later = Numbering<Size?>(), rows = List<List<Size>>()
-  for done, state in states {
-    invariant rows.size == done
-    invariant every at in 0..done {
-      is_restricted_row(self, given, states[at], rows[at], later.list())
-        and rows[at].size == @option_count
-    }
-
-    invariant every next in 0..later.list().size {
-      any row in rows { row.has(next) }
-    }
-
-    rows.push(@restricted_row(given, state, edit later))
-  }
-
-  layer = Layer {
-    option_count: @option_count,
-    state_count: states.size,
-    table: Packed.of(rows),
-    next_state_count: later.size(),
-  }
-
-  (layer, later.into_list())
-}
-
-fn Layer.restricted_row(
-  self,
-  given: Size?,
-  state: Size?,
-  edit later: Numbering<Size?>,
-) -> List<Size> {
-  spec known = (old later).list()
-
-  claim result.size == @option_count and is_restricted_row(self, given, state, result, later.list())
-  claim known.size <= later.list().size
-    and every at in 0..known.size { later.list()[at] == known[at] }
-  claim every next in known.size..later.list().size { result.has(next) }
-
-  var row = List<Size>()
-  for option in 0..@option_count {
+  build_layer(@option_count, states, (state, option) => {
     is_allowed = given is none or given == option
-    row.push(
-      later.number(if is_allowed and state is some(own) { @step(own, option) } else { none })
-    )
-  }
-
-  row
+    if is_allowed and state is some(own) { @step(own, option) } else { none }
+  })
 }

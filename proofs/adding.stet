@@ -102,18 +102,6 @@ spec fn is_next_tally(
         and own == outlook.stand_ins[rank]))
 }
 
-spec fn is_added_row(
-  layer: Layer,
-  outlook: Outlook,
-  tally: Tally,
-  row: [Size],
-  after: [Tally],
-) -> Bool {
-  every option in 0..row.size {
-    row[option] < after.size and is_next_tally(layer, outlook, tally, option, after[row[option]])
-  }
-}
-
 spec fn is_adding(
   layer: Layer,
   outlook: Outlook,
@@ -121,12 +109,10 @@ spec fn is_adding(
   before: [Tally],
   after: [Tally],
 ) -> Bool {
-  every state in 0..before.size {
-    every option in 0..layer.option_count {
-      0 <= leads(added, state, option) < after.size
-        and is_next_tally(layer, outlook, before[state], option, after[leads(added, state, option)])
-    }
-  }
+  added.option_count == layer.option_count
+    and follows(added, before, after, (tally, option, next) => {
+      is_next_tally(layer, outlook, tally, option, next)
+    })
 }
 
 proof fn walk_ignores_later_layers(layers: [Layer], later: Layer, path: [Int]) {

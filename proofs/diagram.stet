@@ -72,21 +72,47 @@ proof fn merge_follows(layers: [Layer], merged: [Layer], history: [List<Size>], 
   }
 }
 
-// Each option leads to the pair of states that it leads to in the two layers.
-spec fn is_paired_row(
-  left: Layer,
-  right: Layer,
-  pair: (Size, Size),
+// Whether `step` returns, and with this value. A plain `==` wouldn't say that it returns, and then
+// a caller could learn nothing from a step that might panic. `returns` only names the result in the
+// condition of an `if`, which is why this is negated twice.
+spec fn is_result_of<S: Key + Copy + Owned>(
+  step: fn(S, Size) -> S,
+  state: S,
+  option: Size,
+  next: S,
+) -> Bool {
+  not (if step(state, option) returns own { own != next })
+}
+
+// Whether a row leads to the value that `step` gives for each option.
+spec fn is_row_of<S: Key + Copy + Owned>(
+  state: S,
+  step: fn(S, Size) -> S,
   row: [Size],
-  after: [(Size, Size)],
+  after: [S],
 ) -> Bool {
   every option in 0..row.size {
-    row[option] < after.size
-      and after[row[option]].0 == leads(left, pair.0, option)
-      and after[row[option]].1 == leads(right, pair.1, option)
+    row[option] < after.size and is_result_of(step, state, option, after[row[option]])
   }
 }
 
+// Whether each state and option of a layer leads to a value that `is_step` allows, given the values
+// that the states before it and after it stand for.
+spec fn follows<S: Key + Copy + Owned>(
+  layer: Layer,
+  before: [S],
+  after: [S],
+  is_step: fn(S, Size, S) -> Bool,
+) -> Bool {
+  every state in 0..before.size {
+    every option in 0..layer.option_count {
+      0 <= leads(layer, state, option) < after.size
+        and is_step(before[state], option, after[leads(layer, state, option)])
+    }
+  }
+}
+
+// Each option leads to the pair of states that it leads to in the two layers.
 spec fn is_pairing(
   left: Layer,
   right: Layer,
@@ -94,13 +120,10 @@ spec fn is_pairing(
   before: [(Size, Size)],
   after: [(Size, Size)],
 ) -> Bool {
-  every state in 0..before.size {
-    every option in 0..left.option_count {
-      0 <= leads(paired, state, option) < after.size
-        and after[leads(paired, state, option)].0 == leads(left, before[state].0, option)
-        and after[leads(paired, state, option)].1 == leads(right, before[state].1, option)
-    }
-  }
+  paired.option_count == left.option_count
+    and follows(paired, before, after, (pair, option, next) => {
+      next.0 == leads(left, pair.0, option) and next.1 == leads(right, pair.1, option)
+    })
 }
 
 // `history` has the pairs of states at each depth.

@@ -17,18 +17,6 @@ spec fn is_restricted_step(
   }
 }
 
-spec fn is_restricted_row(
-  layer: Layer,
-  given: Size?,
-  state: Size?,
-  row: [Size],
-  after: [Size?],
-) -> Bool {
-  every option in 0..row.size {
-    row[option] < after.size and is_restricted_step(layer, given, state, option, after[row[option]])
-  }
-}
-
 spec fn is_restriction(
   layer: Layer,
   given: Size?,
@@ -36,18 +24,10 @@ spec fn is_restriction(
   before: [Size?],
   after: [Size?],
 ) -> Bool {
-  every state in 0..before.size {
-    every option in 0..layer.option_count {
-      0 <= leads(restricted, state, option) < after.size
-        and is_restricted_step(
-          layer,
-          given,
-          before[state],
-          option,
-          after[leads(restricted, state, option)],
-        )
-    }
-  }
+  restricted.option_count == layer.option_count
+    and follows(restricted, before, after, (state, option, next) => {
+      is_restricted_step(layer, given, state, option, next)
+    })
 }
 
 // `history` has what the states at each depth stand for.
