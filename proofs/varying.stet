@@ -1,4 +1,4 @@
-// The lemmas and loop invariants behind the claims in varying.stet.
+// The lemmas and loop invariants behind the claims in operations.stet and questions.stet.
 
 part of varying
 
