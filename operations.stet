@@ -58,17 +58,7 @@ pub fn Varying.combine<T, E, U: Identifiable + Copy + Owned, R: Identifiable + C
           .is_combined(@outcomes[paired.ends[end].0], other.outcomes[paired.ends[end].1], f)
     }
 
-    first = @outcomes[left]
-    second = other.outcomes[right]
-    ends.push(match first {
-      :ok(a) => match second {
-        :ok(b) => attempt(() => f(a, b))
-        :failed(failure) => :failed(failure)
-        :ruled_out => :ruled_out
-      }
-      :failed(failure) if second is not :ruled_out => :failed(failure)
-      else => :ruled_out
-    })
+    ends.push(@outcomes[left].combine(other.outcomes[right], (a, b) => attempt(() => f(a, b))))
   }
 
   collapse(@space, paired.diagram, ends)

@@ -43,3 +43,21 @@ fn Status.outcome<T: Copy + Owned, E: Copy + Owned>(self) -> Outcome<T, E>? {
 fn attempt<T: Owned, E: Owned>(f: fn() -> T fails E) -> Status<T, E> {
   Status<T, E>.ok(f()) catch failure { :failed(failure) }
 }
+
+// Says what wins when two statuses meet. Being ruled out wins over a failure, and this one's
+// failure wins over the other's. Only if both are values does `f` decide.
+fn Status.combine<T: Owned, E: Copy + Owned, U: Owned, R: Owned>(
+  self,
+  other: Status<U, E>,
+  f: fn(T, U) -> Status<R, E>,
+) -> Status<R, E> {
+  match self {
+    :ok(a) => match other {
+      :ok(b) => f(a, b)
+      :failed(failure) => :failed(failure)
+      :ruled_out => :ruled_out
+    }
+    :failed(failure) if other is not :ruled_out => :failed(failure)
+    else => :ruled_out
+  }
+}

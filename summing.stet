@@ -417,17 +417,7 @@ fn Varying.join<T, E, R: Term>(self, other: Varying<T, E>, f: fn(T, T) -> R) -> 
             }
     }
 
-    first = @outcomes[left]
-    second = other.outcomes[right]
-    ends.push(match first {
-      :ok(a) => match second {
-        :ok(b) => :ok(f(a, b))
-        :failed(failure) => :failed(failure)
-        :ruled_out => :ruled_out
-      }
-      :failed(failure) if second is not :ruled_out => :failed(failure)
-      else => :ruled_out
-    })
+    ends.push(@outcomes[left].combine(other.outcomes[right], (a, b) => Status<R, E>.ok(f(a, b))))
   }
 
   collapse(@space, paired.diagram, ends)
