@@ -1,6 +1,6 @@
 // Values that vary with named choices, so that one calculation covers every scenario.
 //
-// space.stet makes values, operations.stet and summing.stet make others from them, and
+// space.stet makes values, operations.stet and sum/ make others from them, and
 // questions.stet reads them. terms.stet has the words that their claims use.
 
 pub module
@@ -9,11 +9,14 @@ part collapsing
 part identity
 part operations
 part outcomes
-part proofs/summing
 part proofs/varying
 part questions
 part space
-part summing
+part sum/by_choice
+part sum/choosing
+part sum/in_order
+part sum/proofs/lines
+part sum/remaining
 part terms
 
 import big { Nat }
@@ -31,7 +34,7 @@ import ./diagram { Diagram, all_scenarios, differ_only_at, has_options }
 import ./nesting
 import ./numbering
 import ./packed { Packed }
-import ./subtotals { Part, Subtotals }
+import ./sum/subtotals { Part, Subtotals }
 
 // A T in each remaining scenario of a space, or an E where its calculation failed. All of them
 // remain until it's narrowed. It's cheap to copy.

@@ -7,12 +7,12 @@ part of diagram
 // A state of the diagram that's being followed, and what the choices so far add up to.
 pub data Tally { state: Size, total: Part }
 
-pub data Added { diagram: Diagram, ends: List<Tally> }
+pub data Tallied { diagram: Diagram, ends: List<Tally> }
 
 // An end's total means nothing if its state is the one that's ruled out.
 //
 // `kinds` has a number for each rank, and failures with the same number count as the same.
-pub fn Diagram.add_up(self, ruled_out: Size?, subtotals: Subtotals, kinds: [Size]) -> Added {
+pub fn Diagram.tally(self, ruled_out: Size?, subtotals: Subtotals, kinds: [Size]) -> Tallied {
   require subtotals.by_choice.size == @layers.size
   require every choice, parts in subtotals.by_choice {
     parts.size == 0 or parts.size == @layers[choice].option_count
@@ -67,7 +67,7 @@ pub fn Diagram.add_up(self, ruled_out: Size?, subtotals: Subtotals, kinds: [Size
 
     outlook = Outlook { parts, ceilings: ceilings[choice + 1], stand_ins }
     spec before = tallies
-    (new_layer, later) = layer.add(outlook, tallies)
+    (new_layer, later) = layer.tally(outlook, tallies)
     prove every scenario: List<Int> {
       if @is_scenario(scenario) {
         @is_tallied(
@@ -103,7 +103,7 @@ pub fn Diagram.add_up(self, ruled_out: Size?, subtotals: Subtotals, kinds: [Size
     tallies = later
   }
 
-  Added { diagram: Diagram { layers }, ends: tallies }
+  Tallied { diagram: Diagram { layers }, ends: tallies }
 }
 
 // Whether one of some tallies is right for a scenario's first few choices.
@@ -273,13 +273,13 @@ fn Outlook.reduced(self, total: Part, ceiling: Int) -> Part {
 
 // Given the tallies before this layer, returns one that adds its choice's parts to them, and the
 // tallies after that.
-fn Layer.add(self, outlook: Outlook, take tallies: List<Tally>) -> (Layer, List<Tally>) {
+fn Layer.tally(self, outlook: Outlook, take tallies: List<Tally>) -> (Layer, List<Tally>) {
   proved require tallies.size > 0
   proved require outlook.parts.size == 0 or outlook.parts.size == @option_count
 
   claim result.0.option_count == @option_count and result.0.state_count == (old tallies).size
   claim result.0.next_state_count == result.1.size and result.1.size > 0
-  claim is_adding(self, outlook, result.0, old tallies, result.1)
+  claim is_tallying(self, outlook, result.0, old tallies, result.1)
 
   skipped = skipped_layer(@option_count, tallies.size)
   if @is_skipped() and outlook.parts.is_empty() { return (skipped, tallies) }

@@ -1,4 +1,5 @@
-// The lemmas and loop invariants behind the claims in summing.stet.
+// The lemmas and loop invariants behind the claims about adding up lines. A value's gaps are the
+// scenarios where it failed or is ruled out.
 
 part of varying
 

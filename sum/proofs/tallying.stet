@@ -102,15 +102,15 @@ spec fn is_next_tally(
         and own == outlook.stand_ins[rank]))
 }
 
-spec fn is_adding(
+spec fn is_tallying(
   layer: Layer,
   outlook: Outlook,
-  added: Layer,
+  tallied: Layer,
   before: [Tally],
   after: [Tally],
 ) -> Bool {
-  added.option_count == layer.option_count
-    and follows(added, before, after, (tally, option, next) => {
+  tallied.option_count == layer.option_count
+    and follows(tallied, before, after, (tally, option, next) => {
       is_next_tally(layer, outlook, tally, option, next)
     })
 }
@@ -136,7 +136,7 @@ proof fn one_more_part(
   scenario: [Int],
   choice: Size,
   outlook: Outlook,
-  added: Layer,
+  tallied: Layer,
   before: [Tally],
   after: [Tally],
   at: Int,
@@ -149,7 +149,7 @@ proof fn one_more_part(
   require diagram.are_ceilings(outlook.ceilings, ruled_out, subtotals, choice + 1)
   require subtotals.are_last_choices(last_choices, scenario, subtotals.by_choice.size)
   require are_stand_ins(outlook.stand_ins, choice, last_choices, kinds)
-  require is_adding(diagram.layers[choice], outlook, added, before, after)
+  require is_tallying(diagram.layers[choice], outlook, tallied, before, after)
   require diagram.is_tallied(ruled_out, subtotals, kinds, scenario, choice, before, at)
 
   claim diagram.is_tallied(
@@ -159,11 +159,11 @@ proof fn one_more_part(
     scenario,
     choice + 1,
     after,
-    leads(added, at, scenario[choice]),
+    leads(tallied, at, scenario[choice]),
   )
 
   later_ranks_are_marked(subtotals, last_choices, scenario, choice + 1)
-  next = after[leads(added, at, scenario[choice])]
+  next = after[leads(tallied, at, scenario[choice])]
   prove is_next_tally(diagram.layers[choice], outlook, before[at], scenario[choice], next)
   if diagram.remains(scenario, ruled_out) {
     // So a total that the ceiling hides is beaten by one of this scenario's later parts.
