@@ -23,7 +23,7 @@ test "merging all the ends leaves a constant" {
 test "ends with equal labels are merged" {
   labeled = Diagram.of_choice([2, 3], 1).label(['b', 'a', 'b'])
   expect labeled.labels == ['b', 'a']
-  expect labeled.diagram == Diagram.of_choice([2, 3], 1).merge_ends([0, 1, 0], 2)
+  expect labeled.diagram == Frozen.of(Diagram.of_choice([2, 3], 1).merge_ends([0, 1, 0], 2))
 }
 
 test "a diagram paired with itself has only matching ends" {

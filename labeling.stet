@@ -4,7 +4,7 @@ part of diagram
 
 // A minimal diagram, with a different label at each end.
 pub type Labeled<L: Key + Copy + Owned> {
-  pub readonly diagram: Diagram,
+  pub readonly diagram: Frozen<Diagram>,
   pub readonly labels: List<L>,
 }
   claim @labels.size == @diagram.end_count() and @diagram.is_minimal()
@@ -26,5 +26,6 @@ internal fn Diagram.label<L: Key + Copy + Owned>(self, labels: [L]) -> Labeled<L
   }
 
   numbered = numbering.number_all(labels)
-  Labeled { diagram: @merge_ends(numbered.numbers, numbered.keys.size), labels: numbered.keys }
+  merged = @merge_ends(numbered.numbers, numbered.keys.size)
+  Labeled { diagram: Frozen.of(merged), labels: numbered.keys }
 }

@@ -34,6 +34,7 @@ import ./diagram { Diagram, all_scenarios, differ_only_at, has_options }
 import ./nesting
 import ./numbering
 import ./packed { Packed }
+import ./sum/scenario_set { ScenarioSet }
 import ./sum/subtotals { Part, Subtotals }
 
 // A T in each remaining scenario of a space, or an E where its calculation failed. All of them

@@ -21,12 +21,12 @@ fn add_by_choice<T: Term, E: Key + Copy + Owned>(
   (by_choice, failures) = try subtotals_of(space, lines, to_part)
   remaining = remaining_in_all(space, lines)
   kinds = numbering.number_all(failures).numbers
-  tallied = remaining.diagram.tally(remaining.ruled_out, by_choice, kinds)
+  tallied = remaining.diagram.tally(remaining.left_out, by_choice, kinds)
   var ends = Ends<T, E>()
   for done, tally in tallied.ends {
     invariant ends.size() == done
     invariant every end in 0..done {
-      if remaining.ruled_out == tallied.ends[end].state {
+      if remaining.left_out == tallied.ends[end].state {
         ends.at(end) is :ruled_out
       } else {
         ends.at(end).is_part(tallied.ends[end].total, failures)
@@ -34,7 +34,7 @@ fn add_by_choice<T: Term, E: Key + Copy + Owned>(
     }
 
     ends.push(match tally.total {
-      _ if remaining.ruled_out == tally.state => :ruled_out
+      _ if remaining.left_out == tally.state => :ruled_out
       :failed(rank) => :failed(failures[rank])
       else => :ok(from_part(tally.total))
     })
@@ -48,7 +48,7 @@ fn add_by_choice<T: Term, E: Key + Copy + Owned>(
     prove scenario[..scenario.size] == scenario
     prove remaining.diagram.is_scenario(scenario)
       and tallied.ends[end].state == remaining.diagram.end(scenario)
-    if remaining.at(scenario) is not :ruled_out {
+    if remaining.has(scenario) {
       completed_parts_add_up(
         total.at(scenario),
         tallied.ends[end].total,

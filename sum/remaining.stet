@@ -1,40 +1,38 @@
-// Finds the scenarios that remain in every line of a sum.
+// Finds the scenarios that remain in every line of a sum. A narrowed line's rule is the set of the
+// scenarios that remain in it.
+//
+// Rules are applied in the list's order, so this never meets more than the loop does. Some of them
+// on their own can be exponentially larger than they are after the earlier ones.
 
 part of varying
 
-// Returns 0 in the scenarios that remain in every line.
-//
-// Rules are applied in the list's order, so this never meets more than the loop does. Some of them
-// on their own can be exponentially larger. It's only safe to take a rule early, with a like one,
-// if it's the same rule or they're both on just one choice.
 fn remaining_in_all<T: Term, E: Key + Copy + Owned>(
   space: Space<E>,
   lines: [Varying<T, E>],
-) -> Varying<Int, E> {
+) -> ScenarioSet {
   proved require space.holds(lines)
 
-  claim identical(result.space, space)
+  claim space.fits(result.diagram)
   claim every scenario: List<Int> {
     if space.is_scenario(scenario) {
-      result.remains(scenario) == every line in lines { line.remains(scenario) }
+      result.has(scenario) == every line in lines { line.remains(scenario) }
     }
   }
 
-  var rules = List<Varying<Int, E>>(), choices = List<Size?>(), keys = numbering.Numbering<u64>()
+  var rules = List<ScenarioSet>(), choices = List<Size?>(), batches = numbering.Numbering<Batch>()
   for done, line in lines {
     invariant every scenario: List<Int> {
       if space.is_scenario(scenario) {
-        (every rule in rules { rule.remains(scenario) })
+        (every rule in rules { rule.has(scenario) })
           == every earlier in 0..done { lines[earlier].remains(scenario) }
       }
     }
 
     if line.ruled_out is none { continue }
-    rule = line.remaining()
-    key = if rule.diagram.only_consulted() is some(choice) { u64(choice) } else { rule.fingerprint }
-    at = keys.number(key)
+    rule = ScenarioSet.without(line.diagram, line.ruled_out)
+    at = batches.number(batch_of(rule))
     if at < rules.size {
-      rules[at] = rules[at].plus(rule)
+      rules[at] = rules[at].intersection(rule)
     } else {
       rules.push(rule)
       choices.push(line.diagram.deciding_choice(line.ruled_out)?.choice)
@@ -44,30 +42,45 @@ fn remaining_in_all<T: Term, E: Key + Copy + Owned>(
   apply_in_order(space, rules, choices)
 }
 
-// Some rules are remembered for each choice, but only while their diagram is this small.
+// The rules of one batch are applied together, when the first of them is due. That's only safe if
+// it can't make that one larger, so they're all on just one choice, or they have the same diagram.
+// A hash stands for the diagram, since putting other rules together could only cost time.
+type Batch = on_choice(Size) | with_hash(u64)
+
+fn batch_of(rule: ScenarioSet) -> Batch {
+  if rule.diagram.only_consulted() is some(choice) { return :on_choice(choice) }
+
+  var hash: u64 = 0
+  rule.diagram.add_to_hash(edit hash)
+  :with_hash(hash)
+}
+
+// A set is remembered for each choice, so their diagrams have to be small, or together they could
+// take far more memory than the loop does.
 const max_remembered_size = 10_000
 
-// `choices` has the choice of each rule's line. Lines on one choice often have like rules, and one
-// that adds nothing to those before it is skipped, since what remains may be far larger.
+// `choices` has the choice of each rule's line. Lines on one choice often have like rules. So for
+// each choice this remembers a set that's known to hold all that remains, and skips a rule which
+// that set implies. What remains may be far larger, and so slower to apply the rule to.
 fn apply_in_order<E: Key + Copy + Owned>(
   space: Space<E>,
-  rules: [Varying<Int, E>],
+  rules: [ScenarioSet],
   choices: [Size?],
-) -> Varying<Int, E> {
-  claim identical(result.space, space)
+) -> ScenarioSet {
+  claim space.fits(result.diagram)
   claim every scenario: List<Int> {
     if space.is_scenario(scenario) {
-      result.remains(scenario) == every rule in rules { rule.remains(scenario) }
+      result.has(scenario) == every rule in rules { rule.has(scenario) }
     }
   }
 
-  everything = space.constant(0)
-  var remaining = everything, remembered = Map<Size?, Varying<Int, E>>()
+  everything = ScenarioSet.all(space.option_counts())
+  var remaining = everything, remembered = Map<Size?, ScenarioSet>()
   for done, rule in rules {
-    invariant identical(remaining.space, space)
+    invariant space.fits(remaining.diagram)
     invariant every scenario: List<Int> {
       if space.is_scenario(scenario) {
-        remaining.remains(scenario) == every earlier in 0..done { rules[earlier].remains(scenario) }
+        remaining.has(scenario) == every earlier in 0..done { rules[earlier].has(scenario) }
       }
     }
 
@@ -76,45 +89,22 @@ fn apply_in_order<E: Key + Copy + Owned>(
     }
 
     known = remembered.get(choices[done]) else everything
-    is_cheap = i128(known.diagram.widest()) * rule.diagram.widest() < remaining.diagram.widest()
+    is_cheap = is_cheaper_to_check(rule, known, remaining)
     if is_cheap and known.implies(rule) { continue }
 
-    remaining = remaining.plus(rule)
-    both = if is_cheap { known.plus(rule) } else { remaining }
+    remaining = remaining.intersection(rule)
+
+    // If the remembered set was no cheaper to work with, what remains takes its place.
+    both = if is_cheap { known.intersection(rule) } else { remaining }
     if both.diagram.size() <= max_remembered_size { remembered[choices[done]] = both }
   }
 
   remaining
 }
 
-// Whether every scenario that remains here also remains in the other.
-spec fn Varying.is_within(self, other: Varying<T, E>) -> Bool {
-  every scenario: List<Int> {
-    if @remains(scenario) { other.remains(scenario) }
-  }
-}
-
-fn Varying.implies(self, other: Varying<T, E>) -> Bool {
-  claim if result { @is_within(other) }
-
-  ends = @diagram.pair(other.diagram).ends
-  ends.all(((own, theirs)) => @ruled_out == own or other.ruled_out != theirs)
-}
-
-// Returns 0 in the scenarios that remain.
-fn Varying.remaining(self) -> Varying<Int, E> {
-  claim identical(result.space, @space)
-  claim every scenario: List<Int> { result.remains(scenario) == @remains(scenario) }
-
-  var ends = Ends<Int, E>()
-  for done, status in @outcomes {
-    invariant ends.size() == done
-    invariant every end in 0..done {
-      (ends.at(end) is :ruled_out) == (@outcomes[end] is :ruled_out)
-    }
-
-    ends.push(if status is :ruled_out { :ruled_out } else { :ok(0) })
-  }
-
-  collapse(@space, @diagram, ends)
+// Whether checking a rule against a remembered set is sure to meet fewer states, at its widest,
+// than applying it would. The check meets at most each pair of the two's states, and applying the
+// rule meets at least each state of what remains.
+fn is_cheaper_to_check(rule: ScenarioSet, known: ScenarioSet, remaining: ScenarioSet) -> Bool {
+  i128(known.diagram.widest()) * rule.diagram.widest() < remaining.diagram.widest()
 }
