@@ -21,6 +21,7 @@ part proofs/restricting
 part relevance
 part restricting
 part sum/proofs/tallying
+part sum/ranks
 part sum/shapes
 part sum/tallying
 
@@ -30,8 +31,7 @@ import splitmix
 import ./numbering { Numbering, has_no_repeats, uses_all_below }
 import ./packed { Packed }
 import ./sum/subtotals {
-  Part, Subtotals, are_stand_ins, finite_rank, infinite_rank, later_ranks_are_marked, option_in,
-  part_at, part_for, stand_ins_after,
+  Part, Subtotals, finite_rank, infinite_rank, later_ranks_are_marked, option_in, part_at, part_for,
 }
 
 pub type Diagram { layers: List<Layer> }

@@ -3,8 +3,8 @@
 
 part proofs/subtotals
 
-// An amount, or a failure. A float is kept as its bits, so that a part can be a key. Failures are
-// ranked in the order of their lines, and the lowest rank wins.
+// An amount, or a failure. A float is kept as its bits, so that a part can be a key. Of two
+// failures, the one with the lower rank wins. ranks.stet explains ranks, with an example.
 pub type Part = nothing | whole(i128) | float(u64) | failed(rank: Size)
 
 // It's 0 for a float, so the claims say nothing of their amounts.
@@ -204,46 +204,4 @@ pub spec fn Subtotals.are_last_choices(
       rank < last_choices.size and last_choices[rank] >= choice
     }
   }
-}
-
-pub spec fn are_stand_ins(
-  stand_ins: [Size],
-  choice: Int,
-  last_choices: [Size],
-  kinds: [Size],
-) -> Bool {
-  stand_ins.size <= kinds.size
-    and stand_ins.size <= last_choices.size
-    and every rank in 0..stand_ins.size {
-      stand_ins[rank] <= rank
-        and kinds[stand_ins[rank]] == kinds[rank]
-        and every other in stand_ins[rank]..rank {
-          last_choices[other] <= choice or kinds[other] == kinds[rank]
-        }
-    }
-}
-
-// Returns the lowest rank that can stand in for each one, once a choice has been made. It has the
-// same kind of failure, and so has every rank between them that a later choice can still bring.
-// Otherwise each line that fails would need its own state, even if they all fail alike.
-pub fn stand_ins_after(choice: Size, last_choices: [Size], kinds: [Size]) -> List<Size> {
-  claim are_stand_ins(result, choice, last_choices, kinds)
-
-  var stand_ins = List<Size>()
-  var last_of_kind = List<Size?>.filled(kinds.size, none)
-  var last_to_come = 0
-  for rank, kind in kinds {
-    invariant every other in 0..rank { other <= last_to_come or last_choices[other] <= choice }
-    invariant every own, last in last_of_kind {
-      if last is some(like) { like < rank and kinds[like] == own }
-    }
-
-    earlier = replace(edit last_of_kind[kind], rank)
-    stand_ins.push(
-      if earlier is some(like) and like >= last_to_come { stand_ins[like] } else { rank }
-    )
-    if last_choices[rank] > choice { last_to_come = rank }
-  }
-
-  stand_ins
 }

@@ -28,10 +28,3 @@ test "a choice whose lines cancel out has no subtotal" {
   subtotals.add(0, [:whole(5), :whole(25)])
   expect subtotals.fixed == :whole(105) and subtotals.by_choice[0].is_empty()
 }
-
-test "a failure stands in for a later one of its kind, unless another can come between them" {
-  kinds: List<Size> = [0, 0, 0, 1, 0, 1]
-  last_choices: List<Size> = [0, 1, 0, 1, 0, 0]
-  expect stand_ins_after(0, last_choices, kinds) == [0, 0, 0, 3, 4, 3]
-  expect stand_ins_after(1, last_choices, kinds) == [0, 0, 0, 3, 0, 3]
-}

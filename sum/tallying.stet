@@ -1,6 +1,6 @@
 // Adds up subtotals in one pass over the choices, following a diagram that says which scenarios
 // remain. It only keeps the partial totals that can still show in the result, so it costs about as
-// much as the result's own size.
+// much as the result's own size. ranks.stet explains how it tells which those are.
 
 part of diagram
 
@@ -123,115 +123,6 @@ pub spec fn Diagram.is_tallied(
     and tallies[at].state == walk(@layers, scenario[..depth])
     and (is_exactly(ruled_out, @end(scenario))
       or subtotals.is_completed(tallies[at].total, kinds, scenario, depth))
-}
-
-// Returns a ceiling for each state at each depth: every way on from it that remains meets a part
-// whose rank is no higher. It's -1 if no way remains.
-fn Diagram.ceilings(self, ruled_out: Size?, subtotals: Subtotals) -> List<Frozen<List<Int>>> {
-  proved require subtotals.by_choice.size == @layers.size
-  proved require every choice, parts in subtotals.by_choice {
-    parts.size == 0 or parts.size == @layers[choice].option_count
-  }
-
-  claim result.size == @layers.size + 1
-  claim every depth in 0..result.size { @are_ceilings(result[depth], ruled_out, subtotals, depth) }
-
-  at_ends = List.filled_by(@end_count(), end => if ruled_out == end { -1 } else { finite_rank })
-  var ceilings = List.filled(@layers.size + 1, Frozen.of(at_ends))
-  for choice, layer in reverse @layers {
-    invariant every depth in choice..ceilings.size {
-      @are_ceilings(ceilings[depth], ruled_out, subtotals, depth)
-    }
-
-    before = layer.ceilings_before(subtotals.by_choice[choice], ceilings[choice + 1])
-    proof one_more_ceiling(self, ruled_out, subtotals, choice, before, ceilings[choice + 1])
-    ceilings[choice] = before
-  }
-
-  ceilings
-}
-
-fn Layer.ceilings_before(self, parts: [Part], after: Frozen<List<Int>>) -> Frozen<List<Int>> {
-  proved require after.size == @next_state_count
-  proved require parts.size == 0 or parts.size == @option_count
-
-  claim result.size == @state_count and bound_rows(self, parts, result, after, @state_count)
-
-  if @is_skipped() {
-    highest = parts.map(part => part.rank()).max() else finite_rank
-    if highest == finite_rank or after.all(ceiling => ceiling <= highest) { return after }
-    return Frozen.of(after.map(ceiling => min(ceiling, highest)))
-  }
-
-  var before = List.filled(@state_count, -1)
-  for state in 0..@state_count {
-    for option in 0..@option_count {
-      invariant every earlier in 0..option {
-        min(part_at(parts, earlier).failure_rank(), after[leads(self, state, earlier)])
-          <= before[state]
-      }
-
-      ceiling = min(part_for(parts, option).rank(), after[@step(state, option)])
-      before[state] = max(before[state], ceiling)
-    }
-  }
-
-  Frozen.of(before)
-}
-
-// Returns the last choice that brings each rank of failure to a remaining scenario, or else 0.
-fn Diagram.last_choices(
-  self,
-  subtotals: Subtotals,
-  ceilings: [Frozen<List<Int>>],
-  rank_count: Size,
-) -> List<Size> {
-  proved require subtotals.by_choice.size == @layers.size and ceilings.size == @layers.size + 1
-
-  claim every scenario: List<Int> {
-    if @stays_live(scenario, ceilings) {
-      subtotals.are_last_choices(result, scenario, @layers.size)
-    }
-  }
-
-  var last_choices = List<Size>.filled(rank_count, 0)
-  for choice, layer in @layers {
-    spec before = last_choices
-    ranks = layer.live_ranks(subtotals.by_choice[choice], ceilings[choice + 1])
-    for done, rank in ranks {
-      invariant every at, last in last_choices { before[at] <= last <= choice }
-      invariant every at in 0..done {
-        ranks[at] < before.size and last_choices[ranks[at]] == choice
-      }
-
-      last_choices[rank] = choice
-    }
-  }
-
-  last_choices
-}
-
-// Returns the ranks of a choice's failures, apart from those under options that are ruled out.
-fn Layer.live_ranks(self, parts: [Part], ceilings: [Int]) -> List<Size> {
-  claim @has_live_ranks(result, parts, ceilings, parts.size)
-
-  var ranks = List<Size>()
-  for option, part in parts {
-    if part is :failed(rank) and @is_live(option, ceilings) { ranks.push(rank) }
-  }
-
-  ranks
-}
-
-// Whether some remaining scenario takes an option.
-fn Layer.is_live(self, option: Size, ceilings: [Int]) -> Bool {
-  claim result or every state in 0..@state_count { not @lives_on(state, option, ceilings) }
-
-  for state in 0..@state_count {
-    if ceilings[@step(state, option)] >= 0 { return true }
-  }
-
-  false
 }
 
 // One choice's subtotal, and what's known of the choices after it.

@@ -55,7 +55,7 @@ spec fn Layer.lives_on(self, state: Int, option: Int, ceilings: [Int]) -> Bool {
   0 <= state < @state_count
     and 0 <= option < @option_count
     and ceilings.get(leads(self, state, option)) is some(ceiling)
-    and ceiling >= 0
+    and ceiling > ruled_out_ceiling
 }
 
 // Whether a scenario never comes to a state whose ceiling says that no way remains.
@@ -79,6 +79,18 @@ spec fn Layer.has_live_ranks(
       }
     }
   }
+}
+
+spec fn are_stand_ins(stand_ins: [Size], choice: Int, last_choices: [Size], kinds: [Size]) -> Bool {
+  stand_ins.size <= kinds.size
+    and stand_ins.size <= last_choices.size
+    and every rank in 0..stand_ins.size {
+      stand_ins[rank] <= rank
+        and kinds[stand_ins[rank]] == kinds[rank]
+        and every other in stand_ins[rank]..rank {
+          last_choices[other] <= choice or kinds[other] == kinds[rank]
+        }
+    }
 }
 
 // The next total is the sum, or nothing if a failure is sure to beat that, or a failure's stand-in.
