@@ -369,12 +369,15 @@ fn Space.count_with(self, positions: [Size?]) -> Nat {
   claim result.value() == @scenarios().count(scenario => has_options(scenario, positions))
 
   var count = Nat.from_u64(1)
-  for choice, option_count in @option_counts() {
+  for choice, position in positions {
     invariant count.value() > 0
     invariant count.value() == diagram.fitting(@all_option_counts(), positions, choice)
 
     proof diagram.one_more_fitting(@all_option_counts(), positions, choice)
-    if positions[choice] is none { count = count.mul(Nat.from_u64(u64(option_count))) }
+    if position is none {
+      option_count = @choices.by_name.value_at(choice).option_positions.size
+      count = count.mul(Nat.from_u64(u64(option_count)))
+    }
   }
 
   count
