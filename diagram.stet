@@ -201,7 +201,9 @@ fn skipped_layer(option_count: Size, state_count: Size) -> Layer {
 
 // Builds a layer from states that stand for values, such as pairs of other diagrams' states. `step`
 // says which value an option leads to. Returns the layer, and the values of the states after it.
-fn build_layer<S: Key + Copy + Owned>(
+//
+// It's `inline` so that it's as quick as a loop written for each step.
+inline fn build_layer<S: Key + Copy + Owned>(
   option_count: Size,
   states: [S],
   step: fn(S, Size) -> S,
