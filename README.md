@@ -1,31 +1,62 @@
 # varying
 
-A value of any type that varies with named choices, so one calculation covers every scenario while
-equal outcomes are stored and computed once.
+This is a Stet package for calculations that depend on choices which are still open. Next year's
+budget may depend on whether the office moves, which supplier wins and a dozen other things. A
+*scenario* takes one option for each choice, and there can be millions of them. With this package
+you write the calculation once, and it covers every scenario. Equal outcomes are stored and computed
+only once, and the values can be of almost any type.
 
-Add it with `stet add PATH/TO/THIS/FOLDER acme/varying`. It needs no grants.
+## Work out a budget
+Add the package to your program with `stet add PATH/TO/THIS/FOLDER acme/varying`. It needs no
+grants. Then save this as src/main.stet, and run it with `stet run src/main.stet`.
 
 ```stet
 import acme/varying { Space }
 
 fn main() {
-  space = Space.new([("office", ["stay", "move"]), ("supplier", ["Acme", "Bolt", "Core"])])
+  // Declare the open choices, and give each line of the budget a cost for each option.
+  space = Space.new([
+    ("office", ["stay", "move"]),
+    ("supplier", ["Acme", "Bolt", "Core"]),
+    ("logo", ["red", "blue"]),
+  ])
+
   rent = space.branch("office", [("stay", 100), ("move", 80)])
-  fares = space.branch("office", [("stay", 5), ("move", 25)])
   parts = space.branch("supplier", [("Acme", 50), ("Bolt", 30), ("Core", 50)])
+  signs = space.branch("logo", [("red", 5), ("blue", 5)])
 
-  total = rent.combine(fares, (a, b) => a + b).combine(parts, (a, b) => a + b)
+  // Add up the lines, and narrow the total to the scenarios that you can afford.
+  total = space.sum([rent, parts, signs])
+  affordable = total.narrow(total.map(amount => amount <= 140))
 
-  Console.print("{total.pick([("office", "move"), ("supplier", "Bolt")])}")  // 135
-  Console.print(total.relevant_choices().join(", "))  // supplier, since the office cancels out
-  for group in total.groups() {
-    Console.print("{group.outcome.value()} in {group.count}")  // 155 in 4, and then 135 in 2
+  // Ask what it can cost, which choices matter, and what one plan comes to.
+  for group in affordable.groups() {
+    Console.print("{group.count} scenarios cost {group.outcome.value()}")
   }
+
+  Console.print("The cost depends on: {affordable.relevant_choices().join(", ")}")
+  cost = affordable.pick([("office", "move"), ("supplier", "Bolt")])
+  Console.print("Moving with Bolt costs {cost}")
 }
 ```
 
-demo/main.stet is a longer example, with a nested choice and a failure.
+It prints the following. The logo isn't listed, since both of its options cost the same.
 
+```text
+6 scenarios cost 135
+2 scenarios cost 115
+The cost depends on: office, supplier
+Moving with Bolt costs 115
+```
+
+demo/main.stet is a longer example, with a nested choice and a failure. To see it, run
+`stet run demo/main.stet` in this folder.
+
+It's proved that the totals of Ints, the counts, the relevant choices and the picks are right for
+every scenario. Speed, memory, the order of the results and the totals of floats are only tested.
+[What's proved](#whats-proved) has the details.
+
+## The calls
 | Call | What it does |
 |-|-|
 | `Space.new(choices)` | Declares the choices and their options. |
@@ -46,9 +77,31 @@ demo/main.stet is a longer example, with a nested choice and a failure.
 | `a.relevant_choices()` | Lists each choice for which two remaining scenarios differ in it alone, and have different outcomes. |
 | `a.describe(outcome, limit)` | Says which remaining scenarios have an outcome. |
 
+`combine` takes any function of two values. Branches on the same choice stay aligned, so here the
+rent for moving only ever meets the fares for moving.
+
+```stet
+import acme/varying { Space }
+
+fn main() {
+  space = Space.new([("office", ["stay", "move"]), ("supplier", ["Acme", "Bolt", "Core"])])
+  rent = space.branch("office", [("stay", 100), ("move", 80)])
+  fares = space.branch("office", [("stay", 5), ("move", 25)])
+  parts = space.branch("supplier", [("Acme", 50), ("Bolt", 30), ("Core", 50)])
+
+  total = rent.combine(fares, (a, b) => a + b).combine(parts, (a, b) => a + b)
+
+  Console.print("{total.pick([("office", "move"), ("supplier", "Bolt")])}")  // 135
+  Console.print(total.relevant_choices().join(", "))  // supplier, since the office cancels out
+  for group in total.groups() {
+    Console.print("{group.outcome.value()} in {group.count}")  // 155 in 4, and then 135 in 2
+  }
+}
+```
+
 An unknown, repeated or missing name fails with `BadName`. Combining values from spaces that were
-declared differently panics, and so does narrowing by one or adding one up. Your functions should
-depend only on their arguments, since one call stands for many scenarios.
+declared differently panics, and so does narrowing by one or adding one up, even as the only line.
+Your functions should depend only on their arguments, since one call stands for many scenarios.
 
 No operation gives your function a value, failure or mix that no remaining scenario of that
 operation's inputs has. What your function captures isn't an input, so to use two values together,
@@ -56,49 +109,32 @@ call `combine`. In `a.flat_map(x => b.map(y => f(x, y)))`, the `map` knows only 
 every x with every y, even if no scenario has both. A failure on such a pair is dropped, but a panic
 still ends the call.
 
-## Failures
-Name your failure type on the space. A function that fails then fails only its own scenarios, and
-later steps pass them by. The type can't hold a float, a Map or a Set.
+## Adding up lines
+`space.sum` does the job of a loop that adds each line to a total, and makes its own subtotals.
 
 ```stet
 import acme/varying { Space }
 
-type Problem = no_staff
-
 fn main() {
-  space = Space<Problem>.new([("team", ["closed", "open"])])
-  staff = space.branch("team", [("closed", 0), ("open", 4)])
-  share = staff.map(people => if people == 0 { fail Problem.no_staff } else { 1000 / people })
+  space = Space.new([("office", ["stay", "move"]), ("hiring", ["none", "one"])])
+  rent = space.branch("office", [("stay", 100), ("move", 80)])
+  wages = space.branch("hiring", [("none", 200), ("one", 240)])
+  fares = space.branch("office", [("stay", 5), ("move", 25)])
 
-  Console.print("{share.pick([("team", "open")])}")  // 250
-  Console.print("{share.pick([("team", "closed")]) catch Problem.no_staff { 0 }}")  // 0
+  total = space.sum([rent, wages, fares])
+  for group in total.groups() {
+    Console.print("{group.outcome.value()} in {group.count}")  // 305 in 2, and then 345 in 2
+  }
 }
 ```
 
-A panic, such as dividing by zero, isn't a failure and ends the whole call. Test for it and fail, as
-above, or run that code in `tasks.isolated` and fail if it's stopped.
-
-`pick` gives a scenario's own failure unchanged, whatever its type. **So in a `Space<BadName>`, a
-scenario that failed can look like a pick that's refused,** even as one that's ruled out. To keep
-them apart, wrap a `BadName` that your function meets in a failure type of your own.
-
-```stet
-import acme/varying { BadName, Space }
-
-type Problem = no_price(BadName)
-
-fn main() {
-  space = Space<Problem>.new([("supplier", ["Acme", "Bolt"])])
-  name = space.branch("supplier", [("Acme", Text("Acme")), ("Bolt", Text("Bolt"))])
-  parts = space.branch("supplier", [("Acme", 50), ("Bolt", 30)]).settle([("supplier", "Acme")])
-  cost = name.map(supplier => {
-    parts.pick([("supplier", supplier)]) catch BadName(cause) { fail Problem.no_price(cause) }
-  })
-
-  Console.print("{cost.scenario_count()}")  // 2, since Bolt has failed, but remains
-  Console.print("{cost.pick([("supplier", "Bolt")]) catch Problem.no_price(_) { 0 }}")  // 0
-}
-```
+- No lines give 0, and a line that's listed twice counts twice.
+- A scenario that's ruled out of any line is ruled out of the total. Otherwise, where lines have
+  failed, the total has the failure of the first of them in the list.
+- Ints add up exactly. The call only panics on overflow if a remaining scenario's total doesn't fit.
+- Floats give just what adding them in the list's order gives, to the last bit. **So rounding can
+  split one amount into several groups:** 0.1 + 0.2 + 0.3 is 0.6000000000000001, and 0.3 + 0.2 + 0.1
+  is 0.6. Keep money in whole cents.
 
 ## Narrowing and describing
 `settle` and `narrow` return a new value with some scenarios ruled out. It stays in its space, and
@@ -138,55 +174,56 @@ fn main() {
   no relevant choice, and naming every relevant choice may not be enough for a `pick`.
 
 `describe` takes `:ok(value)`, `:failed(failure)` or a group's outcome, and a limit of 0 or more. It
-returns up to that many descriptions in `listed`, and says whether it `has_more`. Each has `options`,
-in the form that `pick` takes, and the `count` of the scenarios with those options. All of them
-remain and have the outcome. Going through the choices as they were declared, a description names one
-exactly when, given the options named so far, changing it alone can change whether a scenario remains
-with that outcome.
+returns up to that many descriptions in `listed`, and says whether it `has_more`. Each has
+`options`, in the form that `pick` takes, and the `count` of the scenarios with those options. All
+of them remain and have the outcome. Going through the choices as they were declared, a description
+names one exactly when, given the options named so far, changing it alone can change whether a
+scenario remains with that outcome.
 
-## Adding up lines
-`space.sum` does the job of a loop that adds each line to a total, and makes its own subtotals.
+## Failures
+Name your failure type on the space. A function that fails then fails only its own scenarios, and
+later steps pass them by. The type can't hold a float, a Map or a Set.
 
 ```stet
 import acme/varying { Space }
 
-fn main() {
-  space = Space.new([("office", ["stay", "move"]), ("hiring", ["none", "one"])])
-  rent = space.branch("office", [("stay", 100), ("move", 80)])
-  wages = space.branch("hiring", [("none", 200), ("one", 240)])
-  fares = space.branch("office", [("stay", 5), ("move", 25)])
+type Problem = no_staff
 
-  total = space.sum([rent, wages, fares])
-  for group in total.groups() {
-    Console.print("{group.outcome.value()} in {group.count}")  // 305 in 2, and then 345 in 2
-  }
+fn main() {
+  space = Space<Problem>.new([("team", ["closed", "open"])])
+  staff = space.branch("team", [("closed", 0), ("open", 4)])
+  share = staff.map(people => if people == 0 { fail Problem.no_staff } else { 1000 / people })
+
+  Console.print("{share.pick([("team", "open")])}")  // 250
+  Console.print("{share.pick([("team", "closed")]) catch Problem.no_staff { 0 }}")  // 0
 }
 ```
 
-- No lines give 0, and a line that's listed twice counts twice.
-- A scenario that's ruled out of any line is ruled out of the total. Otherwise, where lines have
-  failed, the total has the failure of the first of them in the list.
-- Ints add up exactly. The call only panics on overflow if a remaining scenario's total doesn't fit.
-- Floats give just what adding them in the list's order gives, to the last bit. **So rounding can
-  split one amount into several groups:** 0.1 + 0.2 + 0.3 is 0.6000000000000001, and 0.3 + 0.2 + 0.1
-  is 0.6. Keep money in whole cents.
+A panic, such as dividing by zero, isn't a failure and ends the whole call. Test for it and fail, as
+above, or run that code in `tasks.isolated` and fail if it's stopped.
 
-The call is about as quick as that loop, or quicker, and takes about as much memory, or less. If each
-line depends on one choice, with or without failures, it's about as fast as a subtotal for each
-choice, whatever their order. A hundred lines over 14 choices of 3 take about 0.5 s, where the loop
-takes over 30 s. Three kinds of list may only get the loop's speed:
-- **Lines that are narrowed by other choices than their own.** Their rules are applied in the list's
-  order, so list first the line that rules out the most. Say that 15 lines each rule out a site
-  having the same option as its carrier, and another settles every site. With that one first, they
-  take a few milliseconds. With it last, they take about 40 s and 4 GB, and the loop is no better.
-- **Floats whose sums may round,** such as 19.99, since subtotals would round differently. Whole
-  floats, halves and quarters are quick, unless they're huge.
-- **A list with a line that depends on several choices.** If there are just a few of those, sum the
-  other lines first, and then sum that total with them.
+### If your function can fail with a BadName
+`pick` gives a scenario's own failure unchanged, whatever its type. **So in a `Space<BadName>`, a
+scenario that failed can look like a pick that's refused,** even as one that's ruled out. To keep
+them apart, wrap a `BadName` that your function meets in a failure type of your own.
 
-In that last kind, Ints so large that the lines' greatest amounts, or their least, would overflow
-together are added in 128 bits. That typically takes a fifth longer, and up to 3 times as long for a
-few large lines.
+```stet
+import acme/varying { BadName, Space }
+
+type Problem = no_price(BadName)
+
+fn main() {
+  space = Space<Problem>.new([("supplier", ["Acme", "Bolt"])])
+  name = space.branch("supplier", [("Acme", Text("Acme")), ("Bolt", Text("Bolt"))])
+  parts = space.branch("supplier", [("Acme", 50), ("Bolt", 30)]).settle([("supplier", "Acme")])
+  cost = name.map(supplier => {
+    parts.pick([("supplier", supplier)]) catch BadName(cause) { fail Problem.no_price(cause) }
+  })
+
+  Console.print("{cost.scenario_count()}")  // 2, since Bolt has failed, but remains
+  Console.print("{cost.pick([("supplier", "Bolt")]) catch Problem.no_price(_) { 0 }}")  // 0
+}
+```
 
 ## Types
 Numbers, text, collections, times, Urls, JSON trees, tuples, optionals, variants and `data` records
@@ -199,38 +236,71 @@ record whose line gives its own `identify`.
 Outcomes collapse only if no function could tell them apart. So 0.0 and -0.0 differ, as do Maps or
 Sets in different orders, and NaN equals NaN.
 
-## Size
-The cost follows the number of different partial results, and not the number of scenarios. Counting
-the heads of 200 coins takes about 0.2 s. If nothing collapses, every scenario is stored: 13 choices
-of 3 options, with 1.6 million different outcomes, take about 1.2 s and 290 MB.
+## Time and memory
+The cost follows the number of different partial results, and not the number of scenarios. So
+counting the heads of 200 coins takes about 0.2 s. If nothing collapses, every scenario is stored:
+13 choices of 3 options, with 1.6 million different outcomes, take about 1.2 s and 290 MB.
 
-The order of the choices never changes a value, but it can change its size exponentially.
-Declare a deciding choice before those that only matter under one of its options, and keep related
-choices together.
+Several figures below are for the *large total*, which adds up 100 lines over 14 choices of 3
+options, and has 292,930 different amounts.
 
-Three things cost more than the size of the result suggests:
-- Each outcome is read in full to compare it, even a part that it shares through a `Frozen`. That
-  takes time, but little memory: about 0.6 s for a 1 MB table in each of 1,000 outcomes.
-- `nest` and `flat_map` go over the deciding value again for each branch that sorts the scenarios in
-  a new way. A choice of 16,000 options, with a different pattern under each, takes about 6 s.
-- Spaces that were declared separately are compared name by name, so share one.
+### When you declare the choices
+- **Keep related choices together,** and declare a deciding choice before those that only matter
+  under one of its options. The order never changes a value, but it can change its size
+  exponentially.
+- **Declare only the choices that you need.** Those that a value never uses still cost time and
+  memory. Declaring 200 unused choices takes a `flat_map` of the large total from 0.6 GB to 6.4 GB.
+- **If you'll settle a choice that a large value doesn't use, declare it first.** On the large
+  total, settling an unused choice of 1,000 options takes 12 s and 11 GB if it's declared last, and
+  under a second if it's first. Naming it in a `pick` that leaves out other choices can take
+  gigabytes too.
+- **Share one space.** Spaces that were declared separately are compared name by name.
 
-`narrow` costs about as much as `combine`, and `settle` no more. Three questions can be slow:
-- `describe` goes over the whole value once for each call: about 0.1 s for 1.6 million outcomes.
-  After that its cost follows the limit, at about 0.1 ms for each description of 200 coins.
-- A `pick` that leaves out a choice on which anything depends, even whether a scenario remains, can
-  cost as much as `settle` and `relevant_choices`. Any other takes one step for each choice.
-- Once scenarios are ruled out, `relevant_choices` has to search, and it takes longest to show that
-  a choice isn't relevant.
-  - Under a spending cap, a choice that only counts toward the cap typically costs less than the
-    narrowing did, wherever it's declared. A budget with 50 sites that takes 6 s to build takes
-    0.5 s to list its choices, and 1 s for a pick. Several such choices can each cost about as much
-    as the narrowing: four of them took 6 s, where building took 1.4 s.
-  - At worst it compares each pair of partial results, so its time and memory can grow with the
-    square of the value's size. That takes a choice whose options each keep different scenarios, by
-    unrelated rules. With two options that each have 7 rules, on choices declared far apart, a value
-    that's built in 20 ms takes 6 s and 700 MB. Each further rule for both multiplies that by 9.
-  - 12 choices of 3 options that only change together, with 177,147 outcomes, take about 2 s.
+### When you add up lines
+Use `sum` in place of a loop of `combine` calls. It's about as quick as that loop, or quicker, and
+takes about as much memory, or less. If each line depends on one choice, with or without failures,
+it's about as fast as a subtotal for each choice, whatever their order. The large total takes about
+0.5 s, where the loop takes over 30 s. Three kinds of list may only get the loop's speed.
+- **If lines are narrowed by other choices than their own, list first the one that rules out the
+  most.** Their rules are applied in the list's order. Say that 15 lines each rule out a site having
+  the same option as its carrier, and another settles every site. With that one first, they take a
+  few milliseconds. With it last, they take about 40 s and 4 GB, and the loop is no better.
+- **Avoid floats whose sums may round,** such as 19.99. They get no subtotals, since those would
+  round differently. Whole floats, halves and quarters are quick, unless they're huge.
+- **If a few lines depend on several choices, sum the others first,** and then sum that total with
+  them. In a list with such a line, Ints are added in 128 bits if the lines' greatest amounts, or
+  their least, would overflow together. That typically takes a fifth longer, and up to 3 times as
+  long for a few large lines.
+
+### When you make other values
+- **Keep outcomes small.** Each is read in full to compare it, even a part that it shares through a
+  `Frozen`. A part that different outcomes share only costs time: about 0.6 s for a 1 MB table in
+  each of 1,000 outcomes.
+- **Avoid sharing a part many times within one outcome.** It's read each time that it's reached, and
+  all that's read is held in memory at once. One outcome that's a tree of 27 nodes, where each
+  node's two children are one shared value, takes 1 GB.
+- **Keep the different patterns under a `nest` or a `flat_map` few.** They go over the deciding
+  value again for each branch that sorts the scenarios in a new way. A choice of 16,000 options,
+  with a different pattern under each, takes about 6 s.
+
+`narrow` costs about as much as `combine`. `settle` costs no more than a `combine` with a value that
+depends on the named choices.
+
+### When you ask questions
+- **Give `pick` every choice on which anything depends,** even whether a scenario remains. It then
+  takes one step for each choice. Otherwise it can cost as much as `settle` and `relevant_choices`.
+- **Describe only the outcomes that you need.** Each call of `describe` goes over the whole value,
+  which takes about 0.1 s for 1.6 million outcomes. After that its cost follows the limit, at about
+  0.1 ms for each description of 200 coins.
+- **Allow time for `relevant_choices` once scenarios are ruled out.** It then has to search, and it
+  takes longest to show that a choice isn't relevant. The table shows the slow cases.
+
+| The narrowed value | What `relevant_choices` costs | For example |
+|-|-|-|
+| One choice only counts toward a spending cap, wherever it's declared. | It's typically less than the narrowing cost. | A budget with 50 sites that's built in 6 s takes 0.5 s, and 1 s for a pick. |
+| Several choices only count toward a cap. | Each can cost about as much as the narrowing. | Four of them took 6 s, where building took 1.4 s. |
+| Choices only change together. | It has to search the whole value. | 12 choices of 3 options, with 177,147 outcomes, take about 2 s. |
+| A choice's options each keep different scenarios, by unrelated rules. | This is the worst case. Time and memory can grow with the square of the value's size. | With two options that each have 7 rules, on choices declared far apart, a value that's built in 20 ms takes 6 s and 700 MB. Each further rule for both multiplies that by 9. |
 
 ## What's proved
 These are proved for any choices and options, and for any function of yours that has no effects. A

@@ -19,11 +19,14 @@ run_example() {
   stet run src/main.stet | paste -sd '|' -
 }
 
-[ "$(run_example 1)" = "135|supplier|155 in 4|135 in 2" ]
-[ "$(run_example 2)" = "250|0" ]
-[ "$(run_example 3)" = "2|0" ]
+# The first example has to print just what README.md says that it does.
+shown=$(sed -n '/^```text/,/^```$/p' "$package/README.md" | grep -v '^```' | paste -sd '|' -)
+[ "$(run_example 1)" = "$shown" ]
+[ "$(run_example 2)" = "135|supplier|155 in 4|135 in 2" ]
+[ "$(run_example 3)" = "305 in 2|345 in 2" ]
 [ "$(run_example 4)" = "4|130|0|move and Acme in 1|move and Core in 1" ]
-[ "$(run_example 5)" = "305 in 2|345 in 2" ]
+[ "$(run_example 5)" = "250|0" ]
+[ "$(run_example 6)" = "2|0" ]
 
 cat >src/main.stet <<'END'
 import acme/varying { Space, Varying }
