@@ -47,6 +47,7 @@ internal fn Diagram.relevance(self, ruled_out: Size?, stops_at_first: Bool = fal
   dead = @dead_states(ruled_out)
   var relevance = List<Bool>(), agreeing = Set<Bundle>()
   for choice in 0..@layers.size {
+    // What one choice's search found to agree still holds for the next.
     invariant relevance.size == choice and all_agree(@layers, dead, agreeing)
 
     proof matters_if_a_row_clashes(self, dead, choice)

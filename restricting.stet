@@ -28,7 +28,6 @@ pub fn Diagram.restrict(self, given: [Size?]) -> Restricted {
     invariant layers.size == choice and history.size == choice + 1
     invariant history[0].size == 1 and is_exactly(history[0][0], 0) and history[choice] == states
     invariant is_chain(layers) and states.size == width(layers, choice) and states.size > 0
-    invariant every at in 0..choice { layers[at].option_count == @layers[at].option_count }
 
     // Each finished layer follows the one that it was made from.
     invariant every at in 0..choice {

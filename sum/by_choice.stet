@@ -41,6 +41,8 @@ fn add_by_choice<T: Term, E: Key + Copy + Owned>(
   }
 
   total = collapse(space, tallied.diagram, ends)
+
+  // After the last choice no part is left to add, so a remaining scenario's tally is its total.
   prove every scenario: List<Int> {
     if space.is_scenario(scenario) { total.at(scenario).is_total_of(lines, scenario) }
   } by {
