@@ -53,7 +53,8 @@ fn Ends.push(edit self, take outcome: Status<T, E>) {
   @outcomes.push(outcome)
 }
 
-// Merges the ends whose outcomes are the same. Every Varying is made here.
+// Merges the ends whose outcomes are the same. Every Varying is made here. It can't use
+// `Diagram.label`, since outcomes are compared by their identities, and needn't be keys.
 fn collapse<T: Identifiable + Copy + Owned, E: Key + Copy + Owned>(
   space: Space<E>,
   diagram: Diagram,

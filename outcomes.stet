@@ -45,7 +45,8 @@ fn attempt<T: Owned, E: Owned>(f: fn() -> T fails E) -> Status<T, E> {
 }
 
 // Says what wins when two statuses meet. Being ruled out wins over a failure, and this one's
-// failure wins over the other's. Only if both are values does `f` decide.
+// failure wins over the other's. Only if both are values does `f` decide. The claims state this
+// table for themselves, so that a slip here can't change them too.
 fn Status.combine<T: Owned, E: Copy + Owned, U: Owned, R: Owned>(
   self,
   other: Status<U, E>,
